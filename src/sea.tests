@@ -1,0 +1,32 @@
+fn reading(description: Str) -> Text { from_words(description).summary() }
+
+expect reading("Long heavy rollers at dawn")
+  == "a heavy swell, long and slow, smooth, under a low sun"
+
+expect reading("mer très agitée, clapot") == "a towering swell, steady, choppy, in sunshine"
+expect reading("storm") == "a towering swell, steady, choppy, in rain"
+expect reading("the colour of pewter") == "a moderate swell, steady, smooth, in sunshine"
+
+test "a forecast's figures are read" {
+  expect reading("2,5m at 14 s") == "a heavy swell, long and slow, smooth, in sunshine"
+  expect reading("3 ft, 6 seconds") == "a gentle swell, short and quick, smooth, in sunshine"
+  expect from_words("calm, wind 9 m/s").height == 0
+}
+
+test "a negation reaches only the next word that means something" {
+  expect reading("no wind, big waves") == "a heavy swell, steady, smooth, in sunshine"
+  expect reading("not very rough but choppy") == "a gentle swell, steady, choppy, in sunshine"
+  expect from_words("no fish. Huge surf").height == 4
+}
+
+test "words about the air or the tide don't set the waves' height" {
+  expect from_words("huge surf, light wind, low tide").height == 4
+  expect from_words("calm under heavy rain").height == 0
+}
+
+test "the words set the seed, and case and punctuation don't" {
+  expect from_words("Calm,  grey!") == from_words("calm grey")
+  expect from_words("calm grey").seed != from_words("calm green").seed
+}
+
+test "any text can be read" (description: Text) { _ = from_words(description) }
