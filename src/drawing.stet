@@ -1,0 +1,90 @@
+// Pictures as plain data, and how they're written as SVG.
+import markup
+import ./geometry { Frame, Line, Point }
+
+pub type Colour = u32  // 0xRRGGBB
+
+pub data Pen { colour: Colour, width: F64, opacity: F64 = 1.0, dashes: List<F64> = [] }
+
+pub type Mark =
+  | fill(outlines: List<Line>, colour: Colour)  // An outline inside another makes a hole.
+  | stroke(lines: List<Line>, pen: Pen)
+  | text(words: Text, width: F64, colour: Colour)  // In the viewer's font, with capitals 1 high.
+  | placed(frame: Frame, marks: List<Mark>)
+  | clipped(outlines: List<Line>, marks: List<Mark>)
+
+pub type Drawing = List<Mark>
+
+fn number(value: F64) -> Text { value.to_fixed(2).without_trailing_zeros() }
+
+fn path_data(lines: [Line], ending: Str) -> Text {
+  var data = ""
+  for line in lines {
+    for at, point in line {
+      data.add("{if at == 0 { "M" } else { " " }}{number(point.x)},{number(point.y)}")
+    }
+
+    data.add(ending)
+  }
+
+  data
+}
+
+fn matrix(frame: Frame) -> Text {
+  parts = [frame.across, frame.up, frame.origin].map(p => "{p.x.to_fixed(4)} {p.y.to_fixed(4)}")
+  "matrix({parts.join(" ")})"
+}
+
+fn hex(colour: Colour) -> Text { "#{colour.hex(6)}" }
+
+fn elements(marks: [Mark], edit clip_count: Int) -> List<Html> {
+  var written = List<Html>()
+  for mark in marks { written.push(element(mark, edit clip_count)) }
+  written
+}
+
+fn element(mark: Mark, edit clip_count: Int) -> Html {
+  match mark {
+    :fill(outlines, colour) => "<path fill='{hex(colour)}' d='{path_data(outlines, "Z")}'/>\n"
+    :stroke(lines, pen) => {
+      dashes = if pen.dashes.is_empty() { "none" } else { pen.dashes.map(number).join(" ") }
+      """
+        <path stroke='{hex(pen.colour)}' stroke-width='{number(pen.width)}'
+          stroke-opacity='{number(pen.opacity)}' stroke-dasharray='{dashes}'
+          d='{path_data(lines, "")}'/>\n
+        """
+    }
+    :text(words, width, colour) => """
+      <text transform='scale(1 -1)' font-family='sans-serif' font-weight='bold' font-size='1.25'
+        fill='{hex(colour)}' textLength='{number(width)}'
+        lengthAdjust='spacingAndGlyphs'>{words}</text>\n
+      """
+    :placed(frame, marks) =>
+      "<g transform='{matrix(frame)}'>\n{elements(marks, edit clip_count)}</g>\n"
+    :clipped(outlines, marks) => {
+      clip_count += 1
+      id = clip_count
+      """
+        <clipPath id='clip{id}'><path d='{path_data(outlines, "Z")}'/></clipPath>
+        <g clip-path='url(#clip{id})'>\n{elements(marks, edit clip_count)}</g>\n
+        """
+    }
+  }
+}
+
+// A whole file, in which one unit prints as one millimetre and the origin is at the bottom left.
+pub fn to_svg(title: Str, size: Point, marks: [Mark]) -> Text {
+  width = number(size.x)
+  height = number(size.y)
+  var clip_count = 0
+  document: Html = """
+    <svg xmlns='http://www.w3.org/2000/svg' width='{width}mm' height='{height}mm'
+      viewBox='0 0 {width} {height}'>
+    <title>{title}</title>
+    <g transform='matrix(1 0 0 -1 0 {height})' fill='none' fill-rule='evenodd' clip-rule='evenodd'
+      stroke-linecap='round' stroke-linejoin='round'>
+    {elements(marks, edit clip_count)}</g>
+    </svg>\n
+    """
+  document.xml()
+}
