@@ -20,6 +20,7 @@ pub data Piece {
   holes: List<Line> = [],
   folds: List<Fold> = [],
   seams: List<Seam> = [],
+  ground: Colour = chalk.slate,
   paint: Drawing = [],
   guides: Drawing = [],  // These are for the builder, and most are covered once the shore is glued.
 }
@@ -105,7 +106,7 @@ pub fn Crease.dashes(self) -> List<F64> {
 }
 
 // The painted card, without the builder's marks.
-pub fn Piece.face(self) -> Drawing { [:fill(@cuts(), chalk.slate), :clipped(@cuts(), @paint)] }
+pub fn Piece.face(self) -> Drawing { [:fill(@cuts(), @ground), :clipped(@cuts(), @paint)] }
 
 pub fn Piece.printed(self) -> Drawing {
   var marks = @face() + @guides

@@ -1,3 +1,4 @@
 #!/bin/sh
 set -e
-"$PROGRAM" "long heavy rollers" | grep -q "a heavy swell"
+"$PROGRAM" "long heavy rollers" out > said
+grep -q "a heavy swell" said

@@ -1,0 +1,19 @@
+// The measurements that every shore shares, in millimetres. No sea or boat changes them, which is
+// why any two shores fit together. A shore is a tray of waves and then a beach, end to end.
+import ./swell
+
+pub const half_length = 250.0
+pub const depth = 60.0
+
+// How far back from the front the two waves stand that the boat runs between.
+pub const screen_depth = 22.0
+pub const wall_depth = 34.0
+pub const lane_depth = 28.5  // the boat's centre line
+
+// How far the wave in front of the boat rises above the slot's centre line, at the least.
+pub const screen_cover = 10.0
+
+pub const sand_height = swell.resting_level + screen_cover
+
+// The wall at the seaward end is low enough for the stern to pass over it.
+pub const sea_end_height = 18.0

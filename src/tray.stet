@@ -1,0 +1,150 @@
+// The sea half of a shore: four waves that stand on a floor, one behind another.
+import ./chalk { Chalk }
+import ./drawing { Colour }
+import ./geometry { Line, Point, curve, ease, rectangle, steps_in, xy }
+import ./piece { Piece }
+import ./sea { Sea }
+import ./shore { depth, half_length, sand_height, sea_end_height }
+import ./slot { Slot }
+import ./surf
+import ./swell
+
+// From front to back. The farther a wave is, the paler its slate.
+pub table Row | title: Str           | number: Int | depth: F64         | ground: Colour {
+  near        | "Near wave"          | 1           | 0.0                | 0x37414a
+  screen      | "Hiding wave"        | 2           | shore.screen_depth | 0x414c55
+  slotted     | "Slotted wave"       | 3           | shore.wall_depth   | 0x4b565f
+  far         | "Floor and far wave" | 4           | shore.depth        | 0x545f68
+}
+
+// Flaps fold toward the back, out of sight, apart from the far wave's, which has nothing behind it.
+pub fn Row.flap_reach(self) -> F64 {
+  if self is :far { -piece.flap_depth } else { piece.flap_depth }
+}
+
+// A wave's upper edge, at each millimetre. It ends level with the sand, whatever the sea.
+fn skyline(height_at: fn(Int) -> F64) -> Line {
+  List.filled_by(slot.stations, station => {
+    ashore = ease(F64(station), 200.0, 244.0)
+    xy(F64(station), height_at(station) * (1.0 - ashore) + sand_height * ashore)
+  })
+}
+
+// The near and far waves are only scenery, so they can be steeper than any slot.
+fn breakers(row: Row, sea: Sea, edit chalk: Chalk) -> Line {
+  height = 2.5 + 1.7 * F64(sea.height)
+  crests = surf.crests(edit chalk, 30.0 + 8.0 * F64(Int(sea.rhythm)), height)
+  level = if row is :near { 14.0 } else { 35.0 + F64(sea.height) }
+  top = skyline(station => {
+    x = F64(station)
+    to_meet_end = max(sea_end_height - level, 0.0) * (1.0 - ease(x, 0.0, 14.0))
+    over_sand = max(22.0 - level, 0.0) * ease(x, 165.0, 220.0)
+    level + to_meet_end + over_sand + surf.lift(crests, x)
+  })
+
+  surf.water(edit chalk, top, sea.is_choppy)
+  for crest in crests {
+    surf.curl(edit chalk, top[steps_in(crest.x - 1.0, 1.0)], 2.2 + crest.height * 0.34, row.ground)
+  }
+
+  top
+}
+
+// The waves on each side of the boat follow the slot, so the boat seems to ride on them.
+fn day_swell(row: Row, sea: Sea, track: Slot, edit chalk: Chalk) -> Line {
+  crests = if sea.is_choppy {
+    surf.crests(edit chalk, 11.0, 1.8)
+  } else {
+    surf.crests(edit chalk, 26.0, 1.0)
+  }
+
+  level = track.heights.map(height => swell.millimetres(height) + shore.screen_cover)
+  extra = if row is :slotted { 5.0 } else { 0.0 }
+  top = List.filled_by(slot.stations, station => {
+    x = F64(station)
+    xy(x, level[station] + extra * (1.0 - ease(x, 200.0, 236.0)) + surf.lift(crests, x))
+  })
+
+  surf.water(edit chalk, top, sea.is_choppy)
+  peak = top[..160].max_by(point => point.y) else panic("a wave has a top")
+  surf.curl(edit chalk, peak - xy(0.0, 1.0), 3.5 + 1.3 * F64(sea.height), row.ground)
+  top
+}
+
+fn slot_cut(track: Slot) -> Line {
+  count = (slot.landward_end - slot.seaward_end) / slot.mm + 1
+  centre = List.filled_by(count, at => swell.point_at(track, slot.seaward_end + at * slot.mm))
+  half = xy(0.0, swell.millimetres(slot.half_height))
+  centre.map(point => point - half) + centre.reversed().map(point => point + half)
+}
+
+pub fn wave(row: Row, sea: Sea, track: Slot) -> Piece {
+  var chalk = Chalk(sea.seed +% u64(row.number))
+  top = match row {
+    :near | :far => breakers(row, sea, edit chalk)
+    :screen | :slotted => day_swell(row, sea, track, edit chalk)
+  }
+
+  sea_foot = xy(0.0, 0.0)
+  sea_top = xy(0.0, sea_end_height)
+  land_foot = xy(half_length, 0.0)
+  land_top = xy(half_length, sand_height)
+  floor: Line = if row is :far { [xy(0.0, -depth), xy(half_length, -depth)] } else { [] }
+  var outline = floor + [land_foot] + top.reversed() + [sea_top, sea_foot]
+  outline.dedup()
+
+  var card = Piece { name: row.title, outline, ground: row.ground }
+  if row is :slotted { card.holes.push(slot_cut(track)) }
+  if row is :far {
+    card.fold(sea_foot, land_foot, :valley)
+    card.flap("G{row.number}", sea_foot, sea_top, :valley, :back)
+    card.flap("J{row.number}", land_foot, land_top, :valley, :back)
+    mark_floor(edit card, edit chalk)
+  } else {
+    card.flap("F{row.number}", sea_foot, land_foot)
+    card.flap("G{row.number}", sea_foot, sea_top)
+    card.flap("J{row.number}", land_foot, land_top)
+  }
+
+  Piece { ..card, paint: chalk.marks }
+}
+
+pub fn ripples(edit chalk: Chalk, low: Point, high: Point, count: Int) {
+  var lines = List<Line>()
+  for _ in 0..count {
+    start = xy(chalk.between(low.x, high.x - 14.0), chalk.between(low.y + 2.0, high.y - 2.0))
+    length = chalk.between(7.0, 14.0)
+    lines.push(curve(14, t => start + xy(length * t, 0.5 * (t * length).sin())))
+  }
+
+  chalk.draw(lines, 0.3, 0.5)
+}
+
+// The floor lies below the far wave on the sheet, so its front edge is at y = -depth.
+fn mark_floor(edit card: Piece, edit chalk: Chalk) {
+  ripples(edit chalk, xy(0.0, -depth), xy(half_length, 0.0), 60)
+  for row in [Row.near, Row.screen, Row.slotted] {
+    y = row.depth - depth
+    card.landing("F{row.number}", xy(0.0, y), xy(half_length, y), xy(0.0, row.flap_reach()))
+  }
+
+  card.seam("G5", xy(0.0, -depth), xy(0.0, 0.0))
+  card.seam("J5", xy(half_length, -depth), xy(half_length, 0.0))
+}
+
+// It's folded double, so that it's stiff and shows slate on both sides.
+pub fn sea_end(sea: Sea) -> Piece {
+  var chalk = Chalk(sea.seed)
+  ripples(edit chalk, xy(0.0, sea_end_height), xy(depth, 2.0 * sea_end_height), 9)
+
+  outline = rectangle(0.0, 0.0, depth, 2.0 * sea_end_height)
+  var card = Piece { name: "Sea end", outline, paint: chalk.marks }
+  card.fold(xy(0.0, sea_end_height), xy(depth, sea_end_height), :mountain)
+  card.flap("G5", xy(0.0, 0.0), xy(depth, 0.0), :valley)
+  for row in Row.all {
+    reach = xy(row.flap_reach(), 0.0)
+    card.landing("G{row.number}", xy(row.depth, 0.0), xy(row.depth, sea_end_height), reach)
+  }
+
+  card
+}
