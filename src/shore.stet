@@ -13,7 +13,8 @@ pub const lane_depth = 28.5  // the boat's centre line
 // How far the wave in front of the boat rises above the slot's centre line, at the least.
 pub const screen_cover = 10.0
 
-pub const sand_height = swell.resting_level + screen_cover
+// The hull comes to rest just above this.
+pub const sand_height = swell.resting_level + 7.0
 
 // The wall at the seaward end is low enough for the stern to pass over it.
-pub const sea_end_height = 18.0
+pub const sea_end_height = 14.0

@@ -23,9 +23,9 @@ pub fn Row.flap_reach(self) -> F64 {
 }
 
 // A wave's upper edge, at each millimetre. It ends level with the sand, whatever the sea.
-fn skyline(height_at: fn(Int) -> F64) -> Line {
+fn skyline(level_off_from: F64, height_at: fn(Int) -> F64) -> Line {
   List.filled_by(slot.stations, station => {
-    ashore = ease(F64(station), 200.0, 244.0)
+    ashore = ease(F64(station), level_off_from, half_length)
     xy(F64(station), height_at(station) * (1.0 - ashore) + sand_height * ashore)
   })
 }
@@ -34,12 +34,11 @@ fn skyline(height_at: fn(Int) -> F64) -> Line {
 fn breakers(row: Row, sea: Sea, edit chalk: Chalk) -> Line {
   height = 2.5 + 1.7 * F64(sea.height)
   crests = surf.crests(edit chalk, 30.0 + 8.0 * F64(Int(sea.rhythm)), height)
-  level = if row is :near { 14.0 } else { 35.0 + F64(sea.height) }
-  top = skyline(station => {
+  level = if row is :near { sea_end_height } else { 35.0 + F64(sea.height) }
+  top = skyline(200.0, station => {
     x = F64(station)
-    to_meet_end = max(sea_end_height - level, 0.0) * (1.0 - ease(x, 0.0, 14.0))
     over_sand = max(22.0 - level, 0.0) * ease(x, 165.0, 220.0)
-    level + to_meet_end + over_sand + surf.lift(crests, x)
+    level + over_sand + surf.lift(crests, x)
   })
 
   surf.water(edit chalk, top, sea.is_choppy)
@@ -60,9 +59,9 @@ fn day_swell(row: Row, sea: Sea, track: Slot, edit chalk: Chalk) -> Line {
 
   level = track.heights.map(height => swell.millimetres(height) + shore.screen_cover)
   extra = if row is :slotted { 5.0 } else { 0.0 }
-  top = List.filled_by(slot.stations, station => {
+  top = skyline(swell.millimetres(slot.landward_end), station => {
     x = F64(station)
-    xy(x, level[station] + extra * (1.0 - ease(x, 200.0, 236.0)) + surf.lift(crests, x))
+    level[station] + extra * (1.0 - ease(x, 200.0, 236.0)) + surf.lift(crests, x)
   })
 
   surf.water(edit chalk, top, sea.is_choppy)
