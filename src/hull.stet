@@ -46,13 +46,13 @@ pub fn Hull.invent(edit rng: Rng) -> Hull {
     has_spur: rng.chance(0.4),
   }
 
-  Hull { bow, stern, sweep: 2.1 + 0.9 * rng.float() }
+  Hull { bow, stern, sweep: 1.9 + 0.5 * rng.float() }
 }
 
-// The height of the side's upper edge.
+// The height of the side's upper edge, which is level amidships, where the name goes.
 pub fn Hull.sheer(self, along: F64) -> F64 {
   end = if along < 0.0 { @stern } else { @bow }
-  side_height + end.lift * (along.abs() / end.reach).pow(@sweep)
+  side_height + end.lift * (max(along.abs() - 16.0, 0.0) / (end.reach - 16.0)).pow(@sweep)
 }
 
 // The lower edge, from a shoulder out to the blunt tip of the beak.

@@ -14,7 +14,7 @@ test "nor are the hulls at the ends of every range" {
   (reach, lift) = (each(0.0, 1.0), each(0.0, 1.0))
   bow = End { reach: 72.0 + 9.0 * reach, lift: 9.0 + 6.0 * lift, has_spur }
   stern = End { reach: 66.0 + 6.0 * reach, lift: 7.5 + 4.0 * lift, has_spur }
-  expect strength.weak_point(Hull { bow, stern, sweep: each(2.1, 3.0) }.shell()) is none
+  expect strength.weak_point(Hull { bow, stern, sweep: each(1.9, 2.4) }.shell()) is none
 }
 
 test "the small pieces aren't frail" {

@@ -1,7 +1,7 @@
 import ./geometry { Point }
 
 test "pieces keep clear of each other, and of the margins of A4 and US Letter" (sea: Sea) {
-  for page in Kit(sea).sheets() {
+  for page in Kit("Ndar", sea).sheets() {
     var boxes = List<(Point, Point)>()
     offsets = page.offsets()
     for at, card in page.pieces() {

@@ -1,15 +1,26 @@
 import cli
 import io
+import unicode
 import ./kit { Kit }
+import ./nameplate
 import ./sea
+
+type Name = Text where is_paintable(it), "needs something to paint, and no control characters"
+
+fn is_paintable(name: Str) -> Bool {
+  chars = unicode.words(name).join("").char_list()
+  chars.any(c => not unicode.is_default_ignorable(c)) and not chars.any(c => c.is_unsafe_to_print())
+}
 
 // Makes a paper model of a pirogue coming home to Saint-Louis, as SVG sheets to cut, fold and glue.
 data Options {
+  name: Name,  // the boat's name
   sea: Text,  // the day's sea, such as "long heavy rollers at dawn" or "1.5 m at 7 s, choppy"
   folder: cli.File,  // where to save the sheets
+  variation: u32 = 0,  // invent another hull and painting, for the same name and sea
 }
 
-Options is cli.Cli { sea as "SEA", folder as "FOLDER" }
+Options is cli.Cli { name as "NAME", sea as "SEA", folder as "FOLDER" }
 
 // Each file's name and contents.
 fn files(kit: Kit) -> List<(Text, Text)> {
@@ -27,8 +38,12 @@ fn save(kit: Kit, folder: Path) {
 
 fn main() -> u8 {
   options = cli.read<Options>("pirogue") catch e { return cli.report(e) }
-  kit = Kit(sea.from_words(options.sea))
-  Console.print(kit.sea.summary())
+  kit = Kit(options.name, sea.from_words(options.sea), options.variation)
+  if not nameplate.is_legible(kit.name) {
+    Log.line("pirogue: the name is so long that its letters will be too small to read")
+  }
+
+  Console.print("She comes home on {kit.sea.summary()}.")
   save(kit, options.folder.path()) catch e { return io.report(1, "pirogue: {e}") }
   0
 }

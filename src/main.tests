@@ -7,14 +7,27 @@ fn with_tool(scene: fn()) {
 
 test "it says how it read the sea, and saves the sheets" with scenarios {
   with_tool(() => {
-    expect run_command("calm out").stdout.starts_with("a calm swell, steady, smooth, in sunshine\n")
+    expect run_command("Ndar calm out").stdout
+      .starts_with("She comes home on a calm swell, steady, smooth, in sunshine.\n")
     expect read_file("out/2-waves.svg") is some(svg) and svg.starts_with("<svg")
   })
 }
 
 test "a folder that can't be made is reported" with scenarios {
   with_tool(() => {
-    run = run_command("calm taken")
+    run = run_command("Ndar calm taken")
     expect run.exit_code == 1 and run.stderr.starts_with("pirogue: \"taken")
+  })
+}
+
+test "a name that can't be painted is refused" {
+  expect not is_paintable(each("", " \u{a0}", "\u{200b}", "a\u{1b}"))
+  expect is_paintable(each("Ndèye Fatou", "الحمد لله", "<&>"))
+}
+
+test "a name that's too long to read gets a warning" with scenarios {
+  with_tool(() => {
+    run = run_command("{"W".repeat(60)} calm out")
+    expect run.exit_code == 0 and run.stderr.contains("too small to read")
   })
 }

@@ -1,4 +1,4 @@
 #!/bin/sh
 set -e
-"$PROGRAM" "long heavy rollers" out > said
+"$PROGRAM" Ndar "long heavy rollers" out > said
 grep -q "a heavy swell" said
