@@ -2,6 +2,7 @@
 import fnv
 import random
 import unicode
+import ./beach { Rail }
 import ./hull { Hull }
 import ./ornament { Livery }
 import ./piece { Piece }
@@ -32,6 +33,13 @@ pub fn Kit.sheets(self) -> List<Sheet> {
   [
     Sheet { title: "1 Boat", rows: [[@shell()], [@deck(), hull.keel(), hull.keeper()]] },
     Sheet { title: "2 Waves", rows: [[@wave(:slotted)], [@wave(:screen)], [@wave(:near)]] },
-    Sheet { title: "3 Floor", rows: [[@wave(:far)], [tray.sea_end(@sea)]] },
+    Sheet {
+      title: "3 Floor",
+      rows: [[@wave(:far)], [tray.sea_end(@sea), beach.bank(@sea), beach.land_end(@sea)]],
+    },
+    Sheet {
+      title: "4 Beach",
+      rows: [[beach.sand(@sea)], [Rail.far.piece(@sea)], [Rail.near.piece(@sea)]],
+    },
   ]
 }
