@@ -28,6 +28,11 @@ const half_tab = millimetres(slot.tab_width) / 2.0
 const tab_neck = 1.5  // room for the slotted wave, the keeper and a little play
 const tab_end = 6.0
 
+// The rope is glued under the middle of the boat. Tied at the bow, it would lever a climbing boat's
+// rear tab into the top of the slot, and wedge it there.
+pub const hitch = xy(-3.0, keel_depth)
+pub const rope_width = 6.0
+
 // One end of the boat: a beak that reaches out and up, and perhaps the spur of the keel below it.
 pub data End { reach: F64, lift: F64, has_spur: Bool }
 
@@ -167,6 +172,8 @@ pub fn keel() -> Piece {
 
   var card = Piece { name: "Keel", outline: right + right.reversed().map(p => xy(-p.x, p.y)) }
   card.flap("C", xy(-outer, keel_depth), xy(outer, keel_depth), :valley, :back)
+  flap_edge = hitch + xy(0.0, piece.flap_depth)
+  card.landing("D1", flap_edge, flap_edge - xy(0.0, rope_width), xy(-piece.flap_depth, 0.0))
   for (name, x) in [("E1", tab_middle), ("E2", -tab_middle)] {
     card.fold(xy(x - half_tab, 0.0), xy(x + half_tab, 0.0), :mountain)
     card.fold(xy(x - half_tab, -tab_neck), xy(x + half_tab, -tab_neck), :valley)

@@ -3,6 +3,7 @@ import fnv
 import random
 import unicode
 import ./beach { Rail }
+import ./crew
 import ./hull { Hull }
 import ./ornament { Livery }
 import ./piece { Piece }
@@ -31,7 +32,15 @@ pub fn Kit.wave(self, row: tray.Row) -> Piece { tray.wave(row, @sea, @track) }
 
 pub fn Kit.sheets(self) -> List<Sheet> {
   [
-    Sheet { title: "1 Boat", rows: [[@shell()], [@deck(), hull.keel(), hull.keeper()]] },
+    Sheet {
+      title: "1 Boat",
+      rows: [
+        [@shell(), crew.figures(@sea)],
+        [@deck(), hull.keel(), hull.keeper()],
+        [crew.strip(@sea)],
+        [crew.towline(@sea)],
+      ],
+    },
     Sheet { title: "2 Waves", rows: [[@wave(:slotted)], [@wave(:screen)], [@wave(:near)]] },
     Sheet {
       title: "3 Floor",

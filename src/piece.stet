@@ -50,7 +50,7 @@ pub fn Piece.glue_patch(edit self, name: Str, area: Line) {
 // Marks where another piece's flap lands. The flap reaches `reach` from the seam.
 pub fn Piece.landing(edit self, name: Str, from: Point, to: Point, reach: Point) {
   @seam(name, from, to)
-  inset = (to - from).normalize_or_zero() * 3.0
+  inset = (to - from).normalize_or_zero() * min(3.0, geometry.distance(from, to) * 0.18)
   @glue_patch(name, [from, to, to + reach * 0.8 - inset, from + reach * 0.8 + inset])
 }
 

@@ -8,7 +8,7 @@ pub const depth = 60.0
 // How far back from the front the two waves stand that the boat runs between.
 pub const screen_depth = 22.0
 pub const wall_depth = 34.0
-pub const lane_depth = 28.5  // the boat's centre line
+pub const lane_depth = 29.7  // the rope's centre line
 
 // How far the wave in front of the boat rises above the slot's centre line, at the least.
 pub const screen_cover = 10.0

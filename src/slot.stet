@@ -9,8 +9,9 @@ pub const half_height = 2_600
 pub const seaward_end = 14_000
 pub const landward_end = 242_000
 
-// The most that the centre line may rise or fall in a millimetre, which is a slope of 24°.
-pub const max_step = 450
+// The most that the centre line may rise or fall in a millimetre, which is a slope of 23°. Any
+// steeper, and the rope would bear hard enough on a dipping bow to wedge the tabs.
+pub const max_step = 420
 
 pub const tab_width = 5_000
 pub const tab_spacing = 40_000
@@ -100,7 +101,7 @@ pub proof fn is_never_steep(slot: Slot, from: Place, to: Place) {
 }
 
 // A tab never touches the slot's edges, wherever it is and however the boat is pitched. The point
-// of the tab that's `along` from its middle, and so `tilt_nm` above it, has 0.35 mm of room above
+// of the tab that's `along` from its middle, and so `tilt_nm` above it, has 0.5 mm of room above
 // and below. The card reaches less than 0.17 mm each way.
 pub proof fn tab_has_room(slot: Slot, middle: Place, along: Int, tilt_nm: Int) {
   require launch - tab_spacing <= middle <= landing
@@ -108,7 +109,7 @@ pub proof fn tab_has_room(slot: Slot, middle: Place, along: Int, tilt_nm: Int) {
   require -max_step * along.abs() <= tilt_nm <= max_step * along.abs()
 
   claim seaward_end + mm <= middle + along <= landward_end - mm
-  claim (slot.height_nm(middle) + tilt_nm - slot.height_nm(middle + along)).abs() + 350_000
+  claim (slot.height_nm(middle) + tilt_nm - slot.height_nm(middle + along)).abs() + 500_000
     <= half_height * 1000
 
   is_never_steep(slot, min(middle, middle + along), max(middle, middle + along))

@@ -5,13 +5,13 @@ fn step_up_at(station: Int) -> Slot {
 
 test "a cliff is eased into a ramp" {
   slot = step_up_at(100)
-  expect slot.heights[99..102] == [12_000, 12_450, 12_900]
-  expect slot.height_nm(99_500) == 12_225_000
+  expect slot.heights[99..102] == [12_000, 12_420, 12_840]
+  expect slot.height_nm(99_500) == 12_210_000
   expect slot.heights[250] == 34_000
 }
 
 test "the tabs draw together, seen from above, as the boat climbs" {
   slot = step_up_at(100)
   expect slot.rear_tab(90_000) == 50_000
-  expect slot.rear_tab(145_000) == 145_000 - 36_477  // 40 mm times the cosine of 24.2°
+  expect slot.rear_tab(145_000) == 145_000 - 36_880  // 40 mm times the cosine of 22.8°
 }

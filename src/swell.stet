@@ -17,7 +17,7 @@ const berm = 228.0
 const berm_height = 1.2
 
 // A wave's face rises this much in a millimetre, on average, when it's as steep as the slot allows.
-const steepest_face = 0.355
+const steepest_face = 0.335
 
 data Wave { start: F64, rise: F64, hang: F64, fall: F64, height: F64 }
 
