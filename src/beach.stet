@@ -103,8 +103,9 @@ pub fn sand(sea: Sea) -> Piece {
     card.seam("H{4 + at}", xy(half_length, levels[at]), xy(half_length, levels[at + 1]))
   }
 
+  card.seam("M3", xy(0.0, levels[2]), xy(half_length, levels[2]))
   for rail in Rail.all {
-    y = sand_height + lane_depth - rail.facing * rail_offset
+    y = rail.fold_line()
     card.landing(rail.seam, xy(0.0, y), xy(half_length, y), xy(0.0, rail.facing * flap_depth))
   }
 

@@ -4,11 +4,13 @@ import random
 import unicode
 import ./beach { Rail }
 import ./crew
+import ./geometry
 import ./hull { Hull }
 import ./ornament { Livery }
 import ./piece { Piece }
 import ./sea { Sea }
 import ./sheet { Sheet }
+import ./sky
 import ./slot { Slot }
 import ./swell
 import ./tray
@@ -30,25 +32,27 @@ pub fn Kit.deck(self) -> Piece { Piece { ..hull.deck(), paint: @livery.deck_pain
 
 pub fn Kit.wave(self, row: tray.Row) -> Piece { tray.wave(row, @sea, @track) }
 
+// A tie is glued across the ends of two neighbouring shores, half on each.
+fn tie() -> Piece {
+  Piece { name: "Fleet tie", outline: geometry.rectangle(0.0, 0.0, 40.0, 12.0) }
+}
+
 pub fn Kit.sheets(self) -> List<Sheet> {
+  (sea_sky, town_sky) = sky.halves(@sea)
+  boat: List<List<Piece>> = [
+    [@shell(), crew.figures(@sea)],
+    [@deck(), hull.keel(), hull.keeper()],
+    [crew.strip(@sea)],
+    [crew.towline(@sea), tie(), tie()],
+  ]
+
+  ends: List<Piece> = [tray.sea_end(@sea), beach.bank(@sea), beach.land_end(@sea)]
+  rails: List<List<Piece>> = [[Rail.far.piece(@sea)], [Rail.near.piece(@sea)]]
   [
-    Sheet {
-      title: "1 Boat",
-      rows: [
-        [@shell(), crew.figures(@sea)],
-        [@deck(), hull.keel(), hull.keeper()],
-        [crew.strip(@sea)],
-        [crew.towline(@sea)],
-      ],
-    },
+    Sheet { title: "1 Boat", rows: boat },
     Sheet { title: "2 Waves", rows: [[@wave(:slotted)], [@wave(:screen)], [@wave(:near)]] },
-    Sheet {
-      title: "3 Floor",
-      rows: [[@wave(:far)], [tray.sea_end(@sea), beach.bank(@sea), beach.land_end(@sea)]],
-    },
-    Sheet {
-      title: "4 Beach",
-      rows: [[beach.sand(@sea)], [Rail.far.piece(@sea)], [Rail.near.piece(@sea)]],
-    },
+    Sheet { title: "3 Floor", rows: [[@wave(:far)], ends] },
+    Sheet { title: "4 Beach", rows: rails + [[beach.sand(@sea)]] },
+    Sheet { title: "5 Sky", rows: [[sea_sky], [town_sky]] },
   ]
 }

@@ -98,6 +98,7 @@ pub fn wave(row: Row, sea: Sea, track: Slot) -> Piece {
     card.fold(sea_foot, land_foot, :valley)
     card.flap("G{row.number}", sea_foot, sea_top, :valley, :back)
     card.flap("J{row.number}", land_foot, land_top, :valley, :back)
+    card.seam("M2", xy(0.0, sand_height), land_top)
     mark_floor(edit card, edit chalk)
   } else {
     card.flap("F{row.number}", sea_foot, land_foot)
