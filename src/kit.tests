@@ -1,4 +1,8 @@
-import ./geometry { Point }
+import math { pi }
+import vectors { Vec3, vec3 }
+import ./geometry { Point, xy }
+import ./piece { Fold }
+import ./strength
 
 test "pieces keep clear of each other, and of the margins of A4 and US Letter" (sea: Sea) {
   for page in Kit("Ndar", sea).sheets() {
@@ -14,5 +18,107 @@ test "pieces keep clear of each other, and of the margins of A4 and US Letter" (
 
       boxes.push((low, high))
     }
+  }
+}
+
+// The rest of this file builds a shore in three dimensions, as the lesson says to. Each piece is
+// folded along its own printed creases, in the direction that they show.
+type Spot = Vec3<F64>
+
+const landward: Spot = vec3(1.0, 0.0, 0.0)
+const skyward: Spot = vec3(0.0, 1.0, 0.0)
+const backward: Spot = vec3(0.0, 0.0, -1.0)
+
+fn spot(along: F64, height: F64, depth: F64) -> Spot { vec3(along, height, -depth) }
+
+// Where a piece's origin and axes go. `held` is a point on the panel that isn't folded.
+data Placing {
+  origin: Spot,
+  across: Spot = landward,
+  up: Spot = skyward,
+  held: Point = xy(1.0, 1.0),
+}
+
+table placing(name: Str) -> Placing? {
+  "Hull"                       => Placing { origin: spot(38.0, 24.0, 28.7), up: -backward }
+  "Deck"                       => Placing { origin: spot(38.0, 38.0, 28.7), up: backward }
+  "Keel"                       => Placing { origin: spot(38.0, 14.0, 33.7) }
+  "Keeper"                     => Placing { origin: spot(38.0, 14.0, 35.2), across: -landward }
+  "Towline" or "Rope and sled" => Placing { origin: spot(35.0, 24.0, 29.7), up: backward }
+  "Crew"                       => Placing { origin: spot(252.0, 24.0, 26.2) }
+  "Near wave"                  => Placing { origin: spot(0.0, 0.0, 0.0) }
+  "Hiding wave"                => Placing { origin: spot(0.0, 0.0, 22.0) }
+  "Slotted wave"               => Placing { origin: spot(0.0, 0.0, 34.0) }
+  "Floor and far wave"         => Placing { origin: spot(0.0, 0.0, 60.0) }
+  "Sky over the sea"           => Placing { origin: spot(0.0, 0.0, 60.0) }
+  "Sky over the town"          => Placing { origin: spot(0.0, 0.0, 60.0) }
+  "Sea end"                    => Placing { origin: spot(0.0, 0.0, 0.0), across: backward }
+  "Bank"                       => Placing { origin: spot(250.0, 0.0, 60.0), across: -backward }
+  "Land end"                   => Placing { origin: spot(500.0, 0.0, 0.0), across: backward }
+  "Beach"                      => on_sand
+  "Near rail" or "Far rail"    => on_sand
+  else                         => none
+}
+
+const on_sand = Placing { origin: spot(250.0, 28.0, -28.0), up: backward, held: xy(1.0, 58.0) }
+
+// How far from `held` to `target` a crease's line is crossed, in millionths of the way.
+fn crossing(fold: Fold, held: Point, target: Point) -> Int? {
+  along = fold.to - fold.from
+  (along.cross(fold.from - held) / along.cross(target - held) * 1e6).round().to_int(1, 999_999)
+}
+
+fn creased(point: Spot, fold: Fold, held: Point, angle: F64) -> Spot {
+  square = (fold.to - fold.from).normalize_or_zero().perpendicular()
+  outward = if square.dot(held - fold.from) < 0.0 { square } else { -square }
+  reach = (point.xy() - fold.from).dot(outward)
+  turn = if fold.crease is :valley { angle } else { -angle }
+  swung = xy(reach, point.z).rotate(xy(turn.cos(), turn.sin()))
+  Vec3.of(point.xy() + outward * (swung.x - reach), swung.y)
+}
+
+fn built(card: Piece, point: Point, on_panel: Point) -> Spot {
+  place = placing(card.name) else panic("every piece with a seam has a place")
+  var folds = card.folds.filter(fold => crossing(fold, place.held, on_panel) is not none)
+  folds.sort_by(fold => crossing(fold, place.held, on_panel) else 0)
+  folds.dedup_by(fold => crossing(fold, place.held, on_panel))
+
+  var folded = Vec3.of(point, 0.0)
+  for fold in reverse folds {
+    is_shoulder = card.name == "Hull" and fold.from.x == fold.to.x
+    folded = creased(folded, fold, place.held, if is_shoulder { 0.25.atan() } else { pi / 2.0 })
+  }
+
+  place.origin
+    + place.across * folded.x
+    + place.up * folded.y
+    + place.across.cross(place.up) * folded.z
+}
+
+test "when the shore is built, each glued edge lies exactly along its partner" (sea: Sea) {
+  var edges = Map<Text, List<(Spot, Spot)>>()
+  for card in Kit("Ndar", sea).sheets().flat_map(page => page.pieces()) {
+    for seam in card.seams {
+      middle = seam.from.mix(seam.to, 0.5)
+      edges.get_or_insert(seam.name, [])
+        .push((built(card, seam.from, middle), built(card, seam.to, middle)))
+      for end in [seam.from, seam.to] {
+        expect geometry.circle(end, 0.01).any(point => strength.encloses(card.outline, point))
+      }
+    }
+  }
+
+  expect edges.size == 38
+  for name, pair in edges {
+    expect (name, pair.size) == (name, 2)
+    gap = (pair[0].0 - pair[1].0).length() + (pair[0].1 - pair[1].1).length()
+    expect (name, gap < 0.001) == (name, true)
+  }
+}
+
+test "every wave ends level with the sand" (sea: Sea) {
+  for row in tray.Row.all {
+    outline = Kit("Ndar", sea).wave(row).outline
+    expect outline.filter(point => point.x == 250.0).max_by(point => point.y) == xy(250.0, 28.0)
   }
 }
