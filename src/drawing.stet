@@ -12,17 +12,18 @@ pub type Mark =
   | text(words: Text, width: F64, colour: Colour)  // In the viewer's font, with capitals 1 high.
   | placed(frame: Frame, marks: List<Mark>)
   | clipped(outlines: List<Line>, marks: List<Mark>)
+  | moving(frames: List<Frame>, marks: List<Mark>)  // It slides and turns through these, in a loop.
 
 pub type Drawing = List<Mark>
 
 fn number(value: F64) -> Text { value.to_fixed(2).without_trailing_zeros() }
 
+fn pair(point: Point) -> Text { "{number(point.x)},{number(point.y)}" }
+
 fn path_data(lines: [Line], ending: Str) -> Text {
   var data = ""
   for line in lines {
-    for at, point in line {
-      data.add("{if at == 0 { "M" } else { " " }}{number(point.x)},{number(point.y)}")
-    }
+    for at, point in line { data.add("{if at == 0 { "M" } else { " " }}{pair(point)}") }
 
     data.add(ending)
   }
@@ -61,6 +62,7 @@ fn element(mark: Mark, edit clip_count: Int) -> Html {
       """
     :placed(frame, marks) =>
       "<g transform='{matrix(frame)}'>\n{elements(marks, edit clip_count)}</g>\n"
+    :moving(frames, marks) => animation(frames, elements(marks, edit clip_count))
     :clipped(outlines, marks) => {
       clip_count += 1
       id = clip_count
@@ -70,6 +72,31 @@ fn element(mark: Mark, edit clip_count: Int) -> Html {
         """
     }
   }
+}
+
+const frames_per_second = 40.0
+
+// SVG can't animate a matrix, so each frame is written as a slide and a turn from the first.
+fn animation(frames: [Frame], content: [Html]) -> Html {
+  first = frames[0]
+  slides = frames.map(frame => pair(frame.origin - first.origin))
+  turns = frames.map(frame => {
+    angle = first.across.cross(frame.across).atan2(first.across.dot(frame.across))
+    "{number(angle.to_degrees())},{pair(first.origin)}"
+  })
+
+  slide = animate("translate", slides)
+  turn = animate("rotate", turns)
+  "<g>{slide}<g>{turn}<g transform='{matrix(first)}'>\n{content}</g></g></g>\n"
+}
+
+// Html's templates don't take values in an animation's attributes. These hold only numbers.
+fn animate(kind: Literal, values: [Text]) -> Html {
+  seconds = number(F64(values.size) / frames_per_second)
+  markup.any_html("""
+    <animateTransform attributeName='transform' type='{kind}' dur='{seconds}s'
+      calcMode='discrete' repeatCount='indefinite' values='{values.join(";")}'/>
+    """)
 }
 
 // A whole file, in which one unit prints as one millimetre and the origin is at the bottom left.

@@ -29,6 +29,8 @@ pub fn turned(origin: Point, across: Point) -> Frame {
   Frame { origin, across, up: across.perpendicular() }
 }
 
+pub fn Frame.moved(self, offset: Point) -> Frame { Frame { ..self, origin: @origin + offset } }
+
 pub fn Frame.place(self, point: Point) -> Point { @origin + @across * point.x + @up * point.y }
 
 pub fn Frame.place_all(self, points: [Point]) -> Line { points.map(point => @place(point)) }

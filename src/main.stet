@@ -3,6 +3,7 @@ import io
 import unicode
 import ./kit { Kit }
 import ./nameplate
+import ./preview
 import ./sea
 
 type Name = Text where is_paintable(it), "needs something to paint, and no control characters"
@@ -24,7 +25,9 @@ Options is cli.Cli { name as "NAME", sea as "SEA", folder as "FOLDER" }
 
 // Each file's name and contents.
 fn files(kit: Kit) -> List<(Text, Text)> {
-  kit.sheets().map(sheet => ("{sheet.title.lower_ascii().replace(" ", "-")}.svg", sheet.to_svg()))
+  sheets =
+    kit.sheets().map(sheet => ("{sheet.title.lower_ascii().replace(" ", "-")}.svg", sheet.to_svg()))
+  sheets + [("preview.svg", preview.to_svg(kit))]
 }
 
 fn save(kit: Kit, folder: Path) {

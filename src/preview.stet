@@ -1,0 +1,143 @@
+// A moving picture of the finished shore, put together from the same pieces that are printed.
+import ./beach
+import ./chalk
+import ./crew
+import ./drawing { Drawing, Mark, Pen }
+import ./geometry { Frame, Point, rectangle, shifted, xy }
+import ./hull
+import ./kit { Kit }
+import ./piece { Piece }
+import ./sea { Sea }
+import ./shore { depth, half_length, lane_depth, sand_height }
+import ./sky
+import ./slot
+import ./swell
+import ./tray
+
+// How far something moves in the picture for each millimetre that it's farther back.
+const recede = xy(0.25, 0.36)
+
+// The part of a piece between two corners, without its flaps.
+fn panel(card: Piece, low: Point, high: Point) -> Drawing {
+  [:clipped([rectangle(low.x, low.y, high.x, high.y)], card.face())]
+}
+
+fn standing(x: F64, back: F64) -> Frame { Frame { origin: xy(x, 0.0) + recede * back } }
+
+fn wave(kit: Kit, row: tray.Row) -> Mark {
+  :placed(standing(0.0, row.depth), panel(kit.wave(row), xy(0.0, 0.0), xy(half_length, 99.0)))
+}
+
+fn end_wall(card: Piece, x: F64, height: F64) -> Mark {
+  :placed(
+    Frame { origin: xy(x, 0.0), across: recede },
+    panel(card, xy(0.0, 0.0), xy(depth, height)),
+  )
+}
+
+// The boat's pose at each step of the haul, with a rest on the beach. The loop begins where the bow
+// is highest, since that's all that a viewer without animation will show.
+fn haul(kit: Kit) -> List<Frame> {
+  var poses = List<Frame>()
+  for progress in slot.launch..=slot.landing by slot.mm / 2 {
+    poses.push(swell.pose(kit.track, progress))
+  }
+
+  proudest =
+    poses[..200].find_max_by(pose => pose.place(xy(70.0, 0.0)).y) else panic("a haul has steps")
+  poses.grow_by(70, poses[poses.size - 1])
+  poses[proudest..] + poses[..proudest]
+}
+
+// The sides are drawn flat, one just behind the other.
+fn boat(kit: Kit) -> Drawing {
+  side = panel(kit.shell(), xy(-99.0, hull.half_beam), xy(99.0, 99.0))
+  foot = xy(0.0, hull.keel_depth - hull.half_beam)
+  var gunwale = geometry.curve(40, t => {
+    along = hull.stem * (2.0 * t - 1.0)
+    xy(along, kit.shape.sheer(along) + hull.keel_depth)
+  })
+
+  gunwale += gunwale.reversed().map(point => {
+    point
+      + recede * 2.0 * hull.half_beam
+        * geometry.ease(point.x.abs(), hull.stem + 2.0, hull.shoulder - 6.0)
+  })
+
+  [:fill([gunwale], chalk.white), :placed(Frame { origin: foot }, side)]
+}
+
+fn rope_frame(pose: Frame) -> Frame {
+  knot = pose.place(hull.hitch)
+  across = (xy(crew.sled_position(pose), sand_height) - knot) / crew.rope_length
+  Frame { origin: knot, across, up: recede }.moved(recede * lane_depth)
+}
+
+fn crew_on_sled(kit: Kit) -> Drawing {
+  sled = panel(crew.strip(kit.sea), xy(crew.rope_length, -5.5), xy(999.0, 5.5))
+  figures = panel(crew.figures(kit.sea), xy(0.0, 0.0), xy(99.0, 99.0))
+  [
+    :placed(Frame { origin: xy(-crew.rope_length, 0.0), up: recede }, sled),
+    :placed(standing(0.0, -piece.flap_depth / 2.0), figures),
+  ]
+}
+
+// From back to front.
+fn scene(kit: Kit) -> Drawing {
+  (sea_sky, town_sky) = sky.halves(kit.sea)
+  sand = beach.sand(kit.sea)
+  floor = panel(kit.wave(:far), xy(0.0, -depth), xy(half_length, 0.0))
+  sand_top = Frame { origin: xy(half_length, sand_height), up: recede }.moved(recede * -sand_height)
+  rope = crew.towline(kit.sea).face()
+    + panel(crew.strip(kit.sea), xy(0.0, -3.0), xy(crew.rope_length, 3.0))
+  poses = haul(kit)
+  [
+    :placed(standing(0.0, depth), sea_sky.face() + town_sky.face()),
+    :placed(Frame { origin: recede * depth, up: recede }, floor),
+    wave(kit, :far),
+    end_wall(tray.sea_end(kit.sea), 0.0, shore.sea_end_height),
+    wave(kit, :slotted),
+    :placed(sand_top, panel(sand, xy(0.0, sand_height), xy(half_length, sand_height + depth))),
+    :moving(poses.map(rope_frame), rope),
+    :moving(
+      poses.map(pose => pose.moved(recede * (shore.wall_depth - 2.0 * hull.half_beam))),
+      boat(kit),
+    ),
+    :moving(
+      poses.map(pose => shifted(crew.sled_position(pose), sand_height).moved(recede * lane_depth)),
+      crew_on_sled(kit),
+    ),
+    wave(kit, :screen),
+    :placed(
+      sand_top,
+      panel(sand, xy(0.0, sand_height), xy(half_length, sand_height + shore.screen_depth)),
+    ),
+    wave(kit, :near),
+    :placed(standing(half_length, 0.0), panel(sand, xy(0.0, 0.0), xy(half_length, sand_height))),
+    end_wall(beach.land_end(kit.sea), 2.0 * half_length, sand_height),
+    beach_edges(),
+  ]
+}
+
+// The light on the beach's folds.
+fn beach_edges() -> Mark {
+  corner = xy(2.0 * half_length, sand_height)
+  ends = [xy(half_length, sand_height), xy(corner.x, 0.0), corner + recede * depth]
+  :stroke(ends.map(end => geometry.curve(1, t => corner.mix(end, t))), Pen {
+    colour: chalk.white,
+    width: 0.3,
+    opacity: 0.3,
+  })
+}
+
+pub fn to_svg(kit: Kit) -> Text {
+  size = xy(580.0, 165.0)
+  table_top = Mark.fill([rectangle(0.0, 0.0, size.x, size.y)], 0x1f252a)
+  drawing.to_svg(kit.name, size, [table_top, :placed(shifted(35.0, 18.0), scene(kit))])
+}
+
+test "the picture shows the whole haul, and starts with the bow lifted" (sea: Sea) {
+  poses = haul(Kit("Ndar", sea))
+  expect poses[0].across.y > 0.0
+  expect poses.any(pose => pose.origin.x == 38.0) and poses.any(pose => pose.origin.x > 218.0)
+}
