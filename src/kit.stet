@@ -4,6 +4,7 @@ import random
 import unicode
 import ./beach { Rail }
 import ./crew
+import ./drawing { Mark }
 import ./geometry
 import ./hull { Hull }
 import ./ornament { Livery }
@@ -26,6 +27,12 @@ pub fn Kit.new(name: Str, sea: Sea, variation: Int = 0) -> Kit {
 
 pub fn Kit.shell(self) -> Piece {
   Piece { ..@shape.shell(), paint: @livery.hull_paint(@shape, @name) }
+}
+
+// The painted side that faces the viewer, with its origin midway between the tabs.
+pub fn Kit.near_side(self) -> Mark {
+  side = Mark.clipped([geometry.rectangle(-99.0, hull.half_beam, 99.0, 99.0)], @shell().face())
+  :placed(geometry.shifted(0.0, hull.keel_depth - hull.half_beam), [side])
 }
 
 pub fn Kit.deck(self) -> Piece { Piece { ..hull.deck(), paint: @livery.deck_paint() } }

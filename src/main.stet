@@ -2,6 +2,7 @@ import cli
 import io
 import unicode
 import ./kit { Kit }
+import ./lesson
 import ./nameplate
 import ./preview
 import ./sea
@@ -27,7 +28,7 @@ Options is cli.Cli { name as "NAME", sea as "SEA", folder as "FOLDER" }
 fn files(kit: Kit) -> List<(Text, Text)> {
   sheets =
     kit.sheets().map(sheet => ("{sheet.title.lower_ascii().replace(" ", "-")}.svg", sheet.to_svg()))
-  sheets + [("preview.svg", preview.to_svg(kit))]
+  sheets + [("lesson.svg", lesson.to_svg(kit)), ("preview.svg", preview.to_svg(kit))]
 }
 
 fn save(kit: Kit, folder: Path) {

@@ -49,10 +49,8 @@ fn haul(kit: Kit) -> List<Frame> {
   poses[proudest..] + poses[..proudest]
 }
 
-// The sides are drawn flat, one just behind the other.
+// The near side is drawn flat, with the white inside of the far one showing above it.
 fn boat(kit: Kit) -> Drawing {
-  side = panel(kit.shell(), xy(-99.0, hull.half_beam), xy(99.0, 99.0))
-  foot = xy(0.0, hull.keel_depth - hull.half_beam)
   var gunwale = geometry.curve(40, t => {
     along = hull.stem * (2.0 * t - 1.0)
     xy(along, kit.shape.sheer(along) + hull.keel_depth)
@@ -64,7 +62,7 @@ fn boat(kit: Kit) -> Drawing {
         * geometry.ease(point.x.abs(), hull.stem + 2.0, hull.shoulder - 6.0)
   })
 
-  [:fill([gunwale], chalk.white), :placed(Frame { origin: foot }, side)]
+  [:fill([gunwale], chalk.white), kit.near_side()]
 }
 
 fn rope_frame(pose: Frame) -> Frame {
