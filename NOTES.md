@@ -12,3 +12,11 @@
 5. No cut leaves a piece too frail to use.
 6. I can't see the slot from the front.
 7. Every piece is whole on its sheet, at true size, and clear of the others.
+
+## Other rules
+- Where two words about the sea disagree, the later one wins. With no words that it knows, the sea is moderate, steady and smooth.
+- The surf has room for one to three waves, and the big wave takes what it needs first. So a heavy or towering sea is one wave, even if it's called short.
+- Even a calm sea has a wave of about 5 mm, so that there's always a ride.
+- Names are painted in capitals. One with a character outside the built-in alphabet, as an Arabic name has, is set in the viewer's own font.
+- A long name is narrowed, then split in two rows or shrunk. Under 1.5 mm high it's still painted, with a warning.
+- A blank name, or one with control characters, is refused with exit code 2. A failure to save gives 1, and may leave some of the files saved.
