@@ -104,10 +104,14 @@ pub fn to_svg(title: Str, size: Point, marks: [Mark]) -> Text {
   width = number(size.x)
   height = number(size.y)
   var clip_count = 0
+
+  // Without this, a browser shrinks the sheet to fit its own margins.
+  page_setup: Html = "<style>@page \{ size: A4 landscape; margin: 0 }</style>"
   document: Html = """
     <svg xmlns='http://www.w3.org/2000/svg' width='{width}mm' height='{height}mm'
       viewBox='0 0 {width} {height}'>
     <title>{title}</title>
+    {page_setup}
     <g transform='matrix(1 0 0 -1 0 {height})' fill='none' fill-rule='evenodd' clip-rule='evenodd'
       stroke-linecap='round' stroke-linejoin='round'>
     {elements(marks, edit clip_count)}</g>

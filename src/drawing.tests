@@ -3,6 +3,7 @@ import ./geometry { rectangle, xy }
 test "a picture is sized in millimetres" {
   svg = to_svg("t", xy(297.0, 210.0), [:fill([rectangle(0.0, 0.0, 10.0, 2.5)], 0x00ff80)])
   expect svg.contains("width='297mm' height='210mm'") and svg.contains("viewBox='0 0 297 210'")
+  expect svg.contains("size: A4 landscape; margin: 0")
   expect svg.contains("<path fill='#00ff80' d='M0,0 10,0 10,2.5 0,2.5Z'/>")
 }
 

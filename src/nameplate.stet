@@ -47,8 +47,9 @@ pub fn paint(name: Str, colour: Colour, shadow: Colour) -> Drawing {
     corner = xy(-natural * stretch / 2.0, middle - size / 2.0)
     for (offset, tint) in [(xy(0.07, -0.07) * size, shadow), (xy(0.0, 0.0), colour)] {
       letters: Mark = match lettering.spell(row) {
-        some(spelled) => :stroke(spelled.strokes, Pen { colour: tint, width: 0.17 })
-        none => :text(row, natural, tint)
+        // Specks aren't worth brush strokes, which would swell the files by hundreds of megabytes.
+        some(spelled) if size > 0.5 => :stroke(spelled.strokes, Pen { colour: tint, width: 0.17 })
+        else => :text(row, natural, tint)
       }
 
       frame = Frame { origin: corner + offset, across: xy(stretch, 0.0), up: xy(0.0, size) }
