@@ -71,6 +71,9 @@ const spacing_squared = tab_spacing * 1000 * tab_spacing * 1000
 
 // Where the rear tab sits, when the front one is at `front`.
 pub fn Slot.rear_tab(self, front: Progress) -> Place {
+  claim never panics
+  claim terminates
+
   // The keel is neither stretched nor buckled, to within a micrometre.
   claim front - tab_spacing <= result < front - 36_000
   claim @span_squared(result + 1, front) < spacing_squared <= @span_squared(result, front)
