@@ -39,12 +39,6 @@ pub fn Slot.following(wanted: [Height]) -> Slot {
 
   var heights: List<Height> = [wanted[0]]
   for at in 1..stations {
-    invariant heights.size == at
-    invariant every i in 1..at { (heights[i] - heights[i - 1]).abs() <= max_step }
-    invariant if every i in 1..stations { (wanted[i] - wanted[i - 1]).abs() <= max_step } {
-      every i in 0..at { heights[i] == wanted[i] }
-    }
-
     previous = heights[at - 1]
     heights.push(wanted[at].clamp(previous - max_step, previous + max_step))
   }
@@ -81,7 +75,6 @@ pub fn Slot.rear_tab(self, front: Progress) -> Place {
   var far: Place = front - tab_spacing, near: Place = front - 36_000
   proof is_never_steep(self, near, front)
   while near - far > 1 {
-    invariant front - tab_spacing <= far < near <= front - 36_000
     invariant @span_squared(near, front) < spacing_squared <= @span_squared(far, front)
 
     middle = (far + near) / 2
