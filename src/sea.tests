@@ -30,3 +30,21 @@ test "the words set the seed, and case and punctuation don't" {
 }
 
 test "any text can be read" (description: Text) { _ = from_words(description) }
+
+// The sheets depend on the words only through their Sea, so a spoiled one can be printed again by a
+// later version for as long as these hold.
+test "the seed comes from the same plain words in every version" {
+  for (description, words) in [
+    ("Petites vagues À marée haute", "petites vagues a maree haute"),
+    ("Swell: 1,5m at 14 s; tide .5 m!", "swell 1.5 m at 14 s tide 5 m"),
+    ("Mer d’huile, après (les) gros rouleaux", "mer d huile apres les gros rouleaux"),
+  ] {
+    expect from_words(description).seed == fnv.hash_64(words)
+  }
+}
+
+test "a negation of the length, the chop or the sky reaches past in, after or au, but not a colon" {
+  expect reading("never in fog, not after rollers, pas au vent")
+    == "a moderate swell, steady, smooth, in sunshine"
+  expect reading("no fish: rain") == "a moderate swell, steady, smooth, in rain"
+}
