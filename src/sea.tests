@@ -48,3 +48,22 @@ test "a negation of the length, the chop or the sky reaches past in, after or au
     == "a moderate swell, steady, smooth, in sunshine"
   expect reading("no fish: rain") == "a moderate swell, steady, smooth, in rain"
 }
+
+fn height(description: Str) -> Text { height_phrases[from_words(description).height] }
+
+test "words about the wind, the tide or the light don't overrule the sea" {
+  expect reading("mer calme, vent fort") == "a calm swell, steady, choppy, in sunshine"
+  expect reading("huge waves at first light") == "a towering swell, steady, smooth, in sunshine"
+  expect reading("calm, strong northerly wind") == "a calm swell, steady, choppy, in sunshine"
+  expect reading("swell 0.8 m at 14 s, tide 1.6 m")
+    == "a gentle swell, long and slow, smooth, in sunshine"
+  expect reading("3 m at first light") == "a heavy swell, steady, smooth, in sunshine"
+  expect reading("calm sea at dawn, huge waves at night, light chop")
+    == "a towering swell, steady, choppy, by moonlight"
+  expect height("calm after the storm") == "towering"
+  expect height("calm sea after the storm") == "calm"
+}
+
+test "a strong wind or a high tide gives no height, in either language" {
+  expect height(each("strong wind", "high tide", "vent fort", "marée haute")) == "moderate"
+}
