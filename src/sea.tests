@@ -67,3 +67,98 @@ test "words about the wind, the tide or the light don't overrule the sea" {
 test "a strong wind or a high tide gives no height, in either language" {
   expect height(each("strong wind", "high tide", "vent fort", "marée haute")) == "moderate"
 }
+
+// The tests below write descriptions of every kind. Their lists are the owner's, and not the
+// code's.
+const sea_nouns = "sea swell wave surf roller water mer houle vague rouleau seas waves rouleaux"
+const weather_nouns = "wind breeze gust tide current cloud rain chop vent brise marée courant nuage pluie clapot gusts marées"
+const other_nouns = "morning outlook a là"
+const stops = ", ; . ! ? and but with et mais avec"
+const prepositions = "at in under after before à au par sous après avant"
+
+const adjectives: List<Text> = ["calm", "douce", "moderate", "forte", "huge"]
+const figures: List<Text> = ["0.2 m", "0,8 m", "5 ft", "3m", "4.5 metres"]
+
+fn pick(choices: Str, choice: u8) -> Text {
+  words = choices.words().list()
+  "{words[Int(choice) % words.size]}"
+}
+
+type About = sea | weather | other
+type Gives = nothing | adjective(Level) | figure(Level)
+data Clause { about: About, noun: u8, gives: Gives, opening: u8, opens_with_stop: Bool }
+
+fn Clause.written(self) -> Text {
+  opening = pick(if @opens_with_stop { stops } else { prepositions }, @opening)
+  noun = match @about {
+    :sea => pick(sea_nouns, @noun)
+    :weather => pick(weather_nouns, @noun)
+    :other => pick(other_nouns, @noun)
+  }
+
+  match @gives {
+    :nothing => " {opening} grey {noun}"
+    :adjective(level) => " {opening} {adjectives[level]} northerly {noun}"
+    :figure(level) => " {opening} {noun}: {figures[level]}"
+  }
+}
+
+table expected_rank(about: About, gives: Gives) -> Int {
+  :sea     | _          => 3
+  :weather | _          => 1
+  :other   | :figure(_) => 3
+  :other   | _          => 2
+}
+
+// What the last clause is about, where "tide at 1.6 m" is all about the tide.
+fn topic_of(clauses: [Clause]) -> About {
+  last = clauses.last_where(clause => clause.about is not :other or clause.opens_with_stop)
+  last?.about else :other
+}
+
+test "the last of the highest-ranking phrases sets the height" (clauses: List<Clause>) {
+  var expected = 2, best = 0, sea_has_height = false
+  for at, clause in clauses {
+    :adjective(level) | :figure(level) = clause.gives else continue
+    topic = topic_of(clauses[..=at])
+    if topic is :sea { sea_has_height = true }
+    if topic is :weather and sea_has_height { continue }
+    if expected_rank(clause.about, clause.gives) >= best {
+      best = expected_rank(clause.about, clause.gives)
+      expected = level
+    }
+  }
+
+  expect from_words(clauses.map(clause => clause.written()).join("")).height == expected
+}
+
+// A remark that neither names the sea nor gives a figure for it.
+type Remark = aside(Level) | weather(u8, Level) | weather_figure(u8, Level, link: u8)
+
+fn Remark.written(self) -> Text {
+  match self {
+    :aside(level) => "{adjectives[level]} morning"
+    :weather(noun, level) => "{pick(weather_nouns, noun)} {adjectives[level]}"
+    :weather_figure(noun, level, link) =>
+      "{pick(weather_nouns, noun)} {pick("of : at à under", link)} {figures[level]}"
+  }
+}
+
+test "a sea that I've named keeps the height that I gave it" (
+  earlier: List<Clause>,
+  noun: u8,
+  level: Level,
+  is_figure: Bool,
+  later: List<(u8, Remark)>,
+) {
+  endings = "{stops} {prepositions}"
+  var description = earlier.map(clause => clause.written()).join("")
+  description.add(each("", " no boats", " very cold"))
+  description.add(" {pick(endings, noun / 8)} {pick(sea_nouns, noun)} ")
+  description.add(if is_figure { figures[level] } else { adjectives[level] })
+  for (ending, remark) in later {
+    description.add(" {pick(endings, ending)} {remark.written()}")
+  }
+
+  expect from_words(description).height == level
+}
