@@ -1,7 +1,7 @@
 # Notes
 
 ## Open questions
-None.
+- **Whose figure is it in "calm sea, tide at 1.6 m"?** "At" ends a phrase, so by rank alone the 1.6 m would overrule the sea, which rule 8 forbids. Here a phrase that names nothing, and follows a preposition, is still about the wind, tide or weather before it, and is ignored once the sea has been named and given a height. Until then the ranks decide, so "calm, tide at 1.6 m" is moderate. Should that be calm too?
 
 ## Rules that must always hold
 1. My boat travels the whole slot without jamming.
@@ -11,10 +11,19 @@ None.
 5. No cut leaves a piece too frail to use. The narrowest neck is 4 mm (settled by the owner), on card of about 200 g/m² (0.3 mm thick at most).
 6. I can't see the slot from the front.
 7. Every piece is whole on its sheet, at true size, and clear of the others.
+8. Once I've named the sea and given its height, no other phrase changes that height, unless it names the sea too or gives a figure. A figure for the wind or the tide never does.
+9. A description that's read as it was before gives the same five sheets as before.
 
 ## Other rules
 - Shores join along their long sides (settled by the owner), so that sea meets sea, sand meets sand, and the boats come in abreast. Only the farthest shore keeps its sky.
-- Where two words about the sea disagree, the later one wins. With no words that it knows, the sea is moderate, steady and smooth.
+- A phrase ends at a comma, semicolon, full stop, ! or ? (not inside a number), and at and, but, with, at, in, under, after, before, et, mais, avec, à, au, par, sous, après or avant. A colon and the English "a" end nothing.
+- Of the phrases that give a height, the highest in rank sets it. Plurals of these names count.
+  - First is one that names the sea: sea, swell, wave, surf, roller, water, ocean, groundswell, mer, houle, vague or rouleau.
+  - Last is one that doesn't, and names wind, breeze, gust, tide, current, cloud, rain, chop, harmattan, vent, brise, marée, courant, nuage, pluie, clapot or alizé.
+  - Any other ranks between those, or with the first if it gives a height as a figure.
+- "Strong wind", "high tide", "vent fort" and "marée haute" give no height at all.
+- A "no" or a "very" in an earlier phrase doesn't change the height in one that names the sea, so "no boats in heavy surf" is heavy.
+- Among phrases of equal rank, within a phrase, and for the length, the chop and the sky, the later word wins. With no words that it knows, the sea is moderate, steady and smooth.
 - The surf has room for one to three waves, and the big wave takes what it needs first. So a heavy or towering sea is one wave, even if it's called short.
 - Even a calm sea has a wave of about 5 mm, so that there's always a ride.
 - Names are painted in capitals. One with a character outside the built-in alphabet, as an Arabic name has, is set in the viewer's own font.

@@ -28,15 +28,20 @@ Write freely, in English or French. The program prints what it understood.
 
 "Very", "no" and "not" work too. Every word, known or not, also nudges the shape of the swell.
 
+Where several phrases give a height, the one that names the sea or gives a figure wins, one about the wind, the tide or the weather comes last even with a figure, and among equals the later wins. A phrase ends at a comma, a semicolon, the end of a sentence or a small word such as "and", "at" or "après", and no more is understood than that: "calm after the storm" is read as towering, and "calm sea after the storm" as calm.
+
 ## What's proved, and what isn't
 **Proved** of every slot, with the middles of the tabs on its centre line:
 - No stretch is steeper than 23°, and a swell that's within that limit is followed exactly.
 - Anywhere along the haul, at any pitch that the slot allows, each tab has 0.5 mm above and below its middle plane for the card's thickness, and 1 mm at the slot's ends.
 - Wherever the front tab is, there's a place for the rear one 40 mm away, and the stern never has to back up for the bow to go on.
 
+**Proved** of the choice among phrases: once one has named the sea and given its height, only a later one that names the sea, or gives a figure that isn't for the wind, the tide or the weather, can change it. Finding the phrases, and what each is about, is only tested.
+
 **Checked on every run:** no piece has a neck of card under 4 mm wide, or a spike.
 
 **Only tested:**
+- The rest of how a description is read, including the ranking of its phrases.
 - The printed cut and keel agree with the proved slot.
 - The rope doesn't wedge the tabs, in a balance of forces with a friction of 0.5. The boat clears the floor and both ends, and the crew stay on the sand.
 - The bow lifts, hangs, dips, glides and settles, and different seas give different slots.

@@ -1,6 +1,7 @@
 // Reads a description of the day's sea, in plain English or French.
 import fnv
 import unicode
+import ./ranking { Report, Subject }
 
 pub type Level = Int where 0 <= it <= 4
 
@@ -36,6 +37,7 @@ pub fn Sea.summary(self) -> Text {
 
 type Meaning =
   | height(Level)
+  | figure(Level)
   | rhythm(Rhythm)
   | choppy(Bool)
   | weather(Weather)
@@ -73,14 +75,36 @@ const vocabulary: List<(Meaning, Text)> = [
 
 // In "strong wind" or "low tide", the first word isn't about the waves.
 const other_subjects =
-  "wind winds breeze gusts air rain fog mist haze sun tide vent brise pluie brume"
+  "wind breeze gusts air rain fog mist haze sun tide vent brise pluie brume maree"
+
+// Nor is the second in "vent fort". It has to agree with the noun, as "forte" doesn't in "sans vent
+// forte houle".
+const trailing_adjectives: List<(Text, Text)> = [
+  ("vent", "fort leger calme"),
+  ("brise pluie brume maree", "forte haute legere douce calme moyenne moderee"),
+]
+
+const french_sea_names = "mer houle vague rouleau"
+const sea_names = "sea swell wave surf roller water ocean groundswell {french_sea_names}"
+const weather_names = """
+  wind breeze gust tide current cloud rain chop harmattan
+  vent brise maree courant nuage pluie clapot alize
+  """
+
+// Each of these starts a new phrase. After a preposition, the topic may still be the same.
+const stop_words = ", and but with et mais avec"
+const preposition_words = "at in under after before à au par sous apres avant"
+
+fn is_one_of(word: Str, singulars: Str) -> Bool {
+  singulars.words().any(singular => word.strip_prefix(singular) is some("" | "s" | "x"))
+}
 
 fn meanings(word: Str) -> List<Meaning> {
   vocabulary.filter(entry => entry.1.words().has(word)).map(entry => entry.0)
 }
 
-// Splits text into lower-case words without accents, numbers, and a "," for each break in a
-// sentence. "1,5m" becomes "1.5" and "m".
+// Splits text into lower-case words, numbers, colons, and a "," for each other break in a sentence.
+// "1,5m" becomes "1.5" and "m". Accents are dropped, except from "à", which isn't the English "a".
 fn tokens(description: Str) -> List<Text> {
   chars = unicode.nfd(unicode.lower(description)).char_list()
   var spaced = ""
@@ -89,8 +113,12 @@ fn tokens(description: Str) -> List<Text> {
     precedes_digit = chars.get(at + 1) is some(next) and next.is_digit()
     if c is '.' | ',' and follows_digit and precedes_digit {
       spaced.add(".")
-    } else if c is '.' | ',' | ';' | ':' | '!' | '?' {
+    } else if c is '.' | ',' | ';' | '!' | '?' {
       spaced.add(" , ")
+    } else if c is ':' {
+      spaced.add(" : ")
+    } else if c is '\u{300}' {
+      spaced.push_char(c)
     } else if c is '-' | '\'' | '’' | '"' | '(' | ')' | '\u{a0}' {
       spaced.add(" ")
     } else if c is not '\u{300}'..='\u{36f}' {
@@ -99,15 +127,24 @@ fn tokens(description: Str) -> List<Text> {
     }
   }
 
-  spaced.words().map(word => "{word}")
+  spaced.words()
+    .map(word => if word == "a\u{300}" { "à" } else { word.replace("\u{300}", "") })
+    .filter(word => not word.is_empty())
+}
+
+fn is_punctuation(token: Str) -> Bool { token is "," | ":" }
+
+// A change here would change the sheets of descriptions that people have already printed.
+fn seed_of(words: [Text]) -> u64 {
+  fnv.hash_64(words.filter(word => not is_punctuation(word)).join(" ").replace("à", "a"))
 }
 
 // Reads a forecast's figure, such as 2 m or 14 s.
 fn measurement(number: Str, unit: Str) -> Meaning? {
   amount = try number.to_float()
   match unit {
-    "m" | "metre" | "metres" | "meter" | "meters" => :height(level_of(amount))
-    "ft" | "foot" | "feet" => :height(level_of(amount * 0.3048))
+    "m" | "metre" | "metres" | "meter" | "meters" => :figure(level_of(amount))
+    "ft" | "foot" | "feet" => :figure(level_of(amount * 0.3048))
     "s" | "sec" | "second" | "seconds" | "secondes" =>
       :rhythm(if amount < 8.0 { :short } else if amount < 12.0 { :steady } else { :long })
     else => none
@@ -125,36 +162,105 @@ table qualified(height: Level, is_negated: Bool, is_stressed: Bool) -> Level {
   _     | _     | _    => height
 }
 
-// Where two words disagree, the later one wins.
-pub fn from_words(description: Str) -> Sea {
-  words = tokens(description)
-  var sea = Sea { seed: fnv.hash_64(words.filter(word => word != ",").join(" ")) }
-  var is_negated = false, is_stressed = false
-  for at, word in words {
-    next = words.get(at + 1) else ""
-    var found = if word == "," { [Meaning.conjunction] } else { meanings(word) }
-    if measurement(word, next) is some(meaning) { found.push(meaning) }
+data Word { text: Text, meanings: List<Meaning> }
 
-    is_about_waves = not other_subjects.words().has(next)
-    for meaning in found {
-      match meaning {
-        :height(level) => if is_about_waves {
-          sea.height = qualified(level, is_negated, is_stressed)
-        }
-        :rhythm(rhythm) => if not is_negated { sea.rhythm = rhythm }
-        :choppy(is_choppy) => sea.is_choppy = is_choppy != is_negated
-        :weather(weather) => if not is_negated { sea.weather = weather }
-        :negation => is_negated = true
-        :emphasis => is_stressed = true
-        :conjunction => {}
+// Each phrase begins with the word that ended the one before it.
+fn phrases(words: [Text]) -> List<List<Word>> {
+  var ended = List<List<Word>>(), phrase = List<Word>()
+  for at, text in words {
+    var found = if is_punctuation(text) { [Meaning.conjunction] } else { meanings(text) }
+    if measurement(text, words.get(at + 1) else "") is some(meaning) { found.push(meaning) }
+
+    if at > 0 and (stop_words.words().has(text) or preposition_words.words().has(text)) {
+      ended.push(replace(edit phrase, []))
+    }
+
+    phrase.push(Word { text, meanings: found })
+  }
+
+  if not phrase.is_empty() { ended.push(phrase) }
+  ended
+}
+
+fn subject_of(phrase: [Word]) -> Subject {
+  if phrase.any(word => is_one_of(word.text, sea_names)) { return :sea }
+  if phrase.any(word => is_one_of(word.text, weather_names)) { return :weather }
+  :other
+}
+
+// "Not" and "very" reach as far as the next word that means something.
+data Qualifiers { is_negated: Bool = false, is_stressed: Bool = false }
+
+fn Qualifiers.move_past(edit self, word: Word) {
+  if word.meanings.has(:negation) { @is_negated = true }
+  if word.meanings.has(:emphasis) { @is_stressed = true }
+  if word.meanings.any(meaning => meaning is not :negation | :emphasis) { self = Qualifiers {} }
+}
+
+fn Word.is_qualifier(self) -> Bool { @meanings.has(:negation) or @meanings.has(:emphasis) }
+
+fn is_about_waves(phrase: [Word], at: Int, is_first_height: Bool) -> Bool {
+  previous = phrase[..at].last_where(word => not word.is_qualifier())?.text else ""
+  next = phrase.get(at + 1)?.text else ""
+
+  // In "mer calme vent fort", the sea takes its adjective before the wind can.
+  if is_first_height and is_one_of(previous, french_sea_names) { return true }
+
+  trails_weather = trailing_adjectives.any(((nouns, fitting)) => {
+    is_one_of(previous, nouns) and is_one_of(phrase[at].text, fitting)
+  })
+
+  not trails_weather and not is_one_of(next, other_subjects)
+}
+
+// Within a phrase, the later height wins.
+fn height_in(phrase: [Word], carried: Qualifiers) -> Level? {
+  var given: Level? = none, qualifiers = carried
+  for at, word in phrase {
+    for meaning in word.meanings {
+      if meaning is :height(level) | :figure(level) and is_about_waves(phrase, at, given is none) {
+        given = qualified(level, qualifiers.is_negated, qualifiers.is_stressed)
       }
     }
 
-    if found.any(meaning => meaning is not :negation | :emphasis) {
-      is_negated = false
-      is_stressed = false
+    qualifiers.move_past(word)
+  }
+
+  given
+}
+
+// Where two words about the length, the chop or the sky disagree, the later one wins.
+fn Sea.note(edit self, meaning: Meaning, is_negated: Bool) {
+  match meaning {
+    :rhythm(rhythm) => if not is_negated { @rhythm = rhythm }
+    :choppy(is_choppy) => @is_choppy = is_choppy != is_negated
+    :weather(weather) => if not is_negated { @weather = weather }
+    :height(_) | :figure(_) | :negation | :emphasis | :conjunction => {}
+  }
+}
+
+pub fn from_words(description: Str) -> Sea {
+  words = tokens(description)
+  var sea = Sea { seed: seed_of(words) }
+  var reports = List<Report>(), topic = Subject.other, qualifiers = Qualifiers {}
+  for phrase in phrases(words) {
+    names = subject_of(phrase)
+    if names is not :other or not preposition_words.words().has(phrase[0].text) { topic = names }
+
+    // The "not" of "not in the least rough" carries over. The "no" of "no boats in heavy surf"
+    // can't.
+    carried = if names is :sea { Qualifiers {} } else { qualifiers }
+    if height_in(phrase, carried) is some(height) {
+      has_figure = phrase.any(word => word.meanings.any(meaning => meaning is :figure(_)))
+      reports.push(Report { height, has_figure, names, topic })
+    }
+
+    for word in phrase {
+      for meaning in word.meanings { sea.note(meaning, qualifiers.is_negated) }
+      qualifiers.move_past(word)
     }
   }
 
+  if ranking.height(reports) is some(height) { sea.height = height }
   sea
 }

@@ -66,6 +66,12 @@ test "words about the wind, the tide or the light don't overrule the sea" {
 
 test "a strong wind or a high tide gives no height, in either language" {
   expect height(each("strong wind", "high tide", "vent fort", "marée haute")) == "moderate"
+  expect height(each("vent très fort", "haute marée", "pluie forte", "high tides")) == "moderate"
+}
+
+test "a French adjective goes with its own noun, even with no comma" {
+  expect height(each("mer calme vent fort", "mer calme marée haute vagues courtes")) == "calm"
+  expect height(each("sans vent forte houle", "grosse houle petite brise")) == "heavy"
 }
 
 // The tests below write descriptions of every kind. Their lists are the owner's, and not the
@@ -161,4 +167,25 @@ test "a sea that I've named keeps the height that I gave it" (
   }
 
   expect from_words(description).height == level
+}
+
+test "a figure after at or à doesn't overrule a named sea, if it's for the wind or the tide" {
+  expect height("calm sea, tide at 1.6 m") == "calm"
+  expect height("mer calme, vent à 10 mètres par seconde") == "calm"
+  expect height("swell at 0.8 m, tide coming in at 1.6 m") == "gentle"
+  expect height("calm sea at dawn, building at 3 m") == "heavy"
+  expect height("calm sea, light wind, 3 m") == "heavy"
+}
+
+test "à ends a phrase, and a, a colon and a decimal point don't" {
+  expect height("grosse houle À la douce aube") == "heavy"
+  expect height("huge waves a little low") == "gentle"
+  expect height("calm sea, tide: 1.6 m") == "calm"
+  expect height("calm sea, tide 1,6 m") == "calm"
+}
+
+test "another phrase's negation doesn't reach a named sea" {
+  expect height("no boats in heavy surf") == "heavy"
+  expect height("not in the least rough") == "gentle"
+  expect height("mer pas tout à fait calme") == "moderate"
 }

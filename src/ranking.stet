@@ -1,0 +1,65 @@
+// Decides which phrase of a description sets the waves' height, when several give one.
+import ./sea { Level }
+
+// The weather takes in the tide and the current.
+pub type Subject = sea | weather | other
+
+// What one phrase says of the height.
+pub data Report {
+  height: Level,
+  has_figure: Bool,
+  names: Subject,
+  // What the phrase is about. In "tide at 1.6 m", the second names nothing, but is about the tide.
+  topic: Subject,
+}
+
+table rank(names: Subject, has_figure: Bool) -> Int {
+  :sea     | _     => 3
+  :other   | true  => 3
+  :other   | false => 2
+  :weather | _     => 1
+}
+
+spec fn is_for_the_sea(report: Report) -> Bool {
+  report.names is :sea
+    or (report.has_figure and report.names is :other and report.topic is not :weather)
+}
+
+// The height in the last phrase that names the sea, unless a figure for the sea comes after it.
+spec fn named_height(reports: [Report]) -> Level? {
+  if reports.is_empty() { return none }
+  last = reports[reports.size - 1]
+  if last.names is :sea and last.topic is :sea { return last.height }
+  if is_for_the_sea(last) { none } else { named_height(reports[..reports.size - 1]) }
+}
+
+// Among equals, the later wins.
+pub fn height(reports: [Report]) -> Level? {
+  claim (result is none) == reports.is_empty()
+
+  // Once I've named the sea and given its height, only the sea or a figure for it can change that.
+  claim if named_height(reports) is some(given) { result == given }
+
+  var found: Level? = none, best = 0, sea_has_height = false
+  for done, report in reports {
+    invariant (found is none) == (done == 0)
+    invariant if done == 0 { best == 0 and not sea_has_height }
+    invariant if named_height(reports[..done]) is some(given) {
+      found == given and best == 3 and sea_has_height
+    }
+
+    invariant best <= 3
+
+    if report.topic is :sea { sea_has_height = true }
+
+    // By its rank alone, the figure in "calm sea, tide at 1.6 m" would overrule the sea.
+    if report.topic is :weather and sea_has_height { continue }
+
+    if rank(report.names, report.has_figure) >= best {
+      best = rank(report.names, report.has_figure)
+      found = report.height
+    }
+  }
+
+  found
+}
