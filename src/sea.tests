@@ -189,3 +189,9 @@ test "another phrase's negation doesn't reach a named sea" {
   expect height("not in the least rough") == "gentle"
   expect height("mer pas tout à fait calme") == "moderate"
 }
+
+test "a figure may begin with its decimal point" {
+  expect height("calm sea, tide .5 m") == "calm"
+  expect height("swell .5 m") == "gentle"
+  expect height("calm.5 m") == "towering"
+}
