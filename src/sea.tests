@@ -83,7 +83,7 @@ const stops = ", ; . ! ? and but with et mais avec"
 const prepositions = "at in under after before à au par sous après avant"
 
 const adjectives: List<Text> = ["calm", "douce", "moderate", "forte", "huge"]
-const figures: List<Text> = ["0.2 m", "0,8 m", "5 ft", "3m", "4.5 metres"]
+const figures: List<Text> = [".2 m", "0,8 m", "5 ft", "3m", "4.5 metres"]
 
 fn pick(choices: Str, choice: u8) -> Text {
   words = choices.words().list()
