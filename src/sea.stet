@@ -111,7 +111,8 @@ fn tokens(description: Str) -> List<Text> {
   for at, c in chars {
     follows_digit = at > 0 and chars[at - 1].is_digit()
     precedes_digit = chars.get(at + 1) is some(next) and next.is_digit()
-    if c is '.' | ',' and follows_digit and precedes_digit {
+    begins_word = at == 0 or chars[at - 1].is_space() or chars[at - 1] is ':' | '('
+    if precedes_digit and ((c is '.' | ',' and follows_digit) or (c == '.' and begins_word)) {
       spaced.add(".")
     } else if c is '.' | ',' | ';' | '!' | '?' {
       spaced.add(" , ")
@@ -136,7 +137,8 @@ fn is_punctuation(token: Str) -> Bool { token is "," | ":" }
 
 // A change here would change the sheets of descriptions that people have already printed.
 fn seed_of(words: [Text]) -> u64 {
-  fnv.hash_64(words.filter(word => not is_punctuation(word)).join(" ").replace("à", "a"))
+  plain = words.filter(word => not is_punctuation(word)).map(word => word.trim_prefix("."))
+  fnv.hash_64(plain.join(" ").replace("à", "a"))
 }
 
 // Reads a forecast's figure, such as 2 m or 14 s.
