@@ -195,3 +195,12 @@ test "a figure may begin with its decimal point" {
   expect height("swell .5 m") == "gentle"
   expect height("calm.5 m") == "towering"
 }
+
+test "French plurals are understood" {
+  expect reading("vagues énormes et longues")
+    == "a towering swell, long and slow, smooth, in sunshine"
+  expect reading("petites vagues à marée haute") == "a gentle swell, steady, smooth, in sunshine"
+  expect reading("grosses vagues") == "a heavy swell, steady, smooth, in sunshine"
+  expect reading("gros rouleaux") == "a heavy swell, long and slow, smooth, in sunshine"
+  expect reading("petit clapot") == "a gentle swell, steady, choppy, in sunshine"
+}
