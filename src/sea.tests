@@ -204,3 +204,32 @@ test "French plurals are understood" {
   expect reading("gros rouleaux") == "a heavy swell, long and slow, smooth, in sunshine"
   expect reading("petit clapot") == "a gentle swell, steady, choppy, in sunshine"
 }
+
+test "every French word for height or length counts the same in each of its forms" {
+  french = """
+    calme plate huile douce petite légère léger belle moyenne modérée grosse forte fort haute agitée
+    énorme massive déchaînée tempête courte rapide régulière long longue lente
+    """
+  var forms: List<(Text, Text)> = [
+    ("grosse", "gros"),
+    ("petite", "petit"),
+    ("petite", "petits"),
+    ("rollers", "rouleaux"),
+  ]
+  for word in french.words() { forms.push((word, "{word}s")) }
+
+  // One of these two days differs from whatever the word says.
+  day = each("calm and short", "huge and long")
+  qualifier = each("", "très", "pas de")
+  for (known, form) in forms {
+    expect reading("{day}, {qualifier} {form}") == reading("{day}, {qualifier} {known}")
+  }
+}
+
+test "a wind or a tide gives no height in the plural either" {
+  expect height(each("vents forts", "marées hautes", "gros vents", "petites brises")) == "moderate"
+}
+
+test "an English word means nothing more with an s" {
+  expect reading("harbour lights, mud flats, highs and lows, storms") == reading("")
+}
