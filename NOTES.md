@@ -22,6 +22,7 @@
   - Last is one that doesn't, and names wind, breeze, gust, tide, current, cloud, rain, chop, harmattan, vent, brise, marée, courant, nuage, pluie, clapot or alizé.
   - Any other ranks between those, or with the first if it gives a height as a figure.
 - "Strong wind", "high tide", "vent fort" and "marée haute" give no height at all.
+- French words for the waves' height or length count in the plural too. "Gros" and "petit" count as "grosse" and "petite" do, and "rouleaux" as "rollers".
 - A "no" or a "very" in an earlier phrase doesn't change the height in one that names the sea, so "no boats in heavy surf" is heavy.
 - Among phrases of equal rank, within a phrase, and for the length, the chop and the sky, the later word wins. With no words that it knows, the sea is moderate, steady and smooth.
 - The surf has room for one to three waves, and the big wave takes what it needs first. So a heavy or towering sea is one wave, even if it's called short.

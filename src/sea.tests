@@ -231,5 +231,5 @@ test "a wind or a tide gives no height in the plural either" {
 }
 
 test "an English word means nothing more with an s" {
-  expect reading("harbour lights, mud flats, highs and lows, storms") == reading("")
+  expect reading("harbour lights, mud flats, highs and lows, storms, gross") == reading("")
 }
