@@ -139,3 +139,9 @@ test "the picture shows the whole haul, and starts with the bow lifted" (sea: Se
   expect poses[0].across.y > 0.0
   expect poses.any(pose => pose.origin.x == 38.0) and poses.any(pose => pose.origin.x > 218.0)
 }
+
+test "the picture takes its width from the window" {
+  svg = to_svg(Kit("Ndèye Aïda", sea.from_words("1 m at 6 s, choppy"), 2))
+  root = svg.cut('>').0
+  expect root.contains("width='100%'") and root.contains("viewBox='0 0 580 165'")
+}
