@@ -31,3 +31,17 @@ test "a name that's too long to read gets a warning" with scenarios {
     expect run.exit_code == 0 and run.stderr.contains("too small to read")
   })
 }
+
+test "every file is either an A4 page at true size, or scales to the window" (day: sea.Sea) {
+  for (name, svg) in files(Kit("Ndar", day)) {
+    root = svg.cut('>').0
+    if name == "preview.svg" {
+      // With a viewBox and nothing else to fix its shape, a browser shows it all, in proportion.
+      expect root.contains("width='100%'") and root.contains("viewBox='0 0 ")
+      expect not root.contains("height=") and not root.contains("preserveAspectRatio")
+    } else {
+      expect root.contains("width='297mm' height='210mm'")
+        and root.contains("viewBox='0 0 297 210'")
+    }
+  }
+}

@@ -128,10 +128,12 @@ fn beach_edges() -> Mark {
   })
 }
 
+const size = xy(580.0, 165.0)
+const on_table = shifted(35.0, 18.0)
+
 pub fn to_svg(kit: Kit) -> Text {
-  size = xy(580.0, 165.0)
   table_top = Mark.fill([rectangle(0.0, 0.0, size.x, size.y)], 0x1f252a)
-  drawing.to_svg(kit.name, size, [table_top, :placed(shifted(35.0, 18.0), scene(kit))])
+  drawing.to_svg(kit.name, size, [table_top, :placed(on_table, scene(kit))])
 }
 
 test "the picture shows the whole haul, and starts with the bow lifted" (sea: Sea) {
@@ -144,4 +146,14 @@ test "the picture takes its width from the window" {
   svg = to_svg(Kit("Ndèye Aïda", sea.from_words("1 m at 6 s, choppy"), 2))
   root = svg.cut('>').0
   expect root.contains("width='100%'") and root.contains("viewBox='0 0 580 165'")
+}
+
+test "the shore and the crew stay inside the picture for the whole haul" (sea: Sea) {
+  var points = rectangle(0.0, 0.0, 2.0 * half_length, sand_height)
+  points += points.map(point => point + recede * depth)
+  for pose in haul(Kit("Ndar", sea)) {
+    points.push(xy(crew.sled_position(pose) + crew.sled_length, sand_height) + recede * depth)
+  }
+
+  expect on_table.place_all(points).all(point => 0.0 < point.x < size.x and 0.0 < point.y < size.y)
 }
