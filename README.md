@@ -12,7 +12,7 @@ Each run saves these in the folder that you name, replacing any that are there:
 |-|-|
 | `1-boat.svg` to `5-sky.svg` | The pieces. Print them at 100% on card of about 200 g/m², and check the 50 mm ruler. |
 | `lesson.svg` | The assembly lesson, in nine chalked steps. You'll need scissors, a knife and glue. |
-| `preview.svg` | The finished shore. In a browser, the crew haul the boat home. |
+| `preview.svg` | The finished shore, scaled to fit the window. In a browser, the crew haul the boat home. |
 
 The same words always give the same sheets. `--variation N` invents another hull and painting for the same sea.
 
@@ -48,5 +48,6 @@ Where several phrases give a height, the one that names the sea or gives a figur
 - All 38 glued edges meet their partners when the pieces are folded up in three dimensions.
 - The painting agrees across the hull's folds and at its ends, and the tide lines run on from shore to shore.
 - The slot is hidden from the front, from up to 30° above. The pieces fit their sheets.
+- The preview holds the whole shore and the crew, and takes its size from the window.
 
 Nobody has yet built one from real card.

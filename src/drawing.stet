@@ -99,23 +99,38 @@ fn animate(kind: Literal, values: [Text]) -> Html {
     """)
 }
 
-// A whole file, in which one unit prints as one millimetre and the origin is at the bottom left.
-pub fn to_svg(title: Str, size: Point, marks: [Mark]) -> Text {
+pub type Scale =
+  | true_size   // One unit prints as one millimetre.
+  | fit_window  // It's as large as the window allows, in its true proportions.
+
+// A whole file, with the origin at the bottom left.
+pub fn to_svg(title: Str, size: Point, marks: [Mark], scale: Scale = :true_size) -> Text {
   width = number(size.x)
   height = number(size.y)
   var clip_count = 0
 
   // Without this, a browser shrinks the sheet to fit its own margins.
   page_setup: Html = "<style>@page \{ size: A4 landscape; margin: 0 }</style>"
-  document: Html = """
-    <svg xmlns='http://www.w3.org/2000/svg' width='{width}mm' height='{height}mm'
-      viewBox='0 0 {width} {height}'>
+  content: Html = """
     <title>{title}</title>
     {page_setup}
     <g transform='matrix(1 0 0 -1 0 {height})' fill='none' fill-rule='evenodd' clip-rule='evenodd'
       stroke-linecap='round' stroke-linejoin='round'>
     {elements(marks, edit clip_count)}</g>
-    </svg>\n
     """
+  document: Html = match scale {
+    :true_size => """
+      <svg xmlns='http://www.w3.org/2000/svg' width='{width}mm' height='{height}mm'
+        viewBox='0 0 {width} {height}'>
+      {content}
+      </svg>\n
+      """
+    :fit_window => """
+      <svg xmlns='http://www.w3.org/2000/svg' width='100%' viewBox='0 0 {width} {height}'>
+      {content}
+      </svg>\n
+      """
+  }
+
   document.xml()
 }

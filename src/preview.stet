@@ -133,7 +133,7 @@ const on_table = shifted(35.0, 18.0)
 
 pub fn to_svg(kit: Kit) -> Text {
   table_top = Mark.fill([rectangle(0.0, 0.0, size.x, size.y)], 0x1f252a)
-  drawing.to_svg(kit.name, size, [table_top, :placed(on_table, scene(kit))])
+  drawing.to_svg(kit.name, size, [table_top, :placed(on_table, scene(kit))], :fit_window)
 }
 
 test "the picture shows the whole haul, and starts with the bow lifted" (sea: Sea) {
