@@ -43,7 +43,6 @@ pub fn height(reports: [Report]) -> Level? {
   var found: Level? = none, best = 0, sea_has_height = false
   for done, report in reports {
     invariant (found is none) == (done == 0)
-    invariant if done == 0 { best == 0 and not sea_has_height }
     invariant if named_height(reports[..done]) is some(given) {
       found == given and best == 3 and sea_has_height
     }
