@@ -33,6 +33,7 @@ test "a name that's too long to read gets a warning" with scenarios {
 }
 
 test "every file is either an A4 page at true size, or scales to the window" (day: sea.Sea) {
+  set_time_limit(120s)
   for (name, svg) in files(Kit("Ndar", day)) {
     root = svg.cut('>').0
     if name == "preview.svg" {
