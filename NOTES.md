@@ -1,6 +1,10 @@
 # Notes
 
 ## Open questions
+- **May the bigger seas be cut anew, so that they feel different?** Rule 2 falls short today, and mending it would break rule 9, so the sheets are kept as they are. Rule 2 is measured as the most that two slots differ in height, taking 1 mm as plain to the hand. Is that the right figure?
+  - The big wave takes the room that it needs, so a towering sea's length changes nothing: "4 m at 6 s" and "4 m at 14 s" are 0.3 mm apart. Nor does short against steady on a moderate or heavy sea. On a gentle sea that pair can come out alike by chance, as can any two lengths on a heavy one.
+  - A heavy sea and a towering one can be under 1 mm apart, and on either, chop can come down to one bump and one dip.
+  - Two descriptions of the same kind of sea differ only by chance, and sometimes by a few micrometres. Two in five pairs of smooth towering seas are within 0.5 mm.
 - **Whose figure is it in "calm sea, tide at 1.6 m"?** "At" ends a phrase, so by rank alone the 1.6 m would overrule the sea, which rule 8 forbids. Here a phrase that names nothing, and follows a preposition, is still about the wind, tide or weather before it, and is ignored once the sea has been named and given a height. Until then the ranks decide, so "calm, tide at 1.6 m" is moderate. Should that be calm too?
 
 ## Rules that must always hold

@@ -67,3 +67,72 @@ test "seas of the same kind, in different words, have different slots" {
     expect Set.of(slots).size == 20
   }
 }
+
+// The most that two rides differ in the front tab's height, in millimetres.
+fn apart(a: Slot, b: Slot) -> F64 {
+  var most = 0
+  for at in 58..=238 { most = max(most, (a.heights[at] - b.heights[at]).abs()) }
+  millimetres(most)
+}
+
+// How far apart two kinds of sea have to be, in any words. A millimetre is over three thicknesses
+// of card, and is taken to be plain to the hand. Where this asks for less, see NOTES.md.
+fn least_apart(a: Sea, b: Sea) -> F64 {
+  if a.height != b.height {
+    return if min(a.height, b.height) >= 3 { 0.5 } else { 1.0 }
+  }
+
+  if is_length_felt(a.height, a.rhythm, b.rhythm) { return 1.0 }
+  if a.is_choppy != b.is_choppy { 0.3 } else { 0.0 }
+}
+
+fn is_length_felt(height: Level, a: Rhythm, b: Rhythm) -> Bool {
+  a != b and (height == 0 or (height <= 2 and (a is :long or b is :long)))
+}
+
+fn expect_rides_apart(seed: u64, other_seed: u64) {
+  others = every_kind_of_sea(other_seed).map(other => (other, slot_for(other)))
+  for sea in every_kind_of_sea(seed) {
+    track = slot_for(sea)
+    for (other, other_track) in others {
+      expect (sea, other, apart(track, other_track) >= least_apart(sea, other))
+        == (sea, other, true)
+    }
+  }
+}
+
+test "another height, length or chop moves the ride by enough to feel" (seed: u64, other: u64) {
+  expect_rides_apart(seed, other)
+
+  // With one seed, luck can't supply the difference.
+  expect_rides_apart(seed, seed)
+}
+
+test "chop swings the boat above and below its smooth ride, by a thickness of card" (seed: u64) {
+  for sea in every_kind_of_sea(seed).filter(sea => sea.is_choppy) {
+    choppy = slot_for(sea).heights
+    smooth = slot_for(Sea { ..sea, is_choppy: false }).heights
+    var swings = List
+      .filled_by(slot.stations, at => choppy[at] - smooth[at])
+      .filter(ripple => ripple.abs() >= 300)
+      .map(ripple => ripple.sign())
+    swings.dedup()
+
+    // A heavy wave's faces are already as steep as the slot allows, which eases most ripples away.
+    expect swings.size >= if sea.height >= 3 { 2 } else { 3 }
+  }
+}
+
+test "most pairs of descriptions of the same kind of sea are half a millimetre apart" {
+  for sea in every_kind_of_sea(0) {
+    slots = List.filled_by(60, seed => slot_for(Sea { ..sea, seed: u64(seed) }))
+    felt = slots.sum(a => slots.count(b => apart(a, b) >= 0.5))
+    expect (sea, 2 * felt > 60 * 59) == (sea, true)
+  }
+}
+
+// Rule 2 falls short here, and rule 9 forbids a new cut. If the owner allows one, turn this around.
+test "the length is lost on the seas that NOTES.md asks about" {
+  (one, other) = each(("4 m at 6 s", "4 m at 14 s"), ("heavy short swell", "heavy steady swell"))
+  expect apart(slot_for(sea.from_words(one)), slot_for(sea.from_words(other))) < 0.35
+}
