@@ -1,0 +1,167 @@
+// Reads a saved SVG as a printer would, so that tests can measure the page itself. It shares no
+// code with the writer, and stops at anything that it doesn't know, since that might move a cut.
+import ./drawing { Colour, Mark, Pen }
+import ./geometry { Frame, Line, Point, xy }
+
+// One path, in millimetres from the bottom left of the paper. With no pen, it's filled.
+pub data Ink { lines: List<Line>, colour: Colour, pen: Pen?, clips: List<List<Line>> }
+
+data Tag { name: Text, attributes: Map<Text, Text> }
+
+fn Tag.new(source: Str) -> Tag {
+  parts = source.cut('>').0.split('\'').list()
+  name = parts[0].words().first() else panic("a tag has a name")
+  var attributes = Map<Text, Text>()
+  for at in 1..parts.size by 2 {
+    key = parts[at - 1].words().last() else panic("a value has a name")
+    attributes[key.trim_suffix("=")] = parts[at]
+  }
+
+  expect attributes.all((key, _) => known_attributes(name).words().has(key))
+  Tag { name, attributes }
+}
+
+table known_attributes(tag: Str) -> Str {
+  "svg"      => "xmlns width height viewBox"
+  "g"        => "transform clip-path fill fill-rule clip-rule stroke-linecap stroke-linejoin"
+  "clipPath" => "id"
+  "path"     => "d fill stroke stroke-width stroke-opacity stroke-dasharray"
+  else       => ""
+}
+
+fn Tag.get(self, key: Str) -> Text { @attributes.get(key) else panic("an attribute is missing") }
+
+fn number(text: Str) -> F64 { text.to_float() else panic("a number is malformed") }
+
+fn colour_of(text: Str) -> Colour {
+  expect text.size == 7 and text.starts_with("#")
+  u32(text[1..].parse_digits(16) else panic("a colour is malformed"))
+}
+
+fn Tag.lines(self) -> List<Line> {
+  @get("d").split('M').list()[1..].map(line => line.trim_suffix("Z").words().map(pair => {
+    (x, some(y)) = pair.cut(',') else panic("a point has x and y")
+    xy(number(x), number(y))
+  }))
+}
+
+fn Tag.path(self) -> Mark {
+  if @attributes.has("fill") { return :fill(@lines(), colour_of(@get("fill"))) }
+
+  :stroke(@lines(), Pen {
+    colour: colour_of(@get("stroke")),
+    width: number(@get("stroke-width")),
+    opacity: number(@get("stroke-opacity")),
+    dashes: @get("stroke-dasharray").trim_prefix("none").words().map(number),
+  })
+}
+
+fn Tag.frame(self) -> Frame {
+  numbers = @get("transform").trim_prefix("matrix(").trim_suffix(")").words().map(number)
+  [a, b, c, d, e, f] = numbers else panic("a matrix has six numbers")
+  Frame { across: xy(a, b), up: xy(c, d), origin: xy(e, f) }
+}
+
+// Reads marks as far as the tag that closes their group.
+fn group(tags: [Tag], edit at: Int, edit clips: Map<Text, List<Line>>) -> List<Mark> {
+  var marks = List<Mark>()
+  loop {
+    tag = tags[at]
+    at += 1
+    match tag.name {
+      "/g" | "/svg" => return marks
+      "title" | "/title" | "style" | "/style" => {}
+      "path" => marks.push(tag.path())
+      "clipPath" => {
+        expect not clips.has("url(#{tag.get("id")})") and tags[at + 1].name == "/clipPath"
+        clips["url(#{tag.get("id")})"] = tags[at].lines()
+        at += 2
+      }
+      "g" => {
+        var inner = group(tags, edit at, edit clips)
+        if tag.attributes.get("clip-path") is some(id) {
+          inner = [:clipped(clips.get(id) else panic("a clip is missing"), inner)]
+        }
+
+        if tag.attributes.has("transform") { inner = [:placed(tag.frame(), inner)] }
+        marks += inner
+      }
+      else => panic("an element is unknown")
+    }
+  }
+}
+
+// Everything that's printed on an A4 sheet, from first to last.
+pub fn read_page(svg: Str) -> List<Ink> {
+  tags = svg.split('<').list()[1..].map(source => Tag(source))
+  expect tags[0].get("width") == "297mm" and tags[0].get("height") == "210mm"
+  expect tags[0].get("viewBox") == "0 0 297 210"
+
+  // Without these, a stroke would be filled with black, and a hole might be painted over.
+  defaults = tags.first_where(tag => tag.name == "g") else panic("a page has a group")
+  expect defaults.get("fill") == "none"
+  expect defaults.get("fill-rule") == "evenodd" and defaults.get("clip-rule") == "evenodd"
+
+  var at = 1, clips = Map<Text, List<Line>>()
+  marks = group(tags, edit at, edit clips)
+  expect at == tags.size
+
+  // An SVG's y runs down the page.
+  inks(marks, Frame { origin: xy(0.0, 210.0), up: xy(0.0, -1.0) })
+}
+
+// Where a drawing's paths land. Words in the viewer's font and moving parts are left out.
+pub fn inks(marks: [Mark], frame: Frame = Frame {}, clips: [List<Line>] = []) -> List<Ink> {
+  var found = List<Ink>()
+  for mark in marks {
+    match mark {
+      :fill(lines, colour) =>
+        found.push(Ink { lines: placed(lines, frame), colour, pen: none, clips })
+      :stroke(lines, pen) =>
+        found.push(Ink { lines: placed(lines, frame), colour: pen.colour, pen, clips })
+      :clipped(lines, inner) => found += inks(inner, frame, clips + [placed(lines, frame)])
+      :placed(within, inner) => {
+        origin = frame.place(within.origin)
+        across = frame.across * within.across.x + frame.up * within.across.y
+        up = frame.across * within.up.x + frame.up * within.up.y
+        found += inks(inner, Frame { origin, across, up }, clips)
+      }
+      :text(_, _, _) | :moving(_, _) => {}
+    }
+  }
+
+  found
+}
+
+fn placed(lines: [Line], frame: Frame) -> List<Line> { lines.map(line => frame.place_all(line)) }
+
+// The lesson says to cut on the black lines. The only other black line is the ruler, which is open.
+pub fn Ink.is_cut(self) -> Bool {
+  @colour == 0 and @pen is not none and @lines.all(line => line.first() == line.last())
+}
+
+// The bottom left and top right corners of the box around a line.
+pub fn box_around(line: [Point]) -> (Point, Point) {
+  var low = line[0], high = line[0]
+  for point in line { (low, high) = (low.min(point), high.max(point)) }
+  (low, high)
+}
+
+// Whether the lines are the same, point for point, once `expected` is moved by `offset`.
+pub fn coincide(lines: [Line], expected: [Line], offset: Point, tolerance: F64) -> Bool {
+  lines.size == expected.size and every at, line in lines {
+    line.size == expected[at].size and every step, point in line {
+      geometry.distance(point, expected[at][step] + offset) <= tolerance
+    }
+  }
+}
+
+test "a page is read through every transform, with y running up the paper" {
+  page = read_page("""
+    <svg width='297mm' height='210mm' viewBox='0 0 297 210'>
+    <g transform='matrix(2 0 0 2 10 20)' fill='none' fill-rule='evenodd' clip-rule='evenodd'>
+    <g transform='matrix(0 1 -1 0 5 0)'><path fill='#0000ff' d='M0,0 3,0 3,1Z'/></g></g></svg>
+    """)
+  expect page.size == 1 and page[0].colour == 0xff
+  expect page[0].lines == [[xy(20.0, 190.0), xy(20.0, 184.0), xy(18.0, 184.0)]]
+}
