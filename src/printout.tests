@@ -1,7 +1,9 @@
 // Reads a saved SVG as a printer would, so that tests can measure the page itself. It shares no
 // code with the writer, and stops at anything that it doesn't know, since that might move a cut.
+import vectors { Vec3, vec3 }
 import ./drawing { Colour, Mark, Pen }
 import ./geometry { Frame, Line, Point, xy }
+import ./strength
 
 // One path, in millimetres from the bottom left of the paper. With no pen, it's filled.
 pub data Ink { lines: List<Line>, colour: Colour, pen: Pen?, clips: List<List<Line>> }
@@ -154,6 +156,55 @@ pub fn coincide(lines: [Line], expected: [Line], offset: Point, tolerance: F64) 
       geometry.distance(point, expected[at][step] + offset) <= tolerance
     }
   }
+}
+
+fn is_inside(outlines: [Line], point: Point) -> Bool {
+  outlines.count(outline => strength.encloses(outline, point)) % 2 == 1
+}
+
+fn distance_to(from: Point, to: Point, point: Point) -> F64 {
+  share = (point - from).dot(to - from) / max((to - from).length_squared(), 1e-12)
+  geometry.distance(from.mix(to, share.clamp(0.0, 1.0)), point)
+}
+
+// Which of the points this ink lands on. A broken line is taken as a solid one.
+fn Ink.covers(self, points: [Point]) -> List<Bool> {
+  some(pen) = @pen else return points.map(point => is_inside(@lines, point))
+
+  (low, high) = box_around(points)
+  var nearby = List<(Point, Point)>()
+  for line in @lines {
+    for at in 1..line.size {
+      (from, to) = (line[at - 1], line[at])
+      gap = (low - from.max(to)).max(from.min(to) - high)
+      if max(gap.x, gap.y) < pen.width { nearby.push((from, to)) }
+    }
+  }
+
+  points.map(point => nearby.any(((from, to)) => distance_to(from, to, point) < pen.width / 2.0))
+}
+
+// The red, green and blue that these inks leave at each point of white paper.
+pub fn colours_at(printed: [Ink], points: [Point]) -> List<Vec3<F64>> {
+  var colours = List.filled(points.size, vec3(255.0, 255.0, 255.0))
+  for ink in printed {
+    colour = vec3(F64(ink.colour >> 16), F64((ink.colour >> 8) & 255), F64(ink.colour & 255))
+    for at, is_covered in ink.covers(points) {
+      if is_covered and ink.clips.all(clip => is_inside(clip, points[at])) {
+        colours[at] = colours[at].mix(colour, ink.pen?.opacity else 1.0)
+      }
+    }
+  }
+
+  colours
+}
+
+test "ink is layered in order, within its clip" {
+  square = geometry.rectangle(0.0, 0.0, 4.0, 4.0)
+  line = Mark.stroke([[xy(0.0, 1.0), xy(9.0, 1.0)]], Pen { colour: 200, width: 1.0, opacity: 0.5 })
+  printed = inks([:fill([square], 0), :clipped([square], [line])])
+  expect colours_at(printed, [xy(2.0, 1.4), xy(2.0, 1.6), xy(5.0, 1.0)])
+    == [vec3(0.0, 0.0, 100.0), vec3(0.0, 0.0, 0.0), vec3(255.0, 255.0, 255.0)]
 }
 
 test "a page is read through every transform, with y running up the paper" {
