@@ -162,7 +162,7 @@ fn is_inside(outlines: [Line], point: Point) -> Bool {
   outlines.count(outline => strength.encloses(outline, point)) % 2 == 1
 }
 
-fn distance_to(from: Point, to: Point, point: Point) -> F64 {
+pub fn distance_to(from: Point, to: Point, point: Point) -> F64 {
   share = (point - from).dot(to - from) / max((to - from).length_squared(), 1e-12)
   geometry.distance(from.mix(to, share.clamp(0.0, 1.0)), point)
 }

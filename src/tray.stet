@@ -22,12 +22,10 @@ pub fn Row.flap_reach(self) -> F64 {
   if self is :far { -piece.flap_depth } else { piece.flap_depth }
 }
 
-// A wave's upper edge, at each millimetre. It ends level with the sand, whatever the sea.
-fn skyline(level_off_from: F64, height_at: fn(Int) -> F64) -> Line {
-  List.filled_by(slot.stations, station => {
-    ashore = ease(F64(station), level_off_from, half_length)
-    xy(F64(station), height_at(station) * (1.0 - ashore) + sand_height * ashore)
-  })
+// A point on a wave's upper edge. It ends level with the sand, whatever the sea.
+fn skyline_at(x: F64, height: F64, level_off_from: F64) -> Point {
+  ashore = ease(x, level_off_from, half_length)
+  xy(x, height * (1.0 - ashore) + sand_height * ashore)
 }
 
 // The near and far waves are only scenery, so they can be steeper than any slot.
@@ -35,10 +33,10 @@ fn breakers(row: Row, sea: Sea, edit chalk: Chalk) -> Line {
   height = 2.5 + 1.7 * F64(sea.height)
   crests = surf.crests(edit chalk, 30.0 + 8.0 * F64(Int(sea.rhythm)), height)
   level = if row is :near { sea_end_height } else { 35.0 + F64(sea.height) }
-  top = skyline(200.0, station => {
+  top = List.filled_by(slot.stations, station => {
     x = F64(station)
     over_sand = max(22.0 - level, 0.0) * ease(x, 165.0, 220.0)
-    level + over_sand + surf.lift(crests, x)
+    skyline_at(x, level + over_sand + surf.lift(crests, x), 200.0)
   })
 
   surf.water(edit chalk, top, sea.is_choppy)
@@ -49,6 +47,27 @@ fn breakers(row: Row, sea: Sea, edit chalk: Chalk) -> Line {
   top
 }
 
+// A point on the upper edge of a wave beside the boat. `lift` is what its small crests add there.
+fn swell_top(row: Row, track: Slot, station: Int, lift: F64) -> Point {
+  require 0 <= station < slot.stations, -0.0001 <= lift <= 10.0
+
+  // The slot ends at 242 mm, and its upper edge is 2.6 mm above its centre line. So both waves
+  // stand 7.4 mm above it.
+  claim result.x == F64(station)
+  claim if station <= 242 { result.y >= F64(track.heights[station]) / 1000.0 + 9.999 }
+
+  // The band over the slot is long, and held only at its ends, so most of it is 12.4 mm deep.
+  claim if row is :slotted and station <= 200 {
+    result.y >= F64(track.heights[station]) / 1000.0 + 14.999
+  }
+
+  x = F64(station)
+  level = swell.millimetres(track.heights[station]) + shore.screen_cover
+  extra = if row is :slotted { 5.0 } else { 0.0 }
+  height = level + extra * (1.0 - ease(x, 200.0, 236.0)) + lift
+  skyline_at(x, height, swell.millimetres(slot.landward_end))
+}
+
 // The waves on each side of the boat follow the slot, so the boat seems to ride on them.
 fn day_swell(row: Row, sea: Sea, track: Slot, edit chalk: Chalk) -> Line {
   crests = if sea.is_choppy {
@@ -57,20 +76,27 @@ fn day_swell(row: Row, sea: Sea, track: Slot, edit chalk: Chalk) -> Line {
     surf.crests(edit chalk, 26.0, 1.0)
   }
 
-  level = track.heights.map(height => swell.millimetres(height) + shore.screen_cover)
-  extra = if row is :slotted { 5.0 } else { 0.0 }
-  top = skyline(swell.millimetres(slot.landward_end), station => {
-    x = F64(station)
-    level[station] + extra * (1.0 - ease(x, 200.0, 236.0)) + surf.lift(crests, x)
-  })
-
+  top = List.filled_by(slot.stations, at => swell_top(row, track, at, surf.lift(crests, F64(at))))
   surf.water(edit chalk, top, sea.is_choppy)
   peak = top[..160].max_by(point => point.y) else panic("a wave has a top")
   surf.curl(edit chalk, peak - xy(0.0, 1.0), 3.5 + 1.3 * F64(sea.height), row.ground)
   top
 }
 
+// Whether a point is within a micrometre of a place that's given in micrometres.
+spec fn is_at(point: Point, x: Int, y: Int) -> Bool {
+  (point.x - F64(x) / 1000.0).abs() <= 0.001 and (point.y - F64(y) / 1000.0).abs() <= 0.001
+}
+
+// The slot's lower edge toward the beach, and then its upper edge back.
 fn slot_cut(track: Slot) -> Line {
+  // It's cut 2.6 mm on each side of the centre line that the tabs are proved to fit.
+  claim result.size == 2 * 229
+  claim every at in 14..=242 {
+    is_at(result[at - 14], at * 1000, track.heights[at] - 2_600)
+      and is_at(result[471 - at], at * 1000, track.heights[at] + 2_600)
+  }
+
   count = (slot.landward_end - slot.seaward_end) / slot.mm + 1
   centre = List.filled_by(count, at => swell.point_at(track, slot.seaward_end + at * slot.mm))
   half = xy(0.0, swell.millimetres(slot.half_height))

@@ -1,3 +1,4 @@
+import ./printout
 import ./strength
 
 test "no sea makes a wave frail" (sea: Sea) {
@@ -23,5 +24,30 @@ test "the tabs stay inside the slot as it's really cut, all the way home" (sea: 
     expect swell.pose(track, progress)
       .place_all(corners)
       .all(point => strength.encloses(cut, point))
+  }
+}
+
+fn distance_to(lines: [Line], point: Point) -> F64 {
+  var least = F64.infinity()
+  for line in lines {
+    for at in 1..line.size {
+      least = min(least, printout.distance_to(line[at - 1], line[at], point))
+    }
+  }
+
+  least
+}
+
+// The proof measures straight up, before the piece is put together. This measures the finished
+// piece in every direction, to its edge or to a fold, so it also covers what holds the band's ends.
+test "there's 7 mm of card all around the slot, and 10 mm as far as the beach" (sea: Sea) {
+  card = wave(:slotted, sea, swell.slot_for(sea))
+  var edges: List<Line> = [card.outline + [card.outline[0]]]
+  for fold in card.folds { edges.push([fold.from, fold.to]) }
+
+  [cut] = card.holes else panic("nothing but the slot is cut from it")
+  for point in cut {
+    expect 14.0 <= point.x <= 242.0
+    expect distance_to(edges, point) >= if point.x <= 200.0 { 10.0 } else { 7.0 }
   }
 }
