@@ -3,6 +3,7 @@
 import vectors { Vec3, vec3 }
 import ./drawing { Colour, Mark, Pen }
 import ./geometry { Frame, Line, Point, xy }
+import ./lettering
 import ./strength
 
 // One path, in millimetres from the bottom left of the paper. With no pen, it's filled.
@@ -156,6 +157,23 @@ pub fn coincide(lines: [Line], expected: [Line], offset: Point, tolerance: F64) 
       geometry.distance(point, expected[at][step] + offset) <= tolerance
     }
   }
+}
+
+// Whether this ink spells the text, upright and at any size.
+pub fn Ink.spells(self, text: Str) -> Bool {
+  if @pen is none { return false }
+  letters = lettering.label(text)
+  if @lines.map(line => line.size) != letters.strokes.map(line => line.size) { return false }
+
+  (low, high) = box_around(@lines.flat_map(line => line))
+  (unit_low, unit_high) = box_around(letters.strokes.flat_map(line => line))
+  strokes = letters.at(0.0, 0.0, (high - low).length() / (unit_high - unit_low).length())
+  coincide(@lines, strokes, @lines[0][0] - strokes[0][0], 0.03)
+}
+
+pub fn Ink.middle(self) -> Point {
+  (low, high) = box_around(@lines.flat_map(line => line))
+  low.mix(high, 0.5)
 }
 
 fn is_inside(outlines: [Line], point: Point) -> Bool {

@@ -74,10 +74,7 @@ test "the ruler is 50 mm long, and the key shows dashes for away and dots for to
   expect high.x - low.x == 50.0
 
   for (words, has_dots) in [("fold away", false), ("fold toward you", true)] {
-    strokes = lettering.label(words).at(0.0, 0.0, 2.2)
-    at = printed.find_where(
-      ink => coincide(ink.lines, strokes, ink.lines[0][0] - strokes[0][0], 0.02)
-    )
+    at = printed.find_where(ink => ink.spells(words))
     expect at is some(caption) and is_dotted(printed[caption - 1]) == has_dots
   }
 }

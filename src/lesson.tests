@@ -1,0 +1,169 @@
+// These tests tie the lesson's letters to the seams, and to what's printed on the pieces.
+import ./piece { Piece, Seam }
+import ./printout { Ink }
+import ./sea { Sea }
+import ./strength
+
+// What the lesson tells the builder to glue, as a builder would understand it. The first piece has
+// the seam's letter on it. So does the second if `is_on_both`, and otherwise it's glued on its
+// blank side.
+data Joint { step: Step, seams: Text, first: Text, second: Text, is_on_both: Bool }
+
+fn joint(step: Step, seams: Str, first: Str, second: Str, is_on_both: Bool = true) -> Joint {
+  Joint { step, seams, first, second, is_on_both }
+}
+
+const floor = "Floor and far wave"
+
+const joints: List<Joint> = [
+  joint(:hull, "A1 A2", "Hull", "Hull", false),
+  joint(:hull, "B1 B2 B3 B4 B5 B6", "Deck", "Hull", false),
+  joint(:keel, "C", "Keel", "Hull"),
+  joint(:keel, "D1", "Towline", "Keel"),
+  joint(:keel, "D2", "Towline", "Rope and sled", false),
+  joint(:tabs, "E1 E2", "Keel", "Keeper"),
+  joint(:waves, "F1", "Near wave", floor),
+  joint(:waves, "F2", "Hiding wave", floor),
+  joint(:waves, "F3", "Slotted wave", floor),
+  joint(:waves, "G1", "Sea end", "Near wave"),
+  joint(:waves, "G2", "Sea end", "Hiding wave"),
+  joint(:waves, "G3", "Sea end", "Slotted wave"),
+  joint(:waves, "G4", "Sea end", floor),
+  joint(:waves, "G5", "Sea end", floor, false),
+  joint(:beach, "H1 H2 H3", "Bank", "Beach", false),
+  joint(:beach, "H4 H5 H6", "Land end", "Beach", false),
+  joint(:beach, "J1", "Near wave", "Bank"),
+  joint(:beach, "J2", "Hiding wave", "Bank"),
+  joint(:beach, "J3", "Slotted wave", "Bank"),
+  joint(:beach, "J4", floor, "Bank"),
+  joint(:beach, "J5", "Bank", floor, false),
+  joint(:crew, "K", "Crew", "Rope and sled"),
+  joint(:crew, "L1", "Near rail", "Beach"),
+  joint(:crew, "L2", "Far rail", "Beach"),
+  joint(:sky, "M1", "Sky over the sea", "Sky over the town", false),
+  joint(:sky, "M2", "Sky over the sea", floor, false),
+  joint(:sky, "M3", "Sky over the town", "Beach", false),
+]
+
+fn any_kit() -> Kit { Kit("Ndar", Sea {}) }
+
+fn all_pieces() -> List<Piece> { any_kit().sheets().flat_map(sheet => sheet.pieces()) }
+
+// A to Z, alone or with a digit.
+fn possible_letters() -> List<Text> {
+  var letters = List<Text>()
+  for c in "ABCDEFGHIJKLMNOPQRSTUVWXYZ".chars {
+    letters.push("{c}")
+    for digit in 0..=9 { letters.push("{c}{digit}") }
+  }
+
+  letters
+}
+
+// The letters that are written in a drawing, and where, from left to right.
+fn letters_in(marks: [Mark]) -> List<(Text, Point)> {
+  var found = List<(Text, Point)>()
+  for ink in printout.inks(marks.filter(mark => mark is :stroke(_, _))) {
+    for letter in possible_letters() {
+      if ink.spells(letter) { found.push((letter, ink.middle())) }
+    }
+  }
+
+  found.sorted_by(each => each.1.x)
+}
+
+fn letters_said(step: Step) -> List<Text> {
+  separators = ascii_set(" \n(),.")
+  possible_letters().filter(letter => words(step).split_in(separators).has(letter))
+}
+
+fn letters_sketched(step: Step) -> List<Text> {
+  var chalk = Chalk(0)
+  sketch(edit chalk, any_kit(), step)
+  letters_in(chalk.marks).map(each => each.0)
+}
+
+test "each seam joins the two pieces that the lesson joins with its letter" {
+  var expected = List<(Text, Text)>(), found = List<(Text, Text)>()
+  for glued in joints {
+    for seam in glued.seams.words() { expected += [(seam, glued.first), (seam, glued.second)] }
+  }
+
+  for card in all_pieces() { found += card.seams.map(seam => (seam.name, card.name)) }
+  expect found.sorted() == expected.sorted()
+}
+
+test "a step names each of its own seams, and no other letter" {
+  step = each(Step.all)
+  seams = joints.filter(glued => glued.step == step).flat_map(glued => glued.seams.words().list())
+
+  // A letter with no digit stands for all of its seams.
+  letters = letters_said(step) + letters_sketched(step)
+  expect letters.filter(letter => not seams.any(seam => seam.starts_with(letter))) == []
+  expect seams.filter(seam => not letters.any(letter => seam.starts_with(letter))) == []
+}
+
+test "each letter stands by the words for its own pieces" {
+  for (step, phrase) in [
+    (Step.hull, "at the bow and the stern (A)"),
+    (:hull, "the deck's flaps down and glue them inside (B)"),
+    (:keel, "flap C under the hull"),
+    (:keel, "the towline under that flap (D1)"),
+    (:keel, "the rope on top of its other end (D2)"),
+    (:tabs, "to the keeper (E)"),
+    (:waves, "the others to the floor (F)"),
+    (:waves, "the sea end double, and then to the waves (G). G5 goes under the floor"),
+    (:beach, "the land end inside the other (H)"),
+    (:beach, "the waves to the bank (J). J5 goes under the floor"),
+    (:crew, "the crew to the sled (K)"),
+    (:crew, "the hems to the sand (L)"),
+    (:sky, "the two halves (M1)"),
+  ] {
+    expect words(step).words().list().join(" ").contains(phrase)
+  }
+
+  // The sketches run from the front to the back, or from the sea to the land.
+  expect letters_sketched(:keel) == ["C", "D1", "D2"]
+  expect letters_sketched(:waves) == ["F1", "F2", "F3"]
+  expect letters_sketched(:crew) == ["L1", "K", "L2"]
+  expect letters_sketched(:sky) == ["M2", "M1", "M3"]
+}
+
+// The bow and the stern are glued blank side to blank side, so A is only in the lesson's sketch.
+fn is_lettered(card: Piece, seam: Seam) -> Bool {
+  not seam.name.starts_with("A") and joints.any(glued => {
+    glued.seams.words().has(seam.name) and (glued.is_on_both or glued.first == card.name)
+  })
+}
+
+test "a seam's letter is printed on its piece, beside the middle of that seam" {
+  for card in all_pieces() {
+    printed = letters_in(card.printed())
+    seams = card.seams.filter(seam => is_lettered(card, seam))
+    expect printed.map(each => each.0).sorted() == seams.map(seam => seam.name).sorted()
+    for seam in seams {
+      expect printed.any(((letter, place)) => {
+        letter == seam.name
+          and geometry.distance(place, seam.from.mix(seam.to, 0.5)) < 4.0
+          and strength.encloses(card.outline, place)
+      })
+    }
+  }
+}
+
+test "the deck goes as far below the top edge as the lesson says" {
+  hull_card = any_kit().shell()
+  seam = hull_card.seams.first_where(seam => seam.name == "B2") else panic("the hull has B2")
+  expect words(:hull).contains("4 mm below")
+  expect strength.encloses(hull_card.outline, xy(0.0, seam.from.y + 3.99))
+  expect not strength.encloses(hull_card.outline, xy(0.0, seam.from.y + 4.01))
+}
+
+test "the written lesson has every step's words, in order and on the slate" {
+  var rest = printout.read_page(to_svg(any_kit()))
+  for row in Step.all.flat_map(step => wrap(words(step), column_width)) {
+    at = rest.find_where(ink => ink.spells(row)) else panic("the row is written")
+    expect rest[at].lines.all(line => line.all(p => 8.0 < p.x < 289.0 and 8.0 < p.y < 202.0))
+    rest.remove_range(0, at + 1)
+  }
+}
