@@ -122,3 +122,53 @@ test "every wave ends level with the sand" (sea: Sea) {
     expect outline.filter(point => point.x == 250.0).max_by(point => point.y) == xy(250.0, 28.0)
   }
 }
+
+fn piece_named(name: Str) -> Piece {
+  pieces = Kit("Ndar", Sea {}).sheets().flat_map(page => page.pieces())
+  pieces.first_where(card => card.name == name) else panic("the kit has this piece")
+}
+
+// How far from the front of the built shore a point of a piece is.
+fn depth_of(card: Piece, point: Point) -> F64 { -built(card, point, point).z }
+
+// The nearest and farthest that a piece that lies flat reaches, from the front of the built shore.
+fn reach_of(card: Piece) -> (F64, F64) {
+  place = placing(card.name) else panic("the piece has a place")
+  (low, high) = card.bounds()
+  (low.y - place.origin.z, high.y - place.origin.z)
+}
+
+test "the sled slides between the rails' hems and under their lips, and the crew pass between" {
+  (sled_front, sled_back) = reach_of(piece_named("Rope and sled"))
+  figures = piece_named("Crew")
+  for (name, inward) in [("Near rail", 1.0), ("Far rail", -1.0)] {
+    rail = piece_named(name)
+    fold = depth_of(rail, rail.folds[0].from)
+    (front, back) = reach_of(rail)
+    (sled, lip, flat_hem) = if inward > 0.0 {
+      (sled_front, back, front)
+    } else {
+      (sled_back, front, back)
+    }
+
+    hem = 2.0 * fold - flat_hem
+    play = (sled - hem) * inward
+    expect 0.4 < play < 1.0
+
+    // Even when the sled is hard against the other hem, this lip holds it down.
+    expect (lip - sled) * inward - play > 2.0
+    for point in figures.outline { expect (depth_of(figures, point) - lip) * inward > play }
+  }
+}
+
+test "the boat runs between its two waves, and the keeper doesn't pinch the slotted one" {
+  screen = depth_of(piece_named("Hiding wave"), xy(99.0, 9.0))
+  wall = depth_of(piece_named("Slotted wave"), xy(99.0, 9.0))
+  shell = piece_named("Hull")
+  for point in shell.outline { expect screen + 1.0 < depth_of(shell, point) < wall }
+
+  // Between keel and keeper go the wave, half of each of them, and at least as much again in play.
+  keel = depth_of(piece_named("Keel"), xy(0.0, 5.0))
+  keeper = depth_of(piece_named("Keeper"), xy(0.0, 5.0))
+  expect keel < wall < keeper and 1.2 <= keeper - keel <= 2.0
+}
