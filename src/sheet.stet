@@ -58,6 +58,9 @@ fn heading(title: Str) -> Drawing {
 }
 
 pub fn Sheet.to_svg(self) -> Text {
+  // No piece is printed until it has been searched for a weak point, and none was found.
+  claim before Piece.printed(card) { strength.weak_point(card) returned none }
+
   var marks: Drawing = [:fill([rectangle(0.0, 0.0, page.x, page.y)], 0xffffff)]
   marks += heading(@title)
   offsets = @offsets()

@@ -90,6 +90,9 @@ pub proof fn is_never_steep(slot: Slot, from: Place, to: Place) {
   require from <= to
 
   claim (slot.height_nm(to) - slot.height_nm(from)).abs() <= max_step * (to - from)
+
+  // Whatever the limit is set to, it's under 23°, whose tangent is 0.4245.
+  claim (slot.height_nm(to) - slot.height_nm(from)).abs() <= 424 * (to - from)
   decreases to - from
 
   next_station = (from / mm + 1) * mm
