@@ -5,6 +5,7 @@
   - The big wave takes the room that it needs, so a towering sea's length changes nothing: "4 m at 6 s" and "4 m at 14 s" are 0.3 mm apart. Nor does short against steady on a moderate or heavy sea. On a gentle sea that pair can come out alike by chance, as can any two lengths on a heavy one.
   - A heavy sea and a towering one can be under 1 mm apart, and on either, chop can come down to one bump and one dip.
   - Two descriptions of the same kind of sea differ only by chance, and sometimes by a few micrometres. Two in five pairs of smooth towering seas are within 0.5 mm.
+- **Should the hull show the letter A?** The lesson says that like letters meet, but A is on no piece, since the bow and the stern are glued on their blank side. Its sketch shows where. Printing it would break rule 9, so it's left off.
 - **Whose figure is it in "calm sea, tide at 1.6 m"?** "At" ends a phrase, so by rank alone the 1.6 m would overrule the sea, which rule 8 forbids. Here a phrase that names nothing, and follows a preposition, is still about the wind, tide or weather before it, and is ignored once the sea has been named and given a height. Until then the ranks decide, so "calm, tide at 1.6 m" is moderate. Should that be calm too?
 
 ## Rules that must always hold
@@ -12,7 +13,7 @@
 2. Its bow lifts, hangs, dips, glides through the lull and settles on the beach, and a different sea gives a different ride.
 3. Edges that meet match, within my shore and between any two shores.
 4. The painting lines up across folds, and the name reads properly on both sides.
-5. No cut leaves a piece too frail to use. The narrowest neck is 4 mm (settled by the owner), on card of about 200 g/m² (0.3 mm thick at most).
+5. No cut leaves a piece too frail to use. The narrowest neck is 4 mm (settled by the owner), on card of about 200 g/m² (0.3 mm thick at most). The long band over the slot is held only at its ends, so it's at least 7 mm wide, and 10 mm as far as the beach.
 6. I can't see the slot from the front.
 7. Every piece is whole on its sheet, at true size, and clear of the others.
 8. Once I've named the sea and given its height, no other phrase changes that height, unless it names the sea too or gives a figure. A figure for the wind or the tide never does.

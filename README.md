@@ -26,7 +26,7 @@ Write freely, in English or French. The program prints what it understood.
 | Ripples in the slot | choppy, wind, smooth, glassy |
 | The sky | dawn, sunset, night, haze, harmattan, rain, storm |
 
-"Very", "no" and "not" work too. Every word, known or not, also nudges the shape of the swell.
+"Very", "no" and "not" work too. Every word, known or not, also nudges the shape of the swell, though not always by enough to feel. The bigger the sea, the less its length and chop change the ride, and a towering sea's length changes nothing.
 
 Where several phrases give a height, the one that names the sea or gives a figure wins, one about the wind, the tide or the weather comes last even with a figure, and among equals the later wins. A phrase ends at a comma, a semicolon, the end of a sentence or a small word such as "and", "at" or "après", and no more is understood than that: "calm after the storm" is read as towering, and "calm sea after the storm" as calm.
 
@@ -36,18 +36,39 @@ Where several phrases give a height, the one that names the sea or gives a figur
 - Anywhere along the haul, at any pitch that the slot allows, each tab has 0.5 mm above and below its middle plane for the card's thickness, and 1 mm at the slot's ends.
 - Wherever the front tab is, there's a place for the rear one 40 mm away, and the stern never has to back up for the bow to go on.
 
+**Proved** of the card around the slot, to within a few micrometres:
+- The slot's two edges are 2.6 mm above and below that centre line, from 14 mm to 242 mm along its wave.
+- At each millimetre, the tops of the slotted wave and the hiding wave are at least 7.4 mm above the slot. As far as 200 mm, where the beach nears, the slotted wave's is 12.4 mm above it. This takes the small crests to add height and not take it away, which is checked on every run.
+
+Those proofs stop at the points of the edges. Making pieces of them, and writing the SVG, is only tested.
+
 **Proved** of the choice among phrases: once one has named the sea and given its height, only a later one that names the sea, or gives a figure that isn't for the wind, the tide or the weather, can change it. Finding the phrases, and what each is about, is only tested.
 
-**Checked on every run:** no piece has a neck of card under 4 mm wide, or a spike.
+**Checked on every run:** no piece has a neck of card under 4 mm wide, or a spike. It's proved that no piece is put on a sheet without passing that check. The check itself is only tested.
 
 **Only tested:**
 - The rest of how a description is read, including the ranking of its phrases.
-- The printed cut and keel agree with the proved slot.
-- The rope doesn't wedge the tabs, in a balance of forces with a friction of 0.5. The boat clears the floor and both ends, and the crew stay on the sand.
-- The bow lifts, hangs, dips, glides and settles, and different seas give different slots.
+- The written sheets are read back and measured. Every cut and fold is within 0.01 mm of its true size and shape, the ruler is 50 mm, and the pieces keep clear of each other and the margins.
+- The saved slot is the day's swell, the saved keel rides it all the way home, and the keeper takes both tabs.
+- There's 7 mm of card all around the slot in every direction, and 10 mm as far as the beach. How much the band bends isn't worked out.
+- The rope doesn't wedge the tabs, in a balance of forces with a friction of 0.5. The boat clears the floor, both ends and the waves beside it, the sled slides under its rails, and the crew stay on the sand.
+- The bow lifts, hangs, dips, glides and settles.
+- Different seas give different rides, by the figures in the table below.
 - All 38 glued edges meet their partners when the pieces are folded up in three dimensions.
-- The painting agrees across the hull's folds and at its ends, and the tide lines run on from shore to shore.
-- The slot is hidden from the front, from up to 30° above. The pieces fit their sheets.
+- The lesson names every seam in the right step, and each seam's letter is printed beside it on one piece or both. The exception is A, at the bow and the stern, which is only in the lesson.
+- The painting agrees across the hull's folds and at its ends, and the name is the right way round on both sides. On the written sheets, it also agrees across the sky's join, the rope's splice, both edges of each rail, and where the girdles cross the deck. The tide lines run on from shore to shore.
+- The slot is hidden from the front, from up to 30° above.
+- Thirty descriptions, which cover every kind of swell and every sky, give byte for byte the sheets that they gave before.
 - The preview holds the whole shore and the crew, and takes its size from the window.
+
+| Two seas that differ in | Somewhere, their slots differ in height by at least |
+|-|-|
+| Height | 1 mm, or 0.5 mm for heavy against towering |
+| Length, if they're calm | 1 mm |
+| Long against short or steady, if they're gentle or moderate | 1 mm |
+| Chop | 0.3 mm |
+| Any other length, or only their words | Nothing is promised. Over half of the pairs of one kind differ by 0.5 mm. |
+
+So some different seas feel alike. NOTES.md says why.
 
 Nobody has yet built one from real card.
