@@ -49,6 +49,7 @@ pub fn Slot.following(wanted: [Height]) -> Slot {
 // The centre line's exact height in nanometres. It runs straight from one station to the next.
 pub fn Slot.height_nm(self, x: Place) -> Int {
   claim 12_000_000 <= result <= 34_000_000
+  claim if x % mm == 0 { result == @heights[x / mm] * 1000 }
 
   at = x / mm
   @heights[at] * mm + (@heights[at + 1] - @heights[at]) * (x % mm)
