@@ -11,13 +11,13 @@
 ## Rules that must always hold
 1. My boat travels the whole slot without jamming.
 2. Its bow lifts, hangs, dips, glides through the lull and settles on the beach, and a different sea gives a different ride.
-3. Edges that meet match, within my shore and between any two shores.
+3. Edges that meet match, within my shore and between any two shores, even if one was built from an earlier version.
 4. The painting lines up across folds, and the name reads properly on both sides.
 5. No cut leaves a piece too frail to use. The narrowest neck is 4 mm (settled by the owner), on card of about 200 g/m² (0.3 mm thick at most). The long band over the slot is held only at its ends, so it's at least 7 mm wide, and 10 mm as far as the beach.
 6. I can't see the slot from the front.
 7. Every piece is whole on its sheet, at true size, and clear of the others.
 8. Once I've named the sea and given its height, no other phrase changes that height, unless it names the sea too or gives a figure. A figure for the wind or the tide never does.
-9. A description that's read as it was before gives the same five sheets as before.
+9. The same name, words and variation give the same sheets each time that they're run.
 
 ## Other rules
 - Shores join along their long sides (settled by the owner), so that sea meets sea, sand meets sand, and the boats come in abreast. Only the farthest shore keeps its sky.

@@ -14,7 +14,7 @@ Each run saves these in the folder that you name, replacing any that are there:
 | `lesson.svg` | The assembly lesson, in nine chalked steps. You'll need scissors, a knife and glue. |
 | `preview.svg` | The finished shore, scaled to fit the window. In a browser, the crew haul the boat home. |
 
-The same words always give the same sheets. `--variation N` invents another hull and painting for the same sea.
+The same name, words and variation give the same sheets each time. `--variation N` invents another hull and painting for the same sea.
 
 ## Describing the sea
 Write freely, in English or French. The program prints what it understood.
@@ -58,7 +58,8 @@ Those proofs stop at the points of the edges. Making pieces of them, and writing
 - The lesson names every seam in the right step, and each seam's letter is printed beside it on one piece or both. The exception is A, at the bow and the stern, which is only in the lesson.
 - The painting agrees across the hull's folds and at its ends, and the name is the right way round on both sides. On the written sheets, it also agrees across the sky's join, the rope's splice, both edges of each rail, and where the girdles cross the deck. The tide lines run on from shore to shore.
 - The slot is hidden from the front, from up to 30° above.
-- Thirty descriptions, which cover every kind of swell and every sky, give byte for byte the sheets that they gave before.
+- Thirty descriptions, which cover every kind of swell and every sky, give byte for byte the same files when they're run again.
+- The shore's glued edges are where earlier versions put them, and four sample boats have the hulls and painting that they had.
 - The preview holds the whole shore and the crew, and takes its size from the window.
 
 | Two seas that differ in | Somewhere, their slots differ in height by at least |

@@ -172,3 +172,22 @@ test "the boat runs between its two waves, and the keeper doesn't pinch the slot
   keeper = depth_of(piece_named("Keeper"), xy(0.0, 5.0))
   expect keel < wall < keeper and 1.2 <= keeper - keel <= 2.0
 }
+
+// The digests below were taken from the version that people have already built shores from.
+fn digest(marks: [Mark]) -> Text { fnv.hash_64(drawing.to_svg("", sheet.page, marks)).hex(16) }
+
+test "a name, its words and a variation keep their hull and its painting" {
+  digests = [
+    Kit("Ndar", sea.from_words("calm sea, short and smooth, at noon")),
+    Kit("Mame Coumba Bang", sea.from_words("huge choppy waves"), 1),
+    Kit("Ndèye Aïda", sea.from_words("petites vagues à marée haute"), 2),
+    Kit("الحمد لله", sea.from_words("0.8 m at 14 s, high tide at 1.6 m"), 3),
+  ].map(kit => digest(kit.shell().face() + kit.deck().face()))
+  expect digests == ["7a11b8a980ab78cc", "177daf27c0d8ba9e", "5cb0b20010fe5de5", "fc408b7c5d0565dc"]
+}
+
+test "on any sea, the shore keeps its size and its glued edges" (sea: Sea) {
+  pieces = Kit("Ndar", sea).sheets().flat_map(page => page.pieces())
+  seams = pieces.filter(card => card.name != "Hull").flat_map(card => card.seams)
+  expect digest([:fill(seams.map(seam => [seam.from, seam.to]), 0)]) == "b2e501b19c876d91"
+}

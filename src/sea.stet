@@ -150,7 +150,7 @@ fn tokens(description: Str) -> List<Text> {
 
 fn is_punctuation(token: Str) -> Bool { token is "," | ":" }
 
-// A change here would change the sheets of descriptions that people have already printed.
+// A change here would change the hull and painting of boats that people have already built.
 fn seed_of(words: [Text]) -> u64 {
   plain = words.filter(word => not is_punctuation(word)).map(word => word.trim_prefix("."))
   fnv.hash_64(plain.join(" ").replace("à", "a"))

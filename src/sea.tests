@@ -31,8 +31,8 @@ test "the words set the seed, and case and punctuation don't" {
 
 test "any text can be read" (description: Text) { _ = from_words(description) }
 
-// The sheets depend on the words only through their Sea, so a spoiled one can be printed again by a
-// later version for as long as these hold.
+// The hull and its painting depend on the words only through the seed, so a later version gives the
+// same boat for as long as these hold.
 test "the seed comes from the same plain words in every version" {
   for (description, words) in [
     ("Petites vagues À marée haute", "petites vagues a maree haute"),
