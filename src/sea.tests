@@ -177,6 +177,15 @@ test "a figure after at or à doesn't overrule a named sea, if it's for the wind
   expect height("calm sea, light wind, 3 m") == "heavy"
 }
 
+test "a figure straight after tide at is the tide's, even if the sea hasn't been named" {
+  expect reading("0.8 m at 14 s, high tide at 1.6 m")
+    == "a gentle swell, long and slow, smooth, in sunshine"
+  expect reading(each("Calm, tide at 1.6 m", "calme, marée à 1,6 m"))
+    == "a calm swell, steady, smooth, in sunshine"
+  expect reading(each("tide at 3 m", "3 m at 10 s, cloud at 300 m"))
+    == "a heavy swell, steady, smooth, in sunshine"
+}
+
 test "à ends a phrase, and a, a colon and a decimal point don't" {
   expect height("grosse houle À la douce aube") == "heavy"
   expect height("huge waves a little low") == "gentle"
