@@ -138,6 +138,35 @@ test "the last of the highest-ranking phrases sets the height" (clauses: List<Cl
   expect from_words(clauses.map(clause => clause.written()).join("")).height == expected
 }
 
+test "a figure for the wind, the tide or the weather ranks the same with at or à as without" (
+  other: Clause,
+  opening: u8,
+  noun: u8,
+) {
+  (before, after) = each((other.written(), ""), ("", other.written()))
+  name = pick("{weather_nouns} harmattan alizés", noun)
+  start = "{before} {pick("{stops} {prepositions}", opening)} {name}"
+  end = "{each(figures)} {each("", "forte")} {after}"
+  expect height("{start} {each("at", "à")} {end}") == height("{start} {end}")
+}
+
+test "such a figure never overrules a height that I gave, even with no comma beside the sea" (
+  noun: u8,
+  given: Level,
+  level: Level,
+) {
+  mine = each(adjectives[given], figures[given])
+  theirs = "{pick(weather_nouns, noun)} {each("at", "à")} {figures[level]}"
+  description = each(
+    "{mine}, {theirs}",
+    "{theirs}, {mine}",
+    "{mine} swell {theirs}",
+    "{mine}, {theirs} long swell",
+    "{theirs} {mine} swell",
+  )
+  expect from_words(description).height == given
+}
+
 // A remark that neither names the sea nor gives a figure for it.
 type Remark = aside(Level) | weather(u8, Level) | weather_figure(u8, Level, link: u8)
 
