@@ -6,7 +6,7 @@
   - A heavy sea and a towering one can be under 1 mm apart, and on either, chop can come down to one bump and one dip.
   - Two descriptions of the same kind of sea differ only by chance, and sometimes by a few micrometres. Two in five pairs of smooth towering seas are within 0.5 mm.
 - **Should the hull show the letter A?** The lesson says that like letters meet, but A is on no piece, since the bow and the stern are glued on their blank side. Its sketch shows where. Printing it would break rule 9, so it's left off.
-- **Whose figure is it in "calm sea, tide at 1.6 m"?** "At" ends a phrase, so by rank alone the 1.6 m would overrule the sea, which rule 8 forbids. Here a phrase that names nothing, and follows a preposition, is still about the wind, tide or weather before it, and is ignored once the sea has been named and given a height. Until then the ranks decide, so "calm, tide at 1.6 m" is moderate. Should that be calm too?
+- **Should "calme, marée haute à 1,6 m" be calm too?** Only a figure straight after the name and "at" or "à" ranks last. With anything else between, as here or in "calm, tide at about 1.6 m" and "calm, tide at 1-2 m", the figure still sets the height, unless the sea has been named and given one.
 
 ## Rules that must always hold
 1. My boat travels the whole slot without jamming.
@@ -24,8 +24,9 @@
 - A phrase ends at a comma, semicolon, full stop, ! or ? (not inside a number), and at and, but, with, at, in, under, after, before, et, mais, avec, à, au, par, sous, après or avant. A colon and the English "a" end nothing.
 - Of the phrases that give a height, the highest in rank sets it. Plurals of these names count.
   - First is one that names the sea: sea, swell, wave, surf, roller, water, ocean, groundswell, mer, houle, vague or rouleau.
-  - Last is one that doesn't, and names wind, breeze, gust, tide, current, cloud, rain, chop, harmattan, vent, brise, marée, courant, nuage, pluie, clapot or alizé.
+  - Last is one that doesn't, and names wind, breeze, gust, tide, current, cloud, rain, chop, harmattan, vent, brise, marée, courant, nuage, pluie, clapot or alizé. So is a figure straight after one of those and "at" or "à", even with no comma between it and the sea's name, as in "tide at 1.6 m long swell".
   - Any other ranks between those, or with the first if it gives a height as a figure.
+  - A phrase that names nothing, and follows a preposition, is still about any wind, tide or weather before it, and is ignored once the sea has been named and given a height.
 - "Strong wind", "high tide", "vent fort" and "marée haute" give no height at all.
 - French words for the waves' height or length count in the plural too. "Gros" and "petit" count as "grosse" and "petite" do, and "rouleaux" as "rollers".
 - A "no" or a "very" in an earlier phrase doesn't change the height in one that names the sea, so "no boats in heavy surf" is heavy.

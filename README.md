@@ -28,7 +28,7 @@ Write freely, in English or French. The program prints what it understood.
 
 "Very", "no" and "not" work too. Every word, known or not, also nudges the shape of the swell, though not always by enough to feel. The bigger the sea, the less its length and chop change the ride, and a towering sea's length changes nothing.
 
-Where several phrases give a height, the one that names the sea or gives a figure wins, one about the wind, the tide or the weather comes last even with a figure, and among equals the later wins. A phrase ends at a comma, a semicolon, the end of a sentence or a small word such as "and", "at" or "après", and no more is understood than that: "calm after the storm" is read as towering, and "calm sea after the storm" as calm.
+Where several phrases give a height, the one that names the sea or gives a figure wins, one about the wind, the tide or the weather comes last even with a figure, as in "tide at 1.6 m", and among equals the later wins. A phrase ends at a comma, a semicolon, the end of a sentence or a small word such as "and", "at" or "après", and no more is understood than that: "calm after the storm" is read as towering, and "calm sea after the storm" as calm.
 
 ## What's proved, and what isn't
 **Proved** of every slot, with the middles of the tabs on its centre line:

@@ -9,7 +9,7 @@ pub data Report {
   height: Level,
   has_figure: Bool,
   names: Subject,
-  // What the phrase is about. In "tide at 1.6 m", the second names nothing, but is about the tide.
+  // What the phrase is about. In "tide in at 1.6 m", the last names nothing, but is about the tide.
   topic: Subject,
 }
 
@@ -51,7 +51,7 @@ pub fn height(reports: [Report]) -> Level? {
 
     if report.topic is :sea { sea_has_height = true }
 
-    // By its rank alone, the figure in "calm sea, tide at 1.6 m" would overrule the sea.
+    // By its rank alone, the figure in "calm sea, tide in at 1.6 m" would overrule the sea.
     if report.topic is :weather and sea_has_height { continue }
 
     if rank(report.names, report.has_figure) >= best {

@@ -179,7 +179,12 @@ table qualified(height: Level, is_negated: Bool, is_stressed: Bool) -> Level {
   _     | _     | _    => height
 }
 
-data Word { text: Text, meanings: List<Meaning> }
+data Word { text: Text, meanings: List<Meaning>, is_weather_figure: Bool }
+
+// Whether the words end as "high tide at" does, so that a figure after them is the tide's.
+fn leads_to_weather_figure(words: [Text]) -> Bool {
+  words.last_items(2) is [name, "at" | "à"] and is_one_of(name, weather_names)
+}
 
 // Each phrase begins with the word that ended the one before it.
 fn phrases(words: [Text]) -> List<List<Word>> {
@@ -192,16 +197,30 @@ fn phrases(words: [Text]) -> List<List<Word>> {
       ended.push(replace(edit phrase, []))
     }
 
-    phrase.push(Word { text, meanings: found })
+    is_weather_figure =
+      found.any(meaning => meaning is :figure(_)) and leads_to_weather_figure(words[..at])
+    phrase.push(Word { text, meanings: found, is_weather_figure })
   }
 
   if not phrase.is_empty() { ended.push(phrase) }
-  ended
+  ended.flat_map(part_weather_from_sea)
+}
+
+// In "tide at 1.6 m long swell", the swell mustn't take the figure, so "at 1.6 m" stands alone.
+fn part_weather_from_sea(phrase: List<Word>) -> List<List<Word>> {
+  if phrase.any(word => word.is_weather_figure) and subject_of(phrase) is :sea {
+    return [phrase[..3], phrase[3..]]
+  }
+
+  [phrase]
 }
 
 fn subject_of(phrase: [Word]) -> Subject {
   if phrase.any(word => is_one_of(word.text, sea_names)) { return :sea }
-  if phrase.any(word => is_one_of(word.text, weather_names)) { return :weather }
+  if phrase.any(word => word.is_weather_figure or is_one_of(word.text, weather_names)) {
+    return :weather
+  }
+
   :other
 }
 
