@@ -151,6 +151,10 @@ test "a seam's letter is printed on its piece, beside the middle of that seam" {
   }
 }
 
+test "the boat's sheet has an A for each of the hull's four tips" {
+  expect printout.read_page(any_kit().sheets()[0].to_svg()).count(ink => ink.spells("A")) == 4
+}
+
 test "the deck goes as far below the top edge as the lesson says" {
   hull_card = any_kit().shell()
   seam = hull_card.seams.first_where(seam => seam.name == "B2") else panic("the hull has B2")
