@@ -155,6 +155,42 @@ test "the boat's sheet has an A for each of the hull's four tips" {
   expect printout.read_page(any_kit().sheets()[0].to_svg()).count(ink => ink.spells("A")) == 4
 }
 
+test "every letter that the lesson says or sketches can be found on a sheet" {
+  printed = all_pieces().flat_map(card => letters_in(card.printed())).map(each => each.0)
+  named = Step.all.flat_map(step => letters_said(step) + letters_sketched(step))
+  expect named.filter(letter => not printed.any(each => each.starts_with(letter))) == []
+}
+
+// The tips of the hull's cut: the farthest point to each side, above and below its middle.
+fn tips_of(cut: Line) -> List<Point> {
+  (low, high) = printout.box_around(cut)
+  middle = low.mix(high, 0.5)
+  [xy(-1.0, -1.0), xy(-1.0, 1.0), xy(1.0, -1.0), xy(1.0, 1.0)].map(corner => {
+    half = cut.filter(point => (point.y - middle.y) * corner.y > 0.0)
+    half.max_by(point => point.x * corner.x) else panic("the hull has two sides")
+  })
+}
+
+test "on any hull, an A is in the waste beside each tip, clear of all else that's printed" (
+  sea: Sea,
+  variation: u32,
+) {
+  printed = printout.read_page(Kit("Ndar", sea, variation).sheets()[0].to_svg())
+  cuts = printed.filter(ink => ink.is_cut()).map(ink => ink.lines[0])
+  for tip in tips_of(cuts[0]) {
+    letters = printed.filter(ink => ink.spells("A") and geometry.distance(ink.middle(), tip) < 6.0)
+    expect letters.size == 1
+    expect letters[0].colour == piece.ink and letters[0].clips.is_empty()
+
+    // Paint is clipped to its own piece, so only the paper and the letter are within 1 mm of it.
+    strokes = letters[0].lines.flat_map(line => line)
+    around = strokes.flat_map(point => geometry.circle(point, 1.0))
+    others = printed.filter(ink => ink != letters[0] and ink.clips.is_empty())
+    expect printout.colours_at(others, strokes + around).all(colour => colour.x == 255.0)
+    expect strokes.all(point => point.x >= 16.0)
+  }
+}
+
 test "the deck goes as far below the top edge as the lesson says" {
   hull_card = any_kit().shell()
   seam = hull_card.seams.first_where(seam => seam.name == "B2") else panic("the hull has B2")
