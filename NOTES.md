@@ -5,7 +5,6 @@
   - The big wave takes the room that it needs, so a towering sea's length changes nothing: "4 m at 6 s" and "4 m at 14 s" are 0.3 mm apart. Nor does short against steady on a moderate or heavy sea. On a gentle sea that pair can come out alike by chance, as can any two lengths on a heavy one.
   - A heavy sea and a towering one can be under 1 mm apart, and on either, chop can come down to one bump and one dip.
   - Two descriptions of the same kind of sea differ only by chance, and sometimes by a few micrometres. Two in five pairs of smooth towering seas are within 0.5 mm.
-- **Should the hull show the letter A?** The lesson says that like letters meet, but A is on no piece, since the bow and the stern are glued on their blank side. Its sketch shows where. Printing it would break rule 9, so it's left off.
 - **Should "calme, marée haute à 1,6 m" be calm too?** Only a figure straight after the name and "at" or "à" ranks last. With anything else between, as here or in "calm, tide at about 1.6 m" and "calm, tide at 1-2 m", the figure still sets the height, unless the sea has been named and given one.
 
 ## Rules that must always hold

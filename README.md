@@ -55,7 +55,7 @@ Those proofs stop at the points of the edges. Making pieces of them, and writing
 - The bow lifts, hangs, dips, glides and settles.
 - Different seas give different rides, by the figures in the table below.
 - All 38 glued edges meet their partners when the pieces are folded up in three dimensions.
-- The lesson names every seam in the right step, and each seam's letter is printed beside it on one piece or both. The exception is A, at the bow and the stern, which is only in the lesson.
+- The lesson names every seam in the right step, and each seam's letter is printed beside it on one piece or both. A, for the bow and the stern, is in the waste card beside each of the hull's four tips, 1 mm clear of all else.
 - The painting agrees across the hull's folds and at its ends, and the name is the right way round on both sides. On the written sheets, it also agrees across the sky's join, the rope's splice, both edges of each rail, and where the girdles cross the deck. The tide lines run on from shore to shore.
 - The slot is hidden from the front, from up to 30° above.
 - Thirty descriptions, which cover every kind of swell and every sky, give byte for byte the same files when they're run again.

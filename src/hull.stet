@@ -1,7 +1,7 @@
 // The pirogue's shape, and the pieces that make it. A point on a side is measured along the card
 // from amidships toward the bow, and up from the flat bottom.
 import random { Rng }
-import ./geometry { Frame, Line, bend, curve, rectangle, shifted, xy }
+import ./geometry { Frame, Line, Point, bend, curve, rectangle, shifted, xy }
 import ./piece { Piece }
 import ./slot
 import ./swell { millimetres }
@@ -60,10 +60,12 @@ pub fn Hull.sheer(self, along: F64) -> F64 {
   side_height + end.lift * (max(along.abs() - 16.0, 0.0) / (end.reach - 16.0)).pow(@sweep)
 }
 
+fn End.tip(self) -> Point { xy(@reach + 1.0, side_height + @lift - 4.6) }
+
 // The lower edge, from a shoulder out to the blunt tip of the beak.
 fn End.underside(self) -> Line {
   start = xy(shoulder, 0.0)
-  tip = xy(@reach + 1.0, side_height + @lift - 4.6)
+  tip = @tip()
   if not @has_spur { return bend(start, xy(stem + 2.0, 1.0), tip) }
 
   throat = xy(stem + 5.0, 12.4)
@@ -100,6 +102,12 @@ pub fn Hull.shell(self) -> Piece {
   for side in Side.all {
     frame = side.frame()
     card.fold(frame.place(xy(-shoulder, 0.0)), frame.place(xy(shoulder, 0.0)), :mountain)
+
+    // The ends are glued on their blank side, so their letter goes in the waste under each beak.
+    for (end, outward) in [(@bow, 1.0), (@stern, -1.0)] {
+      under_beak = end.tip() - xy(0.6, 6.5)
+      card.write("A", frame.place(xy(outward * under_beak.x, under_beak.y)), piece.ink)
+    }
 
     creases = [-stem, -shoulder, shoulder, stem]
     for at, along in creases {

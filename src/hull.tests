@@ -1,3 +1,4 @@
+import ./printout
 import ./sea { Sea }
 import ./shore
 import ./strength
@@ -9,12 +10,16 @@ fn any_hull(seed: u64) -> Hull {
 
 test "no hull is frail" (seed: u64) { expect strength.weak_point(any_hull(seed).shell()) is none }
 
-test "nor are the hulls at the ends of every range" {
+fn extreme_hull() -> Hull {
   has_spur = each(false, true)
   (reach, lift) = (each(0.0, 1.0), each(0.0, 1.0))
   bow = End { reach: 72.0 + 9.0 * reach, lift: 9.0 + 6.0 * lift, has_spur }
   stern = End { reach: 66.0 + 6.0 * reach, lift: 7.5 + 4.0 * lift, has_spur }
-  expect strength.weak_point(Hull { bow, stern, sweep: each(1.9, 2.4) }.shell()) is none
+  Hull { bow, stern, sweep: each(1.9, 2.4) }
+}
+
+test "nor are the hulls at the ends of every range" {
+  expect strength.weak_point(extreme_hull().shell()) is none
 }
 
 test "the small pieces aren't frail" {
@@ -52,4 +57,14 @@ test "riding low in the slot, the boat clears the floor, the sea end and the bea
       expect point.y - millimetres(slot.half_height) > ground + 1.0
     }
   }
+}
+
+test "the letters keep 1 mm from the cut on the hulls at the ends of every range" {
+  shell = extreme_hull().shell()
+  letters = printout.inks(shell.guides).filter(ink => ink.spells("A"))
+  for point in letters.flat_map(ink => ink.lines.flat_map(line => line)) {
+    expect not geometry.circle(point, 1.0).any(near => strength.encloses(shell.outline, near))
+  }
+
+  expect letters.size == 4
 }

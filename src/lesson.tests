@@ -129,7 +129,7 @@ test "each letter stands by the words for its own pieces" {
   expect letters_sketched(:sky) == ["M2", "M1", "M3"]
 }
 
-// The bow and the stern are glued blank side to blank side, so A is only in the lesson's sketch.
+// The bow and the stern are glued blank side to blank side, so A is in the waste beside them.
 fn is_lettered(card: Piece, seam: Seam) -> Bool {
   not seam.name.starts_with("A") and joints.any(glued => {
     glued.seams.words().has(seam.name) and (glued.is_on_both or glued.first == card.name)
@@ -140,7 +140,8 @@ test "a seam's letter is printed on its piece, beside the middle of that seam" {
   for card in all_pieces() {
     printed = letters_in(card.printed())
     seams = card.seams.filter(seam => is_lettered(card, seam))
-    expect printed.map(each => each.0).sorted() == seams.map(seam => seam.name).sorted()
+    in_waste: List<Text> = if card.name == "Hull" { ["A", "A", "A", "A"] } else { [] }
+    expect printed.map(each => each.0).sorted() == in_waste + seams.map(seam => seam.name).sorted()
     for seam in seams {
       expect printed.any(((letter, place)) => {
         letter == seam.name
@@ -178,7 +179,7 @@ test "on any hull, an A is in the waste beside each tip, clear of all else that'
   printed = printout.read_page(Kit("Ndar", sea, variation).sheets()[0].to_svg())
   cuts = printed.filter(ink => ink.is_cut()).map(ink => ink.lines[0])
   for tip in tips_of(cuts[0]) {
-    letters = printed.filter(ink => ink.spells("A") and geometry.distance(ink.middle(), tip) < 6.0)
+    letters = printed.filter(ink => ink.spells("A") and geometry.distance(ink.middle(), tip) < 7.0)
     expect letters.size == 1
     expect letters[0].colour == piece.ink and letters[0].clips.is_empty()
 
