@@ -131,8 +131,13 @@ test "most pairs of descriptions of the same kind of sea are half a millimetre a
   }
 }
 
-// Rule 2 falls short here, and rule 9 forbids a new cut. If the owner allows one, turn this around.
-test "the length is lost on the seas that NOTES.md asks about" {
-  (one, other) = each(("4 m at 6 s", "4 m at 14 s"), ("heavy short swell", "heavy steady swell"))
-  expect apart(slot_for(sea.from_words(one)), slot_for(sea.from_words(other))) < 0.35
+test "a big sea's length and chop can be felt" {
+  (one, other) = each(
+    ("huge short waves", "huge long waves"),
+    ("4 m at 6 s", "4 m at 14 s"),
+    ("3 m at 6 s", "3 m at 10 s"),
+    ("heavy short swell", "heavy steady swell"),
+    ("huge choppy waves", "huge waves"),
+  )
+  expect apart(slot_for(sea.from_words(one)), slot_for(sea.from_words(other))) >= 1.0
 }
