@@ -40,19 +40,85 @@ test "the bow lifts, hangs, dips, glides and settles, in that order" (seed: u64)
 
 fn tallest(sea: Sea) -> Int { slot_for(sea).heights[..200].max() else panic("no heights") }
 
-test "a heavier sea has a taller wave" (sea: Sea, other: Level) {
-  if other > sea.height { expect tallest(Sea { ..sea, height: other }) > tallest(sea) }
+test "a heavier sea has a taller wave, and a towering one is 14 mm above the lull" (
+  seed: u64,
+  other_seed: u64,
+) {
+  others = every_kind_of_sea(other_seed).map(other => (other.height, tallest(other)))
+  for sea in every_kind_of_sea(seed) {
+    top = tallest(sea)
+    expect others.all(((height, other_top)) => height <= sea.height or other_top > top)
+    if sea.height == 4 { expect top - slot_for(sea).heights[180] >= 14_000 }
+  }
+}
+
+// How many millimetres of the big wave are above half of its height.
+fn breadth(sea: Sea) -> Int {
+  heights = slot_for(sea).heights
+  crest = heights[..200].find_max_by(height => height) else panic("no heights")
+  half = (heights[crest] + heights[180]) / 2
+  var from = crest, to = crest
+  while heights[from - 1] > half { from -= 1 }
+  while heights[to] > half { to += 1 }
+  to - from
+}
+
+test "a longer sea's big wave is broader, by more than the measure's 2 mm of doubt" (
+  seed: u64,
+  other_seed: u64,
+) {
+  for sea in every_kind_of_sea(seed) {
+    for other in every_kind_of_sea(other_seed) {
+      if other.height == sea.height and Int(other.rhythm) > Int(sea.rhythm) {
+        expect (sea, other, breadth(other) > breadth(sea) + 2) == (sea, other, true)
+      }
+    }
+  }
+}
+
+// How far each crest stands above the higher of the two troughs beside it.
+fn crests_in(heights: [Int]) -> List<Int> {
+  var line = copy heights
+  line.dedup()
+  var found = List<Int>()
+  for at in 1..line.size - 1 {
+    if line[at] < max(line[at - 1], line[at + 1]) { continue }
+    var before = at, after = at
+    while before > 0 and line[before - 1] < line[before] { before -= 1 }
+    while after < line.size - 1 and line[after + 1] < line[after] { after += 1 }
+    found.push(line[at] - max(line[before], line[after]))
+  }
+
+  found
+}
+
+// Anything under 3 mm is taken for a ripple, from where the rear tab starts as far as the beach.
+fn ripples_in(height_at: fn(Place) -> Int) -> List<Int> {
+  crests_in(List.filled_by(183, at => height_at((18 + at) * 1000))).filter(crest => crest < 3_000)
+}
+
+test "a choppy sea has three ripples that a tab can follow, and a smooth one has none" (seed: u64) {
+  for sea in every_kind_of_sea(seed) {
+    track = slot_for(sea)
+    cut = ripples_in(x => track.height_nm(x) / 1000)
+
+    // A level tab rests on the highest point under its 5 mm, so it skates over a short ripple.
+    felt = ripples_in(x => {
+      under = List.filled_by(11, step => track.height_nm(x - 2_500 + step * 500) / 1000)
+      under.max() else panic("a tab has a width")
+    })
+
+    if sea.is_choppy {
+      expect (sea, cut.count(ripple => ripple >= 800) >= 3) == (sea, true)
+      expect (sea, felt.count(ripple => ripple >= 800) >= 3) == (sea, true)
+    } else {
+      expect (sea, cut) == (sea, [])
+    }
+  }
 }
 
 fn crest_count(description: Str) -> Int {
-  var heights = copy slot_for(sea.from_words(description)).heights[..200]
-  heights.dedup()
-  var crests = 0
-  for at in 1..heights.size - 1 {
-    if heights[at] > max(heights[at - 1], heights[at + 1]) { crests += 1 }
-  }
-
-  crests
+  crests_in(slot_for(sea.from_words(description)).heights[..200].map(height => Int(height))).size
 }
 
 test "a short sea has more crests than a long one, and chop adds ripples" {
@@ -68,26 +134,11 @@ test "seas of the same kind, in different words, have different slots" {
   }
 }
 
-// The most that two rides differ in the front tab's height, in millimetres.
+// The most that two slots differ in height where a tab rides, in millimetres.
 fn apart(a: Slot, b: Slot) -> F64 {
   var most = 0
-  for at in 58..=238 { most = max(most, (a.heights[at] - b.heights[at]).abs()) }
+  for at in 18..=238 { most = max(most, (a.heights[at] - b.heights[at]).abs()) }
   millimetres(most)
-}
-
-// How far apart two kinds of sea have to be, in any words. A millimetre is over three thicknesses
-// of card, and is taken to be plain to the hand. Where this asks for less, see NOTES.md.
-fn least_apart(a: Sea, b: Sea) -> F64 {
-  if a.height != b.height {
-    return if min(a.height, b.height) >= 3 { 0.5 } else { 1.0 }
-  }
-
-  if is_length_felt(a.height, a.rhythm, b.rhythm) { return 1.0 }
-  if a.is_choppy != b.is_choppy { 0.3 } else { 0.0 }
-}
-
-fn is_length_felt(height: Level, a: Rhythm, b: Rhythm) -> Bool {
-  a != b and (height == 0 or (height <= 2 and (a is :long or b is :long)))
 }
 
 fn expect_rides_apart(seed: u64, other_seed: u64) {
@@ -95,13 +146,13 @@ fn expect_rides_apart(seed: u64, other_seed: u64) {
   for sea in every_kind_of_sea(seed) {
     track = slot_for(sea)
     for (other, other_track) in others {
-      expect (sea, other, apart(track, other_track) >= least_apart(sea, other))
-        == (sea, other, true)
+      if other.summary() == sea.summary() { continue }
+      expect (sea, other, apart(track, other_track) >= 1.0) == (sea, other, true)
     }
   }
 }
 
-test "another height, length or chop moves the ride by enough to feel" (seed: u64, other: u64) {
+test "another height, length or chop moves the ride by a millimetre" (seed: u64, other: u64) {
   expect_rides_apart(seed, other)
 
   // With one seed, luck can't supply the difference.
