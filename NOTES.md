@@ -1,15 +1,15 @@
 # Notes
 
 ## Open questions
-- **May the bigger seas be cut anew, so that they feel different?** Rule 2 falls short today, and mending it would break rule 9, so the sheets are kept as they are. Rule 2 is measured as the most that two slots differ in height, taking 1 mm as plain to the hand. Is that the right figure?
-  - The big wave takes the room that it needs, so a towering sea's length changes nothing: "4 m at 6 s" and "4 m at 14 s" are 0.3 mm apart. Nor does short against steady on a moderate or heavy sea. On a gentle sea that pair can come out alike by chance, as can any two lengths on a heavy one.
-  - A heavy sea and a towering one can be under 1 mm apart, and on either, chop can come down to one bump and one dip.
-  - Two descriptions of the same kind of sea differ only by chance, and sometimes by a few micrometres. Two in five pairs of smooth towering seas are within 0.5 mm.
 - **Should "calme, marée haute à 1,6 m" be calm too?** Only a figure straight after the name and "at" or "à" ranks last. With anything else between, as here or in "calm, tide at about 1.6 m" and "calm, tide at 1-2 m", the figure still sets the height, unless the sea has been named and given one.
 
 ## Rules that must always hold
-1. My boat travels the whole slot without jamming.
-2. Its bow lifts, hangs, dips, glides through the lull and settles on the beach, and a different sea gives a different ride.
+1. My boat travels the whole slot without jamming, on every sea.
+2. Its bow lifts, hangs, dips, glides through the lull and settles on the beach. Two seas that the program calls different in height, length or chop feel different in my hand, whatever their wording. On the slot's centre line:
+   - They're at least 1 mm apart in height somewhere, which is taken as plain to the hand (settled by the owner).
+   - A higher sea has a taller big wave, and a towering one stands at least 14 mm above the lull.
+   - Among seas of one height, a longer one's big wave is broader at half its height.
+   - A choppy sea has at least three ripples that a tab can follow, each at least 0.8 mm from trough to crest. A smooth sea has none.
 3. Edges that meet match, within my shore and between any two shores, even if one was built from an earlier version.
 4. The painting lines up across folds, and the name reads properly on both sides.
 5. No cut leaves a piece too frail to use. The narrowest neck is 4 mm (settled by the owner), on card of about 200 g/m² (0.3 mm thick at most). The long band over the slot is held only at its ends, so it's at least 7 mm wide, and 10 mm as far as the beach.
@@ -30,7 +30,8 @@
 - French words for the waves' height or length count in the plural too. "Gros" and "petit" count as "grosse" and "petite" do, and "rouleaux" as "rollers".
 - A "no" or a "very" in an earlier phrase doesn't change the height in one that names the sea, so "no boats in heavy surf" is heavy.
 - Among phrases of equal rank, within a phrase, and for the length, the chop and the sky, the later word wins. With no words that it knows, the sea is moderate, steady and smooth.
-- The surf has room for one to three waves, and the big wave takes what it needs first. So a heavy or towering sea is one wave, even if it's called short.
+- The big wave comes last, just before the lull, with up to two lesser ones before it if there's room. A long, heavy or towering sea is one wave, and so is a steady moderate one.
+- A choppy sea's three to five ripples lie before its first wave. Only the rear tab rides the first three, so they rock the stern as the haul begins.
 - Even a calm sea has a wave of about 5 mm, so that there's always a ride.
 - Names are painted in capitals. One with a character outside the built-in alphabet, as an Arabic name has, is set in the viewer's own font.
 - A long name is narrowed, then split in two rows or shrunk. Under 1.5 mm high it's still painted, with a warning.

@@ -26,7 +26,7 @@ Write freely, in English or French. The program prints what it understood.
 | Ripples in the slot | choppy, wind, smooth, glassy |
 | The sky | dawn, sunset, night, haze, harmattan, rain, storm |
 
-"Very", "no" and "not" work too. Every word, known or not, also nudges the shape of the swell, though not always by enough to feel. The bigger the sea, the less its length and chop change the ride, and a towering sea's length changes nothing.
+"Very", "no" and "not" work too. Two seas that the program calls different in height, length or chop have slots at least 1 mm apart somewhere, which is taken as plain to the hand. Two wordings of one kind needn't feel different: every word, known or not, nudges the shape of the swell, but often by too little to feel.
 
 Where several phrases give a height, the one that names the sea or gives a figure wins, one about the wind, the tide or the weather comes last even with a figure, as in "tide at 1.6 m", and among equals the later wins. A phrase ends at a comma, a semicolon, the end of a sentence or a small word such as "and", "at" or "après", and no more is understood than that: "calm after the storm" is read as towering, and "calm sea after the storm" as calm.
 
@@ -53,7 +53,9 @@ Those proofs stop at the points of the edges. Making pieces of them, and writing
 - There's 7 mm of card all around the slot in every direction, and 10 mm as far as the beach. How much the band bends isn't worked out.
 - The rope doesn't wedge the tabs, in a balance of forces with a friction of 0.5. The boat clears the floor, both ends and the waves beside it, the sled slides under its rails, and the crew stay on the sand.
 - The bow lifts, hangs, dips, glides and settles.
-- Different seas give different rides, by the figures in the table below.
+- Seas of different kinds are 1 mm apart. A higher sea has a taller big wave, and a towering one stands 14 mm above the lull.
+- Among seas of one height, a longer one's big wave is broader at half its height.
+- A choppy sea has at least three ripples, each of which lifts a 5 mm tab by 0.8 mm or more, and a smooth sea has none.
 - All 38 glued edges meet their partners when the pieces are folded up in three dimensions.
 - The lesson names every seam in the right step, and each seam's letter is printed beside it on one piece or both. A, for the bow and the stern, is in the waste card beside each of the hull's four tips, 1 mm clear of all else.
 - The painting agrees across the hull's folds and at its ends, and the name is the right way round on both sides. On the written sheets, it also agrees across the sky's join, the rope's splice, both edges of each rail, and where the girdles cross the deck. The tide lines run on from shore to shore.
@@ -61,15 +63,5 @@ Those proofs stop at the points of the edges. Making pieces of them, and writing
 - Thirty descriptions, which cover every kind of swell and every sky, give byte for byte the same files when they're run again.
 - The shore's glued edges are where earlier versions put them, and four sample boats have the hulls and painting that they had.
 - The preview holds the whole shore and the crew, and takes its size from the window.
-
-| Two seas that differ in | Somewhere, their slots differ in height by at least |
-|-|-|
-| Height | 1 mm, or 0.5 mm for heavy against towering |
-| Length, if they're calm | 1 mm |
-| Long against short or steady, if they're gentle or moderate | 1 mm |
-| Chop | 0.3 mm |
-| Any other length, or only their words | Nothing is promised. Over half of the pairs of one kind differ by 0.5 mm. |
-
-So some different seas feel alike. NOTES.md says why.
 
 Nobody has yet built one from real card.

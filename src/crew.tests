@@ -75,7 +75,8 @@ test "the rope never wedges the boat, even on card with a friction of 0.5" {
 }
 
 test "a rope tied at the front of the bottom would wedge it" {
-  seas = List.filled_by(100, seed => Sea { height: 2, is_choppy: true, seed: u64(seed) })
+  seas =
+    List.filled_by(100, seed => Sea { height: 4, rhythm: :long, is_choppy: true, seed: u64(seed) })
   knot = xy(hull.shoulder, hull.keel_depth)
   expect seas.any(choppy => least_spare_pull(choppy, pose => pose.place(knot)) < 0.0)
 }

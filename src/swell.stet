@@ -1,103 +1,137 @@
-// Shapes the slot to the day's sea: a set of waves, a lull, and the run up the beach.
-import math { tau }
+// Shapes the slot to the day's sea: open water, a set of waves that builds to the big one, a lull,
+// and the run up the beach. Each stretch is a list of lifts, one for each millimetre along it.
 import random { Rng }
-import ./geometry { Frame, Point, ease, turned, xy }
-import ./sea { Rhythm, Sea }
-import ./slot { Height, Place, Progress, Slot }
+import ./geometry { Frame, Point, turned, xy }
+import ./sea { Level, Rhythm, Sea }
+import ./slot { Height, Place, Progress, Slot, max_step }
 
 // Heights of the slot's centre line, in millimetres.
-pub const calm_level = 14.0
+const calm_level = 14
 pub const resting_level = 21.0
 
-pub const surf_start = 58.0
-pub const beach_start = 203.0
+// How far the centre line is above its calm level, in micrometres.
+type Lift = Int where 0 <= it <= 20_000
+
+// The waves lie between where the front tab starts and the lull.
+const surf_start = 58
+const lull_start = 158
+
+// A wave is measured from foot to foot. Every big wave ends at the lull, so a longer one is well up
+// its face where a shorter one has yet to rise.
+table big_wave_length(height: Level, rhythm: Rhythm) -> Int {
+  0 | :short  => 40
+  0 | :steady => 56
+  0 | :long   => 74
+  1 | :short  => 52
+  1 | :steady => 68
+  1 | :long   => 84
+  2 | :short  => 64
+  2 | :steady => 78
+  2 | :long   => 92
+  3 | :short  => 74
+  3 | :steady => 86
+  3 | :long   => 98
+  4 | :short  => 84
+  4 | :steady => 92
+  4 | :long   => 100
+}
+
+// The least length of its level top.
+table big_wave_hang(rhythm: Rhythm) -> Int {
+  :short  => 2
+  :steady => 6
+  :long   => 12
+}
+
+// Any shorter, and a wave would be little more than a ripple.
+const shortest_wave = 28
+
+// Each of a wave's four corners is rounded for this many millimetres to either side.
+const rounding = 3
+
+// Its faces are straight, which allows the tallest wave for the slot's steepness. `rise` and `fall`
+// are their slopes, in micrometres for each millimetre.
+data Wave { length: Int, height: Lift, rise: Int, fall: Int }
+
+fn Wave.new(length: Int, hang: Int, wanted_height: Lift, edit rng: Rng) -> Wave {
+  face = (length - hang) / 2 - 2 * rounding
+  height = min(wanted_height, face * max_step)
+
+  // Either face may be a little steeper than it has to be, so that some waves lean.
+  gentlest = height.ceil_div(face)
+  steepest = min(gentlest + gentlest / 8, max_step)
+  rise = rng.between(gentlest, steepest)
+  Wave { length, height, rise, fall: rng.between(gentlest, steepest) }
+}
+
+fn Wave.unrounded_at(self, x: Int) -> Lift {
+  min(@rise * (x - rounding), @fall * (@length - rounding - x)).clamp(0, @height)
+}
+
+fn Wave.lift_at(self, x: Int) -> Lift {
+  [-3, -2, -1, 0, 1, 2, 3].sum(offset => @unrounded_at(x + offset)) / (2 * rounding + 1)
+}
+
+fn Wave.lifts(self) -> List<Lift> { List.filled_by(@length, x => @lift_at(x)) }
+
+fn lesser_wave(length: Int, big_height: Lift, edit rng: Rng) -> List<Lift> {
+  Wave(length, 0, big_height * rng.between(65, 80) / 100, edit rng).lifts()
+}
+
+// The day's big wave comes last, and up to two lesser ones fill the room before it.
+fn wave_set(sea: Sea, edit rng: Rng) -> List<Lift> {
+  height = 4_800 + 2_350 * sea.height + rng.below(500)
+  length = big_wave_length(sea.height, sea.rhythm)
+  big = Wave(length, big_wave_hang(sea.rhythm), height, edit rng).lifts()
+
+  spare = lull_start - surf_start - length
+  if spare < shortest_wave { return big }
+  if spare < 2 * shortest_wave { return lesser_wave(spare, height, edit rng) + big }
+  lesser_wave(spare / 2, height, edit rng) + lesser_wave(spare / 2, height, edit rng) + big
+}
+
+// One cycle of a sine. It's far longer than a tab is wide, or the tab would skate over it.
+const ripple: List<Lift> = [0, 80, 302, 616, 948, 1224, 1380, 1380, 1224, 948, 616, 302, 80]
+
+// This is just ahead of where the rear tab starts, and leaves room for three before the surf.
+const chop_start = 19
+
+// A big wave's faces have no steepness to spare for ripples, so they lie before the first wave.
+fn open_water(length: Int, is_choppy: Bool) -> List<Lift> {
+  chop_end = if is_choppy { length - (length - chop_start) % ripple.size } else { chop_start }
+  List.filled_by(length, x => {
+    if chop_start <= x < chop_end { ripple[(x - chop_start) % ripple.size] } else { 0 }
+  })
+}
+
+const beach_start = 203.0
 
 // The front tab climbs over a berm and drops behind it, so that the hand feels the boat settle.
 const berm = 228.0
 const berm_height = 1.2
 
-// A wave's face rises this much in a millimetre, on average, when it's as steep as the slot allows.
-const steepest_face = 0.335
-
-data Wave { start: F64, rise: F64, hang: F64, fall: F64, height: F64 }
-
-table wavelength(rhythm: Rhythm) -> F64 {
-  :short  => 29.0
-  :steady => 50.0
-  :long   => 92.0
-}
-
-// Goes from 0 to 1 along a straight slope with rounded ends, which is less steep than a
-// sine's and so allows a taller wave.
-fn face(x: F64, from: F64, length: F64) -> F64 {
+// Goes from 0 to 1 along a straight slope with rounded ends.
+fn ramp(x: F64, from: F64, length: F64) -> F64 {
   t = ((x - from) / length).clamp(0.0, 1.0)
   if t < 0.2 { return t * t / 0.32 }
   if t > 0.8 { return 1.0 - (1.0 - t) * (1.0 - t) / 0.32 }
   (t - 0.1) / 0.8
 }
 
-fn Wave.new(start: F64, length: F64, wanted_height: F64, edit rng: Rng) -> Wave {
-  hang = 3.0 + length * 0.04 * rng.float()
-  faces = length - hang
-  height = min(wanted_height, faces / 2.0 * steepest_face)
-
-  // Length to spare goes unevenly to the two faces, so that some waves lean.
-  shortest = height / steepest_face
-  rise = shortest + (faces - 2.0 * shortest) * (0.2 + 0.6 * rng.float())
-  Wave { start, rise, hang, fall: faces - rise, height }
+fn beach_at(x: F64) -> Lift {
+  climb = resting_level - F64(calm_level) + berm_height
+  lift = climb * ramp(x, beach_start, berm - beach_start) - berm_height * ramp(x, berm, 6.0)
+  (lift * 1000.0).round().to_int() else panic("a beach's height is finite")
 }
 
-fn Wave.height_at(self, x: F64) -> F64 {
-  @height * (face(x, @start, @rise) - face(x, @start + @rise + @hang, @fall))
-}
-
-// The day's big wave takes the room that it needs, and smaller ones fill what's left.
-fn wave_set(sea: Sea, room: F64, edit rng: Rng) -> List<Wave> {
-  height = 4.8 + 2.7 * F64(sea.height) + rng.float()
-  natural = wavelength(sea.rhythm) * (0.9 + 0.2 * rng.float())
-  length = min(room, max(natural, 2.0 * height / steepest_face + 6.0))
-
-  spare = room - length
-  var sizes: List<(F64, F64)> = [(length, height)]
-  if spare >= 1.5 * natural {
-    share = 0.42 + 0.16 * rng.float()
-    sizes += [(spare * share, height * 0.8), (spare * (1.0 - share), height * 0.6)]
-  } else if spare >= 18.0 {
-    sizes.push((spare, height * (0.5 + 0.3 * rng.float())))
-  }
-
-  rng.shuffle(edit sizes)
-  var waves = List<Wave>(), start = surf_start
-  for (wave_length, wave_height) in sizes {
-    waves.push(Wave(start, wave_length, wave_height, edit rng))
-    start += wave_length
-  }
-
-  waves
-}
-
-fn beach_at(x: F64) -> F64 {
-  climb = resting_level - calm_level + berm_height
-  climb * face(x, beach_start, berm - beach_start) - berm_height * face(x, berm, 6.0)
-}
+const lull_and_beach: List<Lift> =
+  List.filled_by(slot.stations - lull_start, at => beach_at(F64(lull_start + at)))
 
 pub fn slot_for(sea: Sea) -> Slot {
   var rng = random.new(sea.seed)
-  lull_start = beach_start - 46.0 - 5.0 * rng.float()
-  waves = wave_set(sea, lull_start - surf_start, edit rng)
-
-  // A ripple has to be longer than a tab is wide, or the tab would skate over it.
-  ripple_length = 9.0 + 3.0 * rng.float()
-  ripple_height = if sea.is_choppy { 0.5 } else { 0.0 }
-
-  wanted: List<Height> = List.filled_by(slot.stations, station => {
-    x = F64(station)
-    in_surf = ease(x, surf_start, surf_start + 8.0) - ease(x, lull_start - 8.0, lull_start)
-    ripple = ripple_height * in_surf * (x * tau / ripple_length).sin()
-    height = calm_level + waves.sum(wave => wave.height_at(x)) + ripple + beach_at(x)
-    (height * 1000.0).round().to_int() else panic("a swell's height is finite")
-  })
-
+  waves = wave_set(sea, edit rng)
+  lifts = open_water(lull_start - waves.size, sea.is_choppy) + waves + lull_and_beach
+  wanted: List<Height> = lifts.map(lift => calm_level * slot.mm + lift)
   Slot.following(wanted)
 }
 

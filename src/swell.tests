@@ -159,29 +159,6 @@ test "another height, length or chop moves the ride by a millimetre" (seed: u64,
   expect_rides_apart(seed, seed)
 }
 
-test "chop swings the boat above and below its smooth ride, by a thickness of card" (seed: u64) {
-  for sea in every_kind_of_sea(seed).filter(sea => sea.is_choppy) {
-    choppy = slot_for(sea).heights
-    smooth = slot_for(Sea { ..sea, is_choppy: false }).heights
-    var swings = List
-      .filled_by(slot.stations, at => choppy[at] - smooth[at])
-      .filter(ripple => ripple.abs() >= 300)
-      .map(ripple => ripple.sign())
-    swings.dedup()
-
-    // A heavy wave's faces are already as steep as the slot allows, which eases most ripples away.
-    expect swings.size >= if sea.height >= 3 { 2 } else { 3 }
-  }
-}
-
-test "most pairs of descriptions of the same kind of sea are half a millimetre apart" {
-  for sea in every_kind_of_sea(0) {
-    slots = List.filled_by(60, seed => slot_for(Sea { ..sea, seed: u64(seed) }))
-    felt = slots.sum(a => slots.count(b => apart(a, b) >= 0.5))
-    expect (sea, 2 * felt > 60 * 59) == (sea, true)
-  }
-}
-
 test "a big sea's length and chop can be felt" {
   (one, other) = each(
     ("huge short waves", "huge long waves"),
