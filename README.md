@@ -36,6 +36,11 @@ Where several phrases give a height, the one that names the sea or gives a figur
 - Anywhere along the haul, at any pitch that the slot allows, each tab has 0.5 mm above and below its middle plane for the card's thickness, and 1 mm at the slot's ends.
 - Wherever the front tab is, there's a place for the rear one 40 mm away, and the stern never has to back up for the bow to go on.
 
+**Proved** of the slot's centre line, for any wording:
+- Two seas that differ in height, length or chop are at least 1 mm apart in height, somewhere that a tab rides.
+- A higher sea's big wave is at least 1 mm taller than anything before a lower sea's beach, and a towering one stands at least 14 mm above the lull.
+- No wave or ripple is eased away for being too steep, and the lull is level for 45 mm.
+
 **Proved** of the card around the slot, to within a few micrometres:
 - The slot's two edges are 2.6 mm above and below that centre line, from 14 mm to 242 mm along its wave.
 - At each millimetre, the tops of the slotted wave and the hiding wave are at least 7.4 mm above the slot. As far as 200 mm, where the beach nears, the slotted wave's is 12.4 mm above it. This takes the small crests to add height and not take it away, which is checked on every run.
@@ -53,7 +58,6 @@ Those proofs stop at the points of the edges. Making pieces of them, and writing
 - There's 7 mm of card all around the slot in every direction, and 10 mm as far as the beach. How much the band bends isn't worked out.
 - The rope doesn't wedge the tabs, in a balance of forces with a friction of 0.5. The boat clears the floor, both ends and the waves beside it, the sled slides under its rails, and the crew stay on the sand.
 - The bow lifts, hangs, dips, glides and settles.
-- Seas of different kinds are 1 mm apart. A higher sea has a taller big wave, and a towering one stands 14 mm above the lull.
 - Among seas of one height, a longer one's big wave is broader at half its height.
 - A choppy sea has at least three ripples, each of which lifts a 5 mm tab by 0.8 mm or more, and a smooth sea has none.
 - All 38 glued edges meet their partners when the pieces are folded up in three dimensions.

@@ -51,9 +51,19 @@ const rounding = 3
 
 // Its faces are straight, which allows the tallest wave for the slot's steepness. `rise` and `fall`
 // are their slopes, in micrometres for each millimetre.
-data Wave { length: Int, height: Lift, rise: Int, fall: Int }
+type Wave { length: Int, height: Lift, rise: Int, fall: Int }
+  claim 14 <= @length <= 100
+  claim 0 <= @rise <= max_step and 0 <= @fall <= max_step
+
+  // Both faces reach the full height in time for the middle to be level.
+  claim min(@rise, @fall) * (@length / 2 - 2 * rounding) >= @height
 
 fn Wave.new(length: Int, hang: Int, wanted_height: Lift, edit rng: Rng) -> Wave {
+  require 0 <= hang, hang + 14 <= length <= 100, wanted_height > 0
+
+  claim result.length == length
+  claim result.height == min(wanted_height, ((length - hang) / 2 - 6) * max_step)
+
   face = (length - hang) / 2 - 2 * rounding
   height = min(wanted_height, face * max_step)
 
@@ -68,18 +78,58 @@ fn Wave.unrounded_at(self, x: Int) -> Lift {
   min(@rise * (x - rounding), @fall * (@length - rounding - x)).clamp(0, @height)
 }
 
+// Taking the mean over `rounding` to either side rounds the corners, and makes nothing steeper.
 fn Wave.lift_at(self, x: Int) -> Lift {
-  [-3, -2, -1, 0, 1, 2, 3].sum(offset => @unrounded_at(x + offset)) / (2 * rounding + 1)
+  before = @unrounded_at(x - 3) + @unrounded_at(x - 2) + @unrounded_at(x - 1)
+  after = @unrounded_at(x + 1) + @unrounded_at(x + 2) + @unrounded_at(x + 3)
+  (before + @unrounded_at(x) + after) / 7
 }
 
-fn Wave.lifts(self) -> List<Lift> { List.filled_by(@length, x => @lift_at(x)) }
+// A stretch that the slot follows exactly, and that can be joined to calm water at either end.
+spec fn is_gentle(lifts: [Lift]) -> Bool {
+  lifts.size > 0
+    and lifts[0] == 0
+    and lifts[lifts.size - 1] <= max_step
+    and every x in 1..lifts.size { (lifts[x] - lifts[x - 1]).abs() <= max_step }
+}
+
+fn Wave.lifts(self) -> List<Lift> {
+  claim result.size == @length and is_gentle(result)
+  claim every lift in result { lift <= @height }
+  claim result[@length / 2] == @height
+  claim every x in 0..=@length / 2 { result[x] >= min(@rise * (x - 3), @height - 3 * max_step) }
+
+  List.filled_by(@length, x => @lift_at(x))
+}
 
 fn lesser_wave(length: Int, big_height: Lift, edit rng: Rng) -> List<Lift> {
+  require shortest_wave <= length <= 100, big_height >= 4_800
+
+  claim result.size == length and is_gentle(result)
+  claim every lift in result { lift <= big_height }
+
   Wave(length, 0, big_height * rng.between(65, 80) / 100, edit rng).lifts()
+}
+
+// What sets a sea's waves apart from any other kind's, in lifts that end at the lull.
+spec fn ends_in_big_wave(lifts: [Lift], sea: Sea) -> Bool {
+  length = big_wave_length(sea.height, sea.rhythm)
+  least_height = 4_800 + 2_350 * sea.height
+  length <= lifts.size
+    and lifts[lifts.size - length] == 0
+    and lifts[lifts.size - length / 2] >= least_height
+    and (every lift in lifts { lift < least_height + 500 })
+    and every shorter: Rhythm {
+      foot = lifts.size - big_wave_length(sea.height, shorter)
+      if Int(shorter) < Int(sea.rhythm) { lifts[foot] >= 1_000 }
+    }
 }
 
 // The day's big wave comes last, and up to two lesser ones fill the room before it.
 fn wave_set(sea: Sea, edit rng: Rng) -> List<Lift> {
+  claim result.size <= lull_start - surf_start and is_gentle(result)
+  claim ends_in_big_wave(result, sea)
+
   height = 4_800 + 2_350 * sea.height + rng.below(500)
   length = big_wave_length(sea.height, sea.rhythm)
   big = Wave(length, big_wave_hang(sea.rhythm), height, edit rng).lifts()
@@ -98,6 +148,14 @@ const chop_start = 19
 
 // A big wave's faces have no steepness to spare for ripples, so they lie before the first wave.
 fn open_water(length: Int, is_choppy: Bool) -> List<Lift> {
+  require surf_start <= length <= lull_start
+
+  claim result.size == length and is_gentle(result)
+  claim every lift in result { lift <= 1_380 }
+
+  // This is the first ripple's crest.
+  claim result[25] == if is_choppy { 1_380 } else { 0 }
+
   chop_end = if is_choppy { length - (length - chop_start) % ripple.size } else { chop_start }
   List.filled_by(length, x => {
     if chop_start <= x < chop_end { ripple[(x - chop_start) % ripple.size] } else { 0 }
@@ -127,12 +185,60 @@ fn beach_at(x: F64) -> Lift {
 const lull_and_beach: List<Lift> =
   List.filled_by(slot.stations - lull_start, at => beach_at(F64(lull_start + at)))
 
-pub fn slot_for(sea: Sea) -> Slot {
+// Everything before the lull.
+fn surf(sea: Sea) -> List<Lift> {
+  claim result.size == lull_start and is_gentle(result)
+  claim ends_in_big_wave(result, sea)
+  claim result[25] == if sea.is_choppy { 1_380 } else { 0 }
+
   var rng = random.new(sea.seed)
   waves = wave_set(sea, edit rng)
-  lifts = open_water(lull_start - waves.size, sea.is_choppy) + waves + lull_and_beach
+  open_water(lull_start - waves.size, sea.is_choppy) + waves
+}
+
+pub fn slot_for(sea: Sea) -> Slot {
+  // No wave or ripple is eased away for being too steep, and the lull is level.
+  claim every x in 0..158 { result.heights[x] == 14_000 + surf(sea)[x] }
+  claim every x in 158..=203 { result.heights[x] == 14_000 }
+
+  prove every x in 0..=45 { lull_and_beach[x] == 0 }
+  prove every x in 1..93 {
+    (lull_and_beach[x] - lull_and_beach[x - 1]).abs() <= max_step
+  }
+
+  lifts = surf(sea) + lull_and_beach
   wanted: List<Height> = lifts.map(lift => calm_level * slot.mm + lift)
+  prove every x in 1..251 { (lifts[x] - lifts[x - 1]).abs() <= max_step }
+  prove every x in 1..251 { (wanted[x] - wanted[x - 1]).abs() <= max_step }
   Slot.following(wanted)
+}
+
+// Whatever their wording, seas that are called different are 1 mm apart where a tab rides.
+pub proof fn different_seas_feel_different(a: Sea, b: Sea) {
+  require a.height != b.height or a.rhythm != b.rhythm or a.is_choppy != b.is_choppy
+
+  claim any x in 18..=238 {
+    (slot_for(a).heights[x] - slot_for(b).heights[x]).abs() >= 1_000
+  }
+}
+
+// The beach begins at 203 mm, and may be higher than either sea.
+pub proof fn higher_seas_have_taller_waves(low: Sea, high: Sea) {
+  require low.height < high.height
+
+  claim any crest in 58..158 {
+    every x in 0..=203 {
+      slot_for(high).heights[crest] >= slot_for(low).heights[x] + 1_000
+    }
+  }
+}
+
+pub proof fn towering_seas_tower(sea: Sea) {
+  require sea.height == 4
+
+  claim any crest in 58..158 {
+    slot_for(sea).heights[crest] >= slot_for(sea).heights[180] + 14_000
+  }
 }
 
 pub fn millimetres(micrometres: Int) -> F64 { F64(micrometres) / 1000.0 }
