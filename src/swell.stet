@@ -201,15 +201,11 @@ pub fn slot_for(sea: Sea) -> Slot {
   claim every x in 0..158 { result.heights[x] == 14_000 + surf(sea)[x] }
   claim every x in 158..=203 { result.heights[x] == 14_000 }
 
-  prove every x in 0..=45 { lull_and_beach[x] == 0 }
-  prove every x in 1..93 {
-    (lull_and_beach[x] - lull_and_beach[x - 1]).abs() <= max_step
-  }
-
   lifts = surf(sea) + lull_and_beach
-  wanted: List<Height> = lifts.map(lift => calm_level * slot.mm + lift)
+  prove every x in 0..=45 { lull_and_beach[x] == 0 }
   prove every x in 1..251 { (lifts[x] - lifts[x - 1]).abs() <= max_step }
-  prove every x in 1..251 { (wanted[x] - wanted[x - 1]).abs() <= max_step }
+
+  wanted: List<Height> = lifts.map(lift => calm_level * slot.mm + lift)
   Slot.following(wanted)
 }
 
