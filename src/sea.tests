@@ -13,6 +13,12 @@ test "a forecast's figures are read" {
   expect from_words("calm, wind 9 m/s").height == 0
 }
 
+test "a towering sea is announced with its length and its chop" {
+  expect reading("4 m at 6 s") == "a towering swell, short and quick, smooth, in sunshine"
+  expect reading("4 m at 14 s") == "a towering swell, long and slow, smooth, in sunshine"
+  expect reading("huge choppy waves") == "a towering swell, steady, choppy, in sunshine"
+}
+
 test "a negation reaches only the next word that means something" {
   expect reading("no wind, big waves") == "a heavy swell, steady, smooth, in sunshine"
   expect reading("not very rough but choppy") == "a gentle swell, steady, choppy, in sunshine"
