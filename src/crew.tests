@@ -80,3 +80,13 @@ test "a rope tied at the front of the bottom would wedge it" {
   knot = xy(hull.shoulder, hull.keel_depth)
   expect seas.any(choppy => least_spare_pull(choppy, pose => pose.place(knot)) < 0.0)
 }
+
+test "the towline's end doesn't butt against the edge of the sand" {
+  // With the front tab at 211 mm, the splice is at the edge, and the rope is bent down over it.
+  knot = swell.pose(swell.slot_for(Sea {}), 211_000).place(hull.hitch)
+  expect 55.0 < distance(knot, lip) < 63.0 and knot.y < lip.y - 2.0
+
+  // A patch on its upper side would put the towline underneath, with its cut end leading.
+  patches = towline(Sea {}).guides.filter(mark => mark is :fill(_, _))
+  expect patches.all(patch => patch is :fill([area], _) and area.all(point => point.x <= 0.0))
+}
