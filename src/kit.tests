@@ -161,6 +161,32 @@ test "the sled slides between the rails' hems and under their lips, and the crew
   }
 }
 
+// Whether there's a glue patch just here on the printed side, so that another piece lies on it.
+fn is_covered_at(card: Piece, point: Point) -> Bool {
+  card.guides.any(mark => mark is :fill([patch], _) and strength.encloses(patch, point))
+}
+
+test "no cut end on the underside of the rope is dragged against the edge of the sand" (sea: Sea) {
+  kit = Kit("Ndar", sea)
+  knot = swell.pose(kit.track, slot.launch).place(hull.hitch)
+
+  // These lie flat, printed side up, and are measured from the hitch.
+  dragged = kit.sheets()
+    .flat_map(page => page.pieces())
+    .filter(card => { placing(card.name) == placing("Towline") })
+
+  expect dragged.size >= 2
+  for card in dragged {
+    end = card.bounds().1.x
+    if knot.x + end > 250.0 { continue }
+
+    // An end that starts at sea has to ride onto the sand on top of the next piece.
+    lap = xy(end - 3.0, 0.0)
+    is_on_top = not is_covered_at(card, lap) and dragged.any(other => is_covered_at(other, lap))
+    expect (card.name, is_on_top) == (card.name, true)
+  }
+}
+
 test "the boat runs between its two waves, and the keeper doesn't pinch the slotted one" {
   screen = depth_of(piece_named("Hiding wave"), xy(99.0, 9.0))
   wall = depth_of(piece_named("Slotted wave"), xy(99.0, 9.0))
