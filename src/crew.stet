@@ -23,7 +23,8 @@ pub fn sled_position(pose: Frame) -> F64 {
 }
 
 // The rope is longer than a sheet, so its first stretch is a separate piece, the towline. Both are
-// measured from the hitch and share one painting, so the strands run on across the splice.
+// measured from the hitch and share one painting, so the strands run on across the splice. The
+// towline goes on top, since a cut end underneath would catch on the edge of the sand.
 const splice = 55.0
 const half_rope = xy(0.0, rope_width / 2.0)
 
@@ -41,18 +42,18 @@ fn rope_paint(sea: Sea) -> Drawing {
 }
 
 pub fn towline(sea: Sea) -> Piece {
-  outline = rectangle(-flap_depth, -half_rope.y, splice + flap_depth, half_rope.y)
+  outline = rectangle(-flap_depth, -half_rope.y, splice, half_rope.y)
   var card = Piece { name: "Towline", outline, ground: beach.ground, paint: rope_paint(sea) }
   card.fold(-half_rope, half_rope, :mountain)
   card.landing("D1", -half_rope, half_rope, xy(-flap_depth, 0.0))
-  card.landing("D2", xy(splice, 0.0) - half_rope, xy(splice, 0.0) + half_rope, xy(flap_depth, 0.0))
+  card.seam("D2", xy(splice, 0.0) - half_rope, xy(splice, 0.0) + half_rope)
   card
 }
 
 pub fn strip(sea: Sea) -> Piece {
   end = rope_length + sled_length
   half: Line = [
-    xy(splice, half_rope.y),
+    xy(splice - flap_depth, half_rope.y),
     xy(rope_length - 1.0, half_rope.y),
     xy(rope_length + 5.0, beach.sled_width / 2.0),
     xy(end - 4.0, beach.sled_width / 2.0),
@@ -61,7 +62,7 @@ pub fn strip(sea: Sea) -> Piece {
 
   outline = half.map(point => xy(point.x, -point.y)) + half.reversed()
   var card = Piece { name: "Rope and sled", outline, ground: beach.ground, paint: rope_paint(sea) }
-  card.seam("D2", outline[0], half[0])
+  card.landing("D2", xy(splice, 0.0) - half_rope, xy(splice, 0.0) + half_rope, xy(-flap_depth, 0.0))
   foot = -flap_depth / 2.0
   card.landing("K", xy(rope_length, foot), xy(end, foot), xy(0.0, flap_depth))
   card

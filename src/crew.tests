@@ -82,7 +82,7 @@ test "a rope tied at the front of the bottom would wedge it" {
 }
 
 test "the towline's end doesn't butt against the edge of the sand" {
-  // With the front tab at 211 mm, the splice is at the edge, and the rope is bent down over it.
+  // With the front tab at 211 mm, the splice nears the edge, and the rope is bent down over it.
   knot = swell.pose(swell.slot_for(Sea {}), 211_000).place(hull.hitch)
   expect 55.0 < distance(knot, lip) < 63.0 and knot.y < lip.y - 2.0
 

@@ -37,8 +37,8 @@ fn words(step: Step) -> Text {
       """
     :keel => """
       Glue the back of flap C under the hull, with its fold on the patch's long edge. Glue the
-      towline under that flap (D1), pointing to the bow, and work its crease loose. Glue the rope
-      on top of its other end (D2).
+      towline under that flap (D1), pointing to the bow, and work its crease loose. Glue its other
+      end on top of the rope (D2).
       """
     :tabs => """
       With the bow toward the sand, pass both tabs through the slot from the chalked side, and
@@ -146,7 +146,7 @@ fn sketch(edit chalk: Chalk, kit: Kit, step: Step) {
     :keel => {
       chalk.marks.push(pirogue(kit, shifted(34.0, 5.5, 0.42)))
       trace_lines(edit chalk, "24.5,9.5 24.5,5.5 27.5,5.5 28,2 40,2 40.5,5.5 43.5,5.5 43.5,9.5")
-      trace_lines(edit chalk, "30,8.8 33,8.8 58,4|55,5.6 80,1")
+      trace_lines(edit chalk, "30,8.8 33,8.8 58,5.4|55,4.4 80,1")
       notes(edit chalk, [("C", 21, 6), ("D1", 30, 5), ("D2", 53, 0), ("rope", 71, 5)])
     }
     :tabs => {

@@ -20,7 +20,7 @@ const joints: List<Joint> = [
   joint(:hull, "B1 B2 B3 B4 B5 B6", "Deck", "Hull", false),
   joint(:keel, "C", "Keel", "Hull"),
   joint(:keel, "D1", "Towline", "Keel"),
-  joint(:keel, "D2", "Towline", "Rope and sled", false),
+  joint(:keel, "D2", "Rope and sled", "Towline", false),
   joint(:tabs, "E1 E2", "Keel", "Keeper"),
   joint(:waves, "F1", "Near wave", floor),
   joint(:waves, "F2", "Hiding wave", floor),
@@ -109,7 +109,7 @@ test "each letter stands by the words for its own pieces" {
     (:hull, "the deck's flaps down and glue them inside (B)"),
     (:keel, "flap C under the hull"),
     (:keel, "the towline under that flap (D1)"),
-    (:keel, "the rope on top of its other end (D2)"),
+    (:keel, "its other end on top of the rope (D2)"),
     (:tabs, "to the keeper (E)"),
     (:waves, "the others to the floor (F)"),
     (:waves, "the sea end double, and then to the waves (G). G5 goes under the floor"),
