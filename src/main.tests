@@ -1,5 +1,5 @@
 // These tests run the real main on a simulated machine.
-import server/scenarios { read_file, run_command }
+import server/scenarios { read_file, run_command, start_command }
 import ./geometry { Line, Point, distance, rectangle, turned, xy }
 import ./printout { box_around }
 import ./strength
@@ -21,6 +21,15 @@ test "a folder that can't be made is reported" with scenarios {
   with_tool(() => {
     run = run_command("Ndar calm taken")
     expect run.exit_code == 1 and run.stderr.starts_with("pirogue: \"taken")
+  })
+}
+
+test "the last file is saved even if nobody reads what's printed" with scenarios {
+  with_tool(() => {
+    run = start_command("Ndar calm out", has_piped_output: true)
+    run.close_output()
+    expect run.wait_for_exit(60s) == 141
+    expect read_file("out/preview.svg") is not none
   })
 }
 
