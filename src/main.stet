@@ -41,6 +41,9 @@ fn save(kit: Kit, folder: Path) {
 }
 
 fn main() -> u8 {
+  // A closed pipe ends the program at any print, so none may come before a file is saved.
+  claim before io.save(_, _) { Console.print never called }
+
   options = cli.read<Options>("pirogue") catch e { return cli.report(e) }
   kit = Kit(options.name, sea.from_words(options.sea), options.variation)
   if not nameplate.is_legible(kit.name) {
