@@ -49,6 +49,8 @@ Those proofs stop at the points of the edges. Making pieces of them, and writing
 
 **Proved** of the choice among phrases: once one has named the sea and given its height, only a later one that names the sea, or gives a figure that isn't for the wind, the tide or the weather, can change it. Finding the phrases, and what each is about, is only tested.
 
+**Proved** of the command: it prints nothing on standard output until it has finished saving, so a closed pipe can't cost you a sheet.
+
 **Checked on every run:** no piece has a neck of card under 4 mm wide, or a spike. It's proved that no piece is put on a sheet without passing that check. The check itself is only tested.
 
 **Only tested:**

@@ -31,13 +31,9 @@ fn files(kit: Kit) -> List<(Text, Text)> {
   sheets + [("lesson.svg", lesson.to_svg(kit)), ("preview.svg", preview.to_svg(kit))]
 }
 
-fn save(kit: Kit, folder: Path) {
-  pictures = files(kit)
+fn save(pictures: [(Text, Text)], folder: Path) {
   io.make_folders(folder)
-  for (name, svg) in pictures {
-    io.save("{folder}/{name}", svg)
-    Console.print("  {name}")
-  }
+  for (name, svg) in pictures { io.save("{folder}/{name}", svg) }
 }
 
 fn main() -> u8 {
@@ -50,7 +46,9 @@ fn main() -> u8 {
     Log.line("pirogue: the name is so long that its letters will be too small to read")
   }
 
+  pictures = files(kit)
+  save(pictures, options.folder.path()) catch e { return io.report(1, "pirogue: {e}") }
   Console.print("She comes home on {kit.sea.summary()}.")
-  save(kit, options.folder.path()) catch e { return io.report(1, "pirogue: {e}") }
+  for (name, _) in pictures { Console.print("  {name}") }
   0
 }
