@@ -212,6 +212,16 @@ test "a figure after at or à doesn't overrule a named sea, if it's for the wind
   expect height("calm sea, light wind, 3 m") == "heavy"
 }
 
+test "the tide's figure doesn't overrule a named sea in the same phrase" {
+  expect height(each("calm sea (tide 1.6 m)", "mer calme - marée haute 1,6 m")) == "calm"
+  expect height("Swell: 0.8 m\nTide: 1.6 m") == "gentle"
+  expect height("calm sea wind 10 metres per second") == "calm"
+
+  // These figures are the sea's.
+  expect height(each("small waves light wind 3 m swell", "small wind swell 3 m")) == "heavy"
+  expect height(each("calm sea (tide 1.6 m) surf 3 m", "waves no wind 3 m")) == "heavy"
+}
+
 test "a figure straight after tide at is the tide's, even if the sea hasn't been named" {
   expect reading("0.8 m at 14 s, high tide at 1.6 m")
     == "a gentle swell, long and slow, smooth, in sunshine"
