@@ -204,6 +204,23 @@ test "a sea that I've named keeps the height that I gave it" (
   expect from_words(description).height == level
 }
 
+test "no figure for the wind or the tide changes a named sea's height, whatever parts the two" (
+  noun: u8,
+  level: Level,
+  later: List<(u8, u8, u8, Level)>,
+) {
+  mine = pick(sea_nouns, noun)
+  var description =
+    each("{adjectives[level]} {mine}", "{figures[level]} {mine}", "{mine}: {figures[level]}")
+  partings = [" ", "\n", " - ", " — ", " (", ": ", " / ", ", ", " and ", " at "]
+  for (parting, name, link, figure) in later {
+    description.add("{partings[Int(parting) % partings.size]}{pick(weather_nouns, name)}")
+    description.add(" {pick("- : of about at à", link)} {figures[figure]}")
+  }
+
+  expect from_words(description).height == level
+}
+
 test "a figure after at or à doesn't overrule a named sea, if it's for the wind or the tide" {
   expect height("calm sea, tide at 1.6 m") == "calm"
   expect height("mer calme, vent à 10 mètres par seconde") == "calm"
