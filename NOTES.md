@@ -26,6 +26,7 @@
   - Last is one that doesn't, and names wind, breeze, gust, tide, current, cloud, rain, chop, harmattan, vent, brise, marée, courant, nuage, pluie, clapot or alizé. So is a figure straight after one of those and "at" or "à", even with no comma between it and the sea's name, as in "tide at 1.6 m long swell".
   - Any other ranks between those, or with the first if it gives a height as a figure.
   - A phrase that names nothing, and follows a preposition, is still about any wind, tide or weather before it, and is ignored once the sea has been named and given a height.
+- Even within one phrase, once the sea has been named and given a height, a figure after the name of the wind, the tide or the weather is ignored, as in "calm sea (tide 1.6 m)". One that's straight before the sea's name, as in "light wind 3 m swell", is the sea's.
 - "Strong wind", "high tide", "vent fort" and "marée haute" give no height at all.
 - French words for the waves' height or length count in the plural too. "Gros" and "petit" count as "grosse" and "petite" do, and "rouleaux" as "rollers".
 - A "no" or a "very" in an earlier phrase doesn't change the height in one that names the sea, so "no boats in heavy surf" is heavy.

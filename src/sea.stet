@@ -249,11 +249,22 @@ fn is_about_waves(phrase: [Word], at: Int, is_first_height: Bool) -> Bool {
   not trails_weather and not is_one_of(next, other_subjects)
 }
 
-// Within a phrase, the later height wins.
+// Within a phrase, the later height wins, but the tide's figure in "calm sea (tide 1.6 m)" doesn't.
 fn height_in(phrase: [Word], carried: Qualifiers) -> Level? {
-  var given: Level? = none, qualifiers = carried
+  var given: Level? = none, qualifiers = carried, has_named_sea = false, has_left_sea = false
   for at, word in phrase {
+    match subject_of(phrase[at..=at]) {
+      :sea => (has_named_sea, has_left_sea) = (true, false)
+      :weather => has_left_sea = has_named_sea and given is not none
+      :other => {}
+    }
+
     for meaning in word.meanings {
+      // In "light wind 3 m swell", the figure goes with the name after its unit.
+      if meaning is :figure(_) and has_left_sea {
+        if not is_one_of(phrase.get(at + 2)?.text else "", sea_names) { continue }
+      }
+
       if meaning is :height(level) | :figure(level) and is_about_waves(phrase, at, given is none) {
         given = qualified(level, qualifiers.is_negated, qualifiers.is_stressed)
       }
