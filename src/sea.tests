@@ -248,6 +248,12 @@ test "a figure straight after tide at is the tide's, even if the sea hasn't been
     == "a heavy swell, steady, smooth, in sunshine"
 }
 
+test "a range straight after tide at is the tide's too" {
+  expect height(each("calm, tide at 1-2 m", "calm, tide at 1 to 2 m")) == "calm"
+  expect height("calm, tide at 1-2 m long swell") == "calm"
+  expect height("tide at 1-2 m") == "heavy"
+}
+
 test "à ends a phrase, and a, a colon and a decimal point don't" {
   expect height("grosse houle À la douce aube") == "heavy"
   expect height("huge waves a little low") == "gentle"
