@@ -90,6 +90,7 @@ const prepositions = "at in under after before à au par sous après avant"
 
 const adjectives: List<Text> = ["calm", "douce", "moderate", "forte", "huge"]
 const figures: List<Text> = [".2 m", "0,8 m", "5 ft", "3m", "4.5 metres"]
+const ranges: List<Text> = ["0.1-0.2 m", "0,5 - 0,8 m", "4 to 5 ft", "2-3m", "4 to 4.5 metres"]
 
 fn pick(choices: Str, choice: u8) -> Text {
   words = choices.words().list()
@@ -152,7 +153,7 @@ test "a figure for the wind, the tide or the weather ranks the same with at or �
   (before, after) = each((other.written(), ""), ("", other.written()))
   name = pick("{weather_nouns} harmattan alizés", noun)
   start = "{before} {pick("{stops} {prepositions}", opening)} {name}"
-  end = "{each(figures)} {each("", "forte")} {after}"
+  end = "{each(figures + ranges)} {each("", "forte")} {after}"
   expect height("{start} {each("at", "à")} {end}") == height("{start} {end}")
 }
 
@@ -162,7 +163,7 @@ test "such a figure never overrules a height that I gave, even with no comma bes
   level: Level,
 ) {
   mine = each(adjectives[given], figures[given])
-  theirs = "{pick(weather_nouns, noun)} {each("at", "à")} {figures[level]}"
+  theirs = "{pick(weather_nouns, noun)} {each("at", "à")} {each(figures[level], ranges[level])}"
   description = each(
     "{mine}, {theirs}",
     "{theirs}, {mine}",
