@@ -1,7 +1,7 @@
 # Notes
 
 ## Open questions
-- **Should "calme, marée haute à 1,6 m" be calm too?** Only a figure straight after the name and "at" or "à" ranks last. With anything else between, as here or in "calm, tide at about 1.6 m" and "calm, tide at 1-2 m", the figure still sets the height, unless the sea has been named and given one.
+- **Should "calme, marée haute à 1,6 m" be calm too?** Only a figure straight after the name and "at" or "à" ranks last. With anything else between, as here or in "calm, tide at about 1.6 m", the figure still sets the height, unless the sea has been named and given one.
 
 ## Rules that must always hold
 1. My boat travels the whole slot without jamming, on every sea.
@@ -23,7 +23,7 @@
 - A phrase ends at a comma, semicolon, full stop, ! or ? (not inside a number), and at and, but, with, at, in, under, after, before, et, mais, avec, à, au, par, sous, après or avant. A colon and the English "a" end nothing.
 - Of the phrases that give a height, the highest in rank sets it. Plurals of these names count.
   - First is one that names the sea: sea, swell, wave, surf, roller, water, ocean, groundswell, mer, houle, vague or rouleau.
-  - Last is one that doesn't, and names wind, breeze, gust, tide, current, cloud, rain, chop, harmattan, vent, brise, marée, courant, nuage, pluie, clapot or alizé. So is a figure straight after one of those and "at" or "à", even with no comma between it and the sea's name, as in "tide at 1.6 m long swell".
+  - Last is one that doesn't, and names wind, breeze, gust, tide, current, cloud, rain, chop, harmattan, vent, brise, marée, courant, nuage, pluie, clapot or alizé. So is a figure, or a range such as "1-2 m", straight after one of those and "at" or "à", even with no comma between it and the sea's name, as in "tide at 1.6 m long swell".
   - Any other ranks between those, or with the first if it gives a height as a figure.
   - A phrase that names nothing, and follows a preposition, is still about any wind, tide or weather before it, and is ignored once the sea has been named and given a height.
 - Even within one phrase, once the sea has been named and given a height, a figure after the name of the wind, the tide or the weather is ignored, as in "calm sea (tide 1.6 m)". One that's straight before the sea's name, as in "light wind 3 m swell", is the sea's.

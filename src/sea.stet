@@ -181,9 +181,17 @@ table qualified(height: Level, is_negated: Bool, is_stressed: Bool) -> Level {
 
 data Word { text: Text, meanings: List<Meaning>, is_weather_figure: Bool }
 
-// Whether the words end as "high tide at" does, so that a figure after them is the tide's.
+// Whether the words end as "high tide at" does, so that a figure after them is the tide's. They may
+// go on with the start of a range, such as the "1" of "1-2 m" or the "1 to" of "1 to 2 m".
 fn leads_to_weather_figure(words: [Text]) -> Bool {
-  words.last_items(2) is [name, "at" | "à"] and is_one_of(name, weather_names)
+  range_start = match words.last_items(2) {
+    [low, "to"] if low.to_float() is not none => 2
+    [_, low] if low.to_float() is not none => 1
+    else => 0
+  }
+
+  words[..words.size - range_start].last_items(2) is [name, "at" | "à"]
+    and is_one_of(name, weather_names)
 }
 
 // Each phrase begins with the word that ended the one before it.
@@ -208,8 +216,8 @@ fn phrases(words: [Text]) -> List<List<Word>> {
 
 // In "tide at 1.6 m long swell", the swell mustn't take the figure, so "at 1.6 m" stands alone.
 fn part_weather_from_sea(phrase: List<Word>) -> List<List<Word>> {
-  if phrase.any(word => word.is_weather_figure) and subject_of(phrase) is :sea {
-    return [phrase[..3], phrase[3..]]
+  if phrase.find_where(word => word.is_weather_figure) is some(at) and subject_of(phrase) is :sea {
+    return [phrase[..at + 2], phrase[at + 2..]]
   }
 
   [phrase]
