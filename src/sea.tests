@@ -44,6 +44,7 @@ test "the seed comes from the same plain words in every version" {
     ("Petites vagues À marée haute", "petites vagues a maree haute"),
     ("Swell: 1,5m at 14 s; tide .5 m!", "swell 1.5 m at 14 s tide 5 m"),
     ("Mer d’huile, après (les) gros rouleaux", "mer d huile apres les gros rouleaux"),
+    ("«Mer calme»… ~1m/14s — gris", "«mer calme»… ~1 m/14 s — gris"),
   ] {
     expect from_words(description).seed == fnv.hash_64(words)
   }
@@ -272,6 +273,16 @@ test "a figure may begin with its decimal point" {
   expect height("calm sea, tide .5 m") == "calm"
   expect height("swell .5 m") == "gentle"
   expect height("calm.5 m") == "towering"
+}
+
+test "a word counts when a quotation mark, a dash or a symbol touches it" {
+  expect height(each("«mer calme»", "‘calm’ sea", "~.3 m", "\".3 m\"")) == "calm"
+  expect height(each("“huge” waves", "huge… and grey", "3–4 m", "~4m", "huge🌊")) == "towering"
+  expect height("houle 3\u{202f}m") == "heavy"
+  expect reading("3m/14s—choppy") == "a heavy swell, long and slow, choppy, in sunshine"
+
+  // A mark still keeps a word from the one beyond it, and a speed is no height.
+  expect height(each("sea calm — wind 10 knots", "calm, 10 m/s", "calm, 30 ft/sec")) == "calm"
 }
 
 test "French plurals are understood" {
