@@ -285,6 +285,34 @@ test "a word counts when a quotation mark, a dash or a symbol touches it" {
   expect height(each("sea calm — wind 10 knots", "calm, 10 m/s", "calm, 30 ft/sec")) == "calm"
 }
 
+// Every space, punctuation mark and symbol in Unicode.
+fn marks() -> List<Char> {
+  List
+    .filled_by(0x20000, code => u32(code))
+    .filter_map(code => Char.of(code))
+    .filter(c => c.is_space() or unicode.is_punctuation_or_symbol(c))
+}
+
+test "no space, mark or symbol hides the word or the figure that it touches" {
+  set_time_limit(120s)
+  for c in marks() {
+    expect (c, reading("{c}huge{c}long{c}choppy{c}dawn{c}"))
+      == (c, "a towering swell, long and slow, choppy, under a low sun")
+
+    // These two can be decimal points.
+    if c is '.' | ',' { continue }
+    expect (c, reading("{c}.8 m{c}14 s{c}"))
+      == (c, "a gentle swell, long and slow, smooth, in sunshine")
+    if c is ';' | '!' | '?' | '…' | ':' | '\u{37e}' { continue }
+    expect (c, height("calm, tide at {c}1{c}2 m")) == (c, "calm")
+  }
+}
+
+test "a character that can't be seen hides no word" {
+  c = each('\u{ad}', '\u{200b}', '\u{200e}', '\u{2060}', '\u{fe0f}', '\u{feff}')
+  expect height("{c}tow{c}ering{c} sea") == "towering"
+}
+
 test "French plurals are understood" {
   expect reading("vagues énormes et longues")
     == "a towering swell, long and slow, smooth, in sunshine"
