@@ -20,7 +20,8 @@
 
 ## Other rules
 - Shores join along their long sides (settled by the owner), so that sea meets sea, sand meets sand, and the boats come in abreast. Only the farthest shore keeps its sky.
-- A phrase ends at a comma, semicolon, full stop, ! or ? (not inside a number), and at and, but, with, at, in, under, after, before, et, mais, avec, à, au, par, sous, après or avant. A colon and the English "a" end nothing.
+- A phrase ends at a comma, semicolon, full stop, ! or ? (not inside a number), and at and, but, with, at, in, under, after, before, et, mais, avec, à, au, par, sous, après or avant. An ellipsis ends one too. A colon, a dash, a bracket, a line break and the English "a" end nothing.
+- Any space, mark or symbol parts two words, so "«mer calme»", "~3 m" and "3m/14s" are understood. A speed, such as "10 m/s", is no height.
 - Of the phrases that give a height, the highest in rank sets it. Plurals of these names count.
   - First is one that names the sea: sea, swell, wave, surf, roller, water, ocean, groundswell, mer, houle, vague or rouleau.
   - Last is one that doesn't, and names wind, breeze, gust, tide, current, cloud, rain, chop, harmattan, vent, brise, marée, courant, nuage, pluie, clapot or alizé. So is a figure, or a range such as "1-2 m", straight after one of those and "at" or "à", even with no comma between it and the sea's name, as in "tide at 1.6 m long swell".

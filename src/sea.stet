@@ -150,14 +150,53 @@ fn tokens(description: Str) -> List<Text> {
 
 fn is_punctuation(token: Str) -> Bool { token is "," | ":" }
 
+// Gives every other mark or symbol a word of its own, so that it hides none that it touches.
+fn with_marks_apart(description: Str) -> Text {
+  var spaced = ""
+  for c in description.chars {
+    match c {
+      '.' | ',' => spaced.push_char(c)
+      '…' => spaced.add(" ; ")
+      '“' | '”' | '‘' | '«' | '»' | '\u{2010}' | '\u{2011}' => spaced.add(" ")
+      _ if c.is_space() => spaced.add(" ")
+      _ if unicode.is_punctuation_or_symbol(c) => spaced.add(" {c} ")
+      _ => if not unicode.is_default_ignorable(c) { spaced.push_char(c) }
+    }
+  }
+
+  spaced
+}
+
+fn is_number(word: Str) -> Bool { word.to_float() is not none }
+
+fn is_mark(word: Str) -> Bool {
+  not is_punctuation(word)
+    and not is_number(word)
+    and word.chars.any(unicode.is_punctuation_or_symbol)
+}
+
+// A mark keeps "calm" from "wind" in "calm — wind", but "~1.6 m" and "1–2 m" are plain figures.
+fn words_to_read(description: Str) -> List<Text> {
+  var words = List<Text>()
+  for word in tokens(with_marks_apart(description)) {
+    if is_number(word) and words.last() is some(last) and is_mark(last) { _ = words.pop() }
+    words.push(word)
+  }
+
+  words
+}
+
 // A change here would change the hull and painting of boats that people have already built.
 fn seed_of(words: [Text]) -> u64 {
   plain = words.filter(word => not is_punctuation(word)).map(word => word.trim_prefix("."))
   fnv.hash_64(plain.join(" ").replace("à", "a"))
 }
 
-// Reads a forecast's figure, such as 2 m or 14 s.
-fn measurement(number: Str, unit: Str) -> Meaning? {
+// Reads a forecast's figure, such as 2 m or 14 s, if the words begin with one. 10 m/s isn't one.
+fn measurement(words: [Text]) -> Meaning? {
+  [number, unit, ..] = words else return none
+  if words is [_, _, "/", per, ..] and is_one_of(per, "s sec second seconde") { return none }
+
   amount = try number.to_float()
   match unit {
     "m" | "metre" | "metres" | "meter" | "meters" => :figure(level_of(amount))
@@ -185,8 +224,8 @@ data Word { text: Text, meanings: List<Meaning>, is_weather_figure: Bool }
 // go on with the start of a range, such as the "1" of "1-2 m" or the "1 to" of "1 to 2 m".
 fn leads_to_weather_figure(words: [Text]) -> Bool {
   range_start = match words.last_items(2) {
-    [low, "to"] if low.to_float() is not none => 2
-    [_, low] if low.to_float() is not none => 1
+    [low, "to"] if is_number(low) => 2
+    [_, low] if is_number(low) => 1
     else => 0
   }
 
@@ -199,7 +238,7 @@ fn phrases(words: [Text]) -> List<List<Word>> {
   var ended = List<List<Word>>(), phrase = List<Word>()
   for at, text in words {
     var found = if is_punctuation(text) { [Meaning.conjunction] } else { meanings(text) }
-    if measurement(text, words.get(at + 1) else "") is some(meaning) { found.push(meaning) }
+    if measurement(words[at..]) is some(meaning) { found.push(meaning) }
 
     if at > 0 and (stop_words.words().has(text) or preposition_words.words().has(text)) {
       ended.push(replace(edit phrase, []))
@@ -295,10 +334,9 @@ fn Sea.note(edit self, meaning: Meaning, is_negated: Bool) {
 }
 
 pub fn from_words(description: Str) -> Sea {
-  words = tokens(description)
-  var sea = Sea { seed: seed_of(words) }
+  var sea = Sea { seed: seed_of(tokens(description)) }
   var reports = List<Report>(), topic = Subject.other, qualifiers = Qualifiers {}
-  for phrase in phrases(words) {
+  for phrase in phrases(words_to_read(description)) {
     names = subject_of(phrase)
     if names is not :other or not preposition_words.words().has(phrase[0].text) { topic = names }
 
