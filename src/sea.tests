@@ -269,6 +269,12 @@ test "another phrase's negation doesn't reach a named sea" {
   expect height("mer pas tout à fait calme") == "moderate"
 }
 
+test "a hedge doesn't turn a figure into another height" {
+  expect height(each("houle d'à peu près 3 m", "not quite 3 m", "very nearly 3 m")) == "heavy"
+  expect height(each("swell no more than 0.3 m", "barely 0.3 m", "pas plus de 0,3 m")) == "calm"
+  expect height(each("no 3 m waves today", "it isn't 3 m")) == "gentle"
+}
+
 test "a figure may begin with its decimal point" {
   expect height("calm sea, tide .5 m") == "calm"
   expect height("swell .5 m") == "gentle"
