@@ -275,6 +275,14 @@ test "a hedge doesn't turn a figure into another height" {
   expect height(each("no 3 m waves today", "it isn't 3 m")) == "gentle"
 }
 
+test "a figure gives its own height or length, whatever qualifier stands off from it" {
+  qualifier =
+    each("no not without never hardly barely pas sans peu very really très".words().list())
+  between = each("more than", "quite", "plus de", "près", "boats")
+  figure = each(figures + ranges + ["6 s", "14 secondes"])
+  expect reading("swell {qualifier} {between} {figure}") == reading("swell {figure}")
+}
+
 test "a figure may begin with its decimal point" {
   expect height("calm sea, tide .5 m") == "calm"
   expect height("swell .5 m") == "gentle"
