@@ -280,6 +280,15 @@ fn Qualifiers.move_past(edit self, word: Word) {
   if word.meanings.any(meaning => meaning is not :negation | :emphasis) { self = Qualifiers {} }
 }
 
+// They don't change a figure, as in "no more than 3 m", unless it's flatly denied, as in "isn't 3
+// m".
+fn Qualifiers.on_word(self, phrase: [Word], at: Int) -> Qualifiers {
+  if not is_number(phrase[at].text) { return self }
+  Qualifiers {
+    is_negated: @is_negated and at > 0 and phrase[at - 1].text is "no" | "not" | "t" | "pas",
+  }
+}
+
 fn Word.is_qualifier(self) -> Bool { @meanings.has(:negation) or @meanings.has(:emphasis) }
 
 fn is_about_waves(phrase: [Word], at: Int, is_first_height: Bool) -> Bool {
@@ -313,7 +322,8 @@ fn height_in(phrase: [Word], carried: Qualifiers) -> Level? {
       }
 
       if meaning is :height(level) | :figure(level) and is_about_waves(phrase, at, given is none) {
-        given = qualified(level, qualifiers.is_negated, qualifiers.is_stressed)
+        Qualifiers { is_negated, is_stressed } = qualifiers.on_word(phrase, at)
+        given = qualified(level, is_negated, is_stressed)
       }
     }
 
@@ -348,8 +358,8 @@ pub fn from_words(description: Str) -> Sea {
       reports.push(Report { height, has_figure, names, topic })
     }
 
-    for word in phrase {
-      for meaning in word.meanings { sea.note(meaning, qualifiers.is_negated) }
+    for at, word in phrase {
+      for meaning in word.meanings { sea.note(meaning, qualifiers.on_word(phrase, at).is_negated) }
       qualifiers.move_past(word)
     }
   }
