@@ -269,6 +269,11 @@ test "another phrase's negation doesn't reach a named sea" {
   expect height("mer pas tout à fait calme") == "moderate"
 }
 
+test "aren't and ni say no" {
+  expect height("the waves aren't big") == "gentle"
+  expect reading("mer calme, sans vent ni pluie") == "a calm swell, steady, smooth, in sunshine"
+}
+
 test "a hedge doesn't turn a figure into another height" {
   expect height(each("houle d'à peu près 3 m", "not quite 3 m", "very nearly 3 m")) == "heavy"
   expect height(each("swell no more than 0.3 m", "barely 0.3 m", "pas plus de 0,3 m")) == "calm"
