@@ -274,6 +274,14 @@ test "aren't and ni say no" {
   expect reading("mer calme, sans vent ni pluie") == "a calm swell, steady, smooth, in sunshine"
 }
 
+test "each plain way of saying not means the same, for the height, the chop and the sky" {
+  negation =
+    each("no isn't wasn't aren't weren’t never without neither nor pas sans ni".words().list())
+  word = each("calm", "huge", "long", "choppy", "smooth", "rain", "nuit")
+  expect reading("{negation} {word}") == reading("not {word}")
+  expect reading("{negation} {word}") != reading(word)
+}
+
 test "a hedge doesn't turn a figure into another height" {
   expect height(each("houle d'à peu près 3 m", "not quite 3 m", "very nearly 3 m")) == "heavy"
   expect height(each("swell no more than 0.3 m", "barely 0.3 m", "pas plus de 0,3 m")) == "calm"
