@@ -64,7 +64,8 @@ const vocabulary: List<(Meaning, Text)> = [
   (:weather(:moon), "night midnight moon moonlit moonlight stars nuit lune"),
   (:weather(:haze), "haze hazy mist misty fog foggy dust harmattan brume brouillard"),
   (:weather(:rain), "rain rainy squall storm stormy tempest pluie orage"),
-  (:negation, "no not without never hardly barely isn wasn pas sans peu aucun aucune"),
+  (:negation, "no not without never neither nor hardly barely isn wasn aren weren"),
+  (:negation, "pas sans ni peu aucun aucune"),
   (:emphasis, "very really extremely tres"),
   (:conjunction, "and but with just only under at et mais avec sous"),
 ]
