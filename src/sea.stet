@@ -219,19 +219,17 @@ table qualified(height: Level, is_negated: Bool, is_stressed: Bool) -> Level {
   _     | _     | _    => height
 }
 
-data Word { text: Text, meanings: List<Meaning>, is_weather_figure: Bool }
+data Word { text: Text, meanings: List<Meaning>, is_weather_figure: Bool, is_denied: Bool }
 
-// Whether the words end as "high tide at" does, so that a figure after them is the tide's. They may
-// go on with the start of a range, such as the "1" of "1-2 m" or the "1 to" of "1 to 2 m".
-fn leads_to_weather_figure(words: [Text]) -> Bool {
+// The two words before a figure, or before the whole of a range such as "1-2 m" or "1 to 2 m".
+fn lead_in(words: [Text]) -> [Text] {
   range_start = match words.last_items(2) {
     [low, "to"] if is_number(low) => 2
-    [_, low] if is_number(low) => 1
+    [.., low] if is_number(low) => 1
     else => 0
   }
 
-  words[..words.size - range_start].last_items(2) is [name, "at" | "à"]
-    and is_one_of(name, weather_names)
+  words[..words.size - range_start].last_items(2)
 }
 
 // Each phrase begins with the word that ended the one before it.
@@ -245,9 +243,13 @@ fn phrases(words: [Text]) -> List<List<Word>> {
       ended.push(replace(edit phrase, []))
     }
 
-    is_weather_figure =
-      found.any(meaning => meaning is :figure(_)) and leads_to_weather_figure(words[..at])
-    phrase.push(Word { text, meanings: found, is_weather_figure })
+    lead = lead_in(words[..at])
+    is_weather_figure = found.any(meaning => meaning is :figure(_))
+      and lead is [name, "at" | "à"]
+      and is_one_of(name, weather_names)
+    is_denied =
+      lead is [.., "no" | "not" | "pas"] or (lead is [verb, "t"] and meanings(verb).has(:negation))
+    phrase.push(Word { text, meanings: found, is_weather_figure, is_denied })
   }
 
   if not phrase.is_empty() { ended.push(phrase) }
@@ -281,13 +283,9 @@ fn Qualifiers.move_past(edit self, word: Word) {
   if word.meanings.any(meaning => meaning is not :negation | :emphasis) { self = Qualifiers {} }
 }
 
-// They don't change a figure, as in "no more than 3 m", unless it's flatly denied, as in "isn't 3
-// m".
-fn Qualifiers.on_word(self, phrase: [Word], at: Int) -> Qualifiers {
-  if not is_number(phrase[at].text) { return self }
-  Qualifiers {
-    is_negated: @is_negated and at > 0 and phrase[at - 1].text is "no" | "not" | "t" | "pas",
-  }
+// They don't change a figure, as in "no more than 3 m", unless it's flatly denied.
+fn Qualifiers.on(self, word: Word) -> Qualifiers {
+  if is_number(word.text) { Qualifiers { is_negated: word.is_denied } } else { self }
 }
 
 fn Word.is_qualifier(self) -> Bool { @meanings.has(:negation) or @meanings.has(:emphasis) }
@@ -323,7 +321,7 @@ fn height_in(phrase: [Word], carried: Qualifiers) -> Level? {
       }
 
       if meaning is :height(level) | :figure(level) and is_about_waves(phrase, at, given is none) {
-        Qualifiers { is_negated, is_stressed } = qualifiers.on_word(phrase, at)
+        Qualifiers { is_negated, is_stressed } = qualifiers.on(word)
         given = qualified(level, is_negated, is_stressed)
       }
     }
@@ -359,8 +357,8 @@ pub fn from_words(description: Str) -> Sea {
       reports.push(Report { height, has_figure, names, topic })
     }
 
-    for at, word in phrase {
-      for meaning in word.meanings { sea.note(meaning, qualifiers.on_word(phrase, at).is_negated) }
+    for word in phrase {
+      for meaning in word.meanings { sea.note(meaning, qualifiers.on(word).is_negated) }
       qualifiers.move_past(word)
     }
   }

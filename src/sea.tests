@@ -285,8 +285,11 @@ test "each plain way of saying not means the same, for the height, the chop and 
 test "a hedge doesn't turn a figure into another height" {
   expect height(each("houle d'à peu près 3 m", "not quite 3 m", "very nearly 3 m")) == "heavy"
   expect height(each("swell no more than 0.3 m", "barely 0.3 m", "pas plus de 0,3 m")) == "calm"
-  expect height(each("no 3 m waves today", "it isn't 3 m")) == "gentle"
+  expect height(each("no 3 m waves today", "it isn't 3 m", "sea not 2-3 m", "not 2-3 m"))
+    == "gentle"
 }
+
+expect reading("Hs=3m T=14s") == "a heavy swell, long and slow, smooth, in sunshine"
 
 test "a figure gives its own height or length, whatever qualifier stands off from it" {
   qualifier =
