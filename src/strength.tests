@@ -17,6 +17,13 @@ test "a corner is allowed, and a spike isn't" {
   expect not is_sturdy([xy(0.0, 0.0), xy(60.0, 0.0), xy(0.0, 20.0)])
 }
 
+// The card, with something standing on its top edge.
+fn topped_with(stub: Line) -> Line { card[..3] + stub + card[3..] }
+
+test "a short spike is as frail as a long one" {
+  expect not is_sturdy(topped_with([xy(21.0, 20.0), xy(20.5, 25.0), xy(20.0, 20.0)]))
+}
+
 test "a hole may be narrow, but has to keep away from the edge and from other holes" {
   slit = rectangle(10.0, 9.0, 20.0, 10.0)
   expect is_sturdy(card, [slit])
