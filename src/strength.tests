@@ -24,6 +24,21 @@ test "a short spike is as frail as a long one" {
   expect not is_sturdy(topped_with([xy(21.0, 20.0), xy(20.5, 25.0), xy(20.0, 20.0)]))
 }
 
+test "a point is frail if it's sharper than 35°, and sturdy if it's blunter than 45°, at any size" {
+  length = each(1.5, 2.0, 3.0, 5.0, 8.0, 13.0)
+  degrees = each(5.0, 20.0, 34.0, 46.0, 60.0, 90.0)
+  half = length * (degrees / 2.0).to_radians().tan()
+  point: Line = [xy(20.0 + half, 20.0), xy(20.0, 20.0 + length), xy(20.0 - half, 20.0)]
+  expect is_sturdy(topped_with(point)) == (degrees > 45.0)
+}
+
+test "a tongue under 4 mm wide is frail once it's longer than it's wide" {
+  width = each(0.5, 1.0, 2.0, 3.0, 3.9, 4.1)
+  top = 20.0 + width * each(1.2, 2.0, 5.0)
+  tongue: Line = [xy(20.0 + width, 20.0), xy(20.0 + width, top), xy(20.0, top), xy(20.0, 20.0)]
+  expect is_sturdy(topped_with(tongue)) == (width > 4.0)
+}
+
 test "a hole may be narrow, but has to keep away from the edge and from other holes" {
   slit = rectangle(10.0, 9.0, 20.0, 10.0)
   expect is_sturdy(card, [slit])
