@@ -5,9 +5,9 @@ import ./piece { Piece }
 // The narrowest neck of card that's allowed, in millimetres.
 const narrowest = 4.0
 
-// Card also narrows toward any corner. That isn't a neck unless there's more than this much edge
-// beyond it, which allows corners down to about 40°.
-const longest_corner = 12.0
+// Card also narrows toward any corner. That isn't a neck unless the way around is more than this
+// many times the way across, which allows corners down to about 40°.
+const longest_detour = 3.0
 
 const sample_spacing = 0.5
 
@@ -75,7 +75,8 @@ pub fn weak_point(piece: Piece) -> Point? {
       if not crosses_card or gap.length() >= narrowest { continue }
 
       one_way = (a.along - b.along).abs()
-      is_corner = a.cut == b.cut and min(one_way, lengths[a.cut] - one_way) <= longest_corner
+      around = min(one_way, lengths[a.cut] - one_way)
+      is_corner = a.cut == b.cut and around <= longest_detour * gap.length()
       if not is_corner { return a.point.mix(b.point, 0.5) }
     }
   }
