@@ -47,7 +47,7 @@ Where several phrases give a height, the one that names the sea or gives a figur
 
 Those proofs stop at the points of the edges. Making pieces of them, and writing the SVG, is only tested.
 
-**Proved** of the choice among phrases: once one has named the sea and given its height, only a later one that names the sea, or gives a figure that isn't for the wind, the tide or the weather, can change it. Finding the phrases, and what each is about, is only tested.
+**Proved** of the choice among phrases: once one has named the sea and given its height, only a later one that names the sea, or gives a figure that isn't for the wind, the tide or the weather, can change it. The height is always one that a phrase gave, and comes from a phrase that names the wind, the tide or the weather only if every phrase with a height is about those. Finding the phrases, and what each is about, is only tested.
 
 **Proved** of the command: it prints nothing on standard output until it has finished saving, so a closed pipe can't cost you a sheet.
 

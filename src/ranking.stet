@@ -20,17 +20,18 @@ table rank(names: Subject, has_figure: Bool) -> Int {
   :weather | _     => 1
 }
 
-spec fn is_for_the_sea(report: Report) -> Bool {
-  report.names is :sea
-    or (report.has_figure and report.names is :other and report.topic is not :weather)
+spec fn is_about_weather(report: Report) -> Bool {
+  report.names is :weather or report.topic is :weather
 }
 
-// The height in the last phrase that names the sea, unless a figure for the sea comes after it.
+// The height in the last phrase that names the sea, or in the last figure for the sea after that.
 spec fn named_height(reports: [Report]) -> Level? {
   if reports.is_empty() { return none }
   last = reports[reports.size - 1]
   if last.names is :sea and last.topic is :sea { return last.height }
-  if is_for_the_sea(last) { none } else { named_height(reports[..reports.size - 1]) }
+  earlier = try named_height(reports[..reports.size - 1])
+  is_for_the_sea = not is_about_weather(last) and (last.names is :sea or last.has_figure)
+  if is_for_the_sea { last.height } else { earlier }
 }
 
 // Among equals, the later wins.
@@ -40,6 +41,15 @@ pub fn height(reports: [Report]) -> Level? {
   // Once I've named the sea and given its height, only the sea or a figure for it can change that.
   claim if named_height(reports) is some(given) { result == given }
 
+  // The height is one that I gave, and the weather's only if I gave no other.
+  claim if result is some(level) {
+    any report in reports { report.height == level }
+  }
+
+  claim if any report in reports { not is_about_weather(report) } {
+    any report in reports { report.names is not :weather and result == report.height }
+  }
+
   var found: Level? = none, best = 0, sea_has_height = false
   for done, report in reports {
     invariant (found is none) == (done == 0)
@@ -48,6 +58,13 @@ pub fn height(reports: [Report]) -> Level? {
     }
 
     invariant best <= 3
+    invariant if found is none { best == 0 and not sea_has_height }
+    invariant if any at in 0..done { not is_about_weather(reports[at]) } { best >= 2 }
+    invariant if found is some(level) {
+      any at in 0..done {
+        reports[at].height == level and (best < 2 or reports[at].names is not :weather)
+      }
+    }
 
     if report.topic is :sea { sea_has_height = true }
 
