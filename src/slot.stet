@@ -85,6 +85,19 @@ pub fn Slot.rear_tab(self, front: Progress) -> Place {
   far
 }
 
+// This states the distance apart from the constant and the helper that the search uses.
+pub proof fn tabs_are_40_mm_apart(slot: Slot, front: Progress) {
+  claim {
+    rear = slot.rear_tab(front)
+    run = (front - rear) * 1000
+    rise = slot.height_nm(front) - slot.height_nm(rear)
+    nearer_rise = slot.height_nm(front) - slot.height_nm(rear + 1)
+    (run - 1000) * (run - 1000) + nearer_rise * nearer_rise
+      < 40_000_000 * 40_000_000
+      <= run * run + rise * rise
+  }
+}
+
 // No stretch of the slot, however long or short, is steeper than the limit. Both tabs are on the
 // centre line, so this also limits how far the boat can pitch.
 pub proof fn is_never_steep(slot: Slot, from: Place, to: Place) {
