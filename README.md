@@ -58,7 +58,7 @@ Those proofs stop at the points of the edges. Making pieces of them, and writing
 - The written sheets are read back and measured. Every cut and fold is within 0.01 mm of its true size and shape, the ruler is 50 mm, and the pieces keep clear of each other and the margins.
 - The saved slot is the day's swell, the saved keel rides it all the way home, and the keeper takes both tabs.
 - There's 7 mm of card all around the slot in every direction, and 10 mm as far as the beach. How much the band bends isn't worked out.
-- The rope doesn't wedge the tabs, in a balance of forces with a friction of 0.5. The boat clears the floor, both ends and the waves beside it, no cut end under the rope meets the edge of the sand, the sled slides under its rails, and the crew stay on the sand.
+- The rope doesn't wedge the tabs, in a balance of forces with a friction of 0.5 and the tabs on the centre line. The boat clears the floor and both ends however the tabs sit in the slot, it clears the waves beside it, no cut end under the rope meets the edge of the sand, the sled slides under its rails, and the crew stay on the sand.
 - The bow lifts, hangs, dips, glides and settles.
 - Among seas of one height, a longer one's big wave is broader at half its height.
 - A choppy sea has at least three ripples, each of which lifts a 5 mm tab by 0.8 mm or more, and a smooth sea has none.

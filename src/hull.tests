@@ -33,6 +33,10 @@ test "the deck's flaps stay inside the sides" (seed: u64) {
   }
 }
 
+fn ground_at(x: F64) -> F64 {
+  if x > 249.0 { shore.sand_height } else if x < 1.0 { shore.sea_end_height } else { 0.3 }
+}
+
 test "riding low in the slot, the boat clears the floor, the sea end and the beach" (
   sea: Sea,
   seed: u64,
@@ -46,15 +50,44 @@ test "riding low in the slot, the boat clears the floor, the sea end and the bea
 
   for progress in slot.launch..=slot.landing by 1000 {
     for point in swell.pose(track, progress).place_all(points) {
-      ground = if point.x > 249.0 {
-        shore.sand_height
-      } else if point.x < 1.0 {
-        shore.sea_end_height
-      } else {
-        0.3
-      }
+      expect point.y - millimetres(slot.half_height) > ground_at(point.x) + 1.0
+    }
+  }
+}
 
-      expect point.y - millimetres(slot.half_height) > ground + 1.0
+fn pose_through(rear: Point, front: Point) -> Frame {
+  geometry.turned(rear.mix(front, 0.5), (front - rear).normalize_or_zero())
+}
+
+// Whether both tabs, of card 0.3 mm thick, are inside the slot.
+fn fits(track: slot.Slot, pose: Frame) -> Bool {
+  pose.place_all([xy(-22.5, 0.0), xy(-17.5, 0.0), xy(17.5, 0.0), xy(22.5, 0.0)]).all(edge => {
+    x = (edge.x * 1000.0).to_int() else panic("a place is finite")
+    (edge.y - swell.point_at(track, x).y).abs() <= 2.45
+  })
+}
+
+// The slot is far higher than a tab is thick, so the boat can pitch 7° more than its centre line.
+test "however its tabs sit in the slot, the boat clears the floor, the sea end and the beach" (
+  sea: Sea,
+  seed: u64,
+) {
+  track = swell.slot_for(sea)
+  shape = any_hull(seed)
+  stern = shape.stern.underside().map(point => xy(-point.x, point.y))
+  points = keeper().outline
+    + keel().outline.filter(point => point.y <= 0.0)
+    + (shape.bow.underside() + stern).map(point => point + xy(0.0, keel_depth))
+  play = curve(8, t => xy(0.0, 4.8 * t - 2.4))
+  for progress in slot.launch..=slot.landing by 1000 {
+    rear = swell.point_at(track, track.rear_tab(progress))
+    front = swell.point_at(track, progress)
+    poses = play
+      .flat_map(a => play.map(b => pose_through(rear + a, front + b)))
+      .filter(pose => fits(track, pose))
+    expect poses.size > 9
+    for pose in poses {
+      expect pose.place_all(points).all(point => point.y > ground_at(point.x))
     }
   }
 }
