@@ -2,6 +2,11 @@
 
 ## Open questions
 - **Should "calme, marée haute à 1,6 m" be calm too?** Only a figure straight after the name and "at" or "à" ranks last. With anything else between, as here or in "calm, tide at about 1.6 m", the figure still sets the height, unless the sea has been named and given one.
+- **Should a line break, a dash or a bracket end a phrase?** They aren't in your list, so they don't, and "calm sea — strong northerly wind" is heavy. In "Sea: calm" with "Tide: 1.6 m" on the next line, "calm" is taken for the tide's, as in "high tide", and the sea is moderate. So is "swell at 0.8 m (tide 1.6 m)". Ending a phrase there would mend all three, and would misread a sentence that's wrapped in the middle of "strong wind".
+- **Which figures are the tide's, for rule 8?** By your ranking, each of these overrules "calm sea, …": "tide between 1 m and 2 m" and "tide 1.6 m, rising to 2 m" (a new phrase gives a figure), "high water 1.6 m", "pleine mer 1,6 m" and "tide 1.6 m long swell" (the phrase names the sea), and "visibility 500 m", which makes it towering. "High water", "low water", "pleine mer", "basse mer" and "visibility" could rank last.
+- **Should "glassy" and "still" give way to another height in their phrase?** Both mean calm, and the later word wins, so "heavy glassy swell" and "big waves still coming" are calm.
+- **How many more words should it know?** "No waves", "pas de vagues", "30 cm" and "océan déchaîné" give no height, and so are moderate. "No wind or rain" is in rain, and "un peu de clapot" is smooth.
+- **Should a failed save leave the folder as it was?** Each file is replaced whole, but a full disk or a kill can leave a new boat beside an older run's slot. Replacing all seven or none would need a hidden journal in your folder.
 
 ## Rules that must always hold
 1. My boat travels the whole slot without jamming, on every sea.
@@ -38,4 +43,4 @@
 - Even a calm sea has a wave of about 5 mm, so that there's always a ride.
 - Names are painted in capitals. One with a character outside the built-in alphabet, as an Arabic name has, is set in the viewer's own font.
 - A long name is narrowed, then split in two rows or shrunk. Under 1.5 mm high it's still painted, with a warning.
-- A blank name, or one with control characters, is refused with exit code 2. A failure to save gives 1, and may leave some of the files saved.
+- A blank name, or one with control characters other than tabs and line breaks, which count as spaces, is refused with exit code 2. A failure to save gives 1, prints only the error, and may leave some of the files saved.

@@ -21,7 +21,7 @@ Write freely, in English or French. The program prints what it understood.
 
 | What changes | Some of the words |
 |-|-|
-| The big wave's height | calm, gentle, moderate, heavy, huge, `2.5 m`, `6 ft` |
+| The big wave's height | calm, glassy, gentle, moderate, heavy, huge, `2.5 m`, `6 ft` |
 | The waves' length | short, steady, long, rollers, `14 s` |
 | Ripples in the slot | choppy, wind, smooth, glassy |
 | The sky | dawn, sunset, night, haze, harmattan, rain, storm |
@@ -51,7 +51,7 @@ Those proofs stop at the points of the edges. Making pieces of them, and writing
 
 **Proved** of the command: it prints nothing on standard output until it has finished saving, so a closed pipe can't cost you a sheet.
 
-**Checked on every run:** no piece has a neck of card under 4 mm wide, or a spike. It's proved that no piece is put on a sheet without passing that check. The check itself is only tested.
+**Checked on every run:** no piece has a neck of card under 4 mm wide, or a point that's sharper than about 40°. It's proved that no piece is put on a sheet without passing that check. The check itself is only tested.
 
 **Only tested:**
 - The rest of how a description is read, including the ranking of its phrases.
