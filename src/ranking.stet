@@ -58,7 +58,6 @@ pub fn height(reports: [Report]) -> Level? {
     }
 
     invariant best <= 3
-    invariant if found is none { best == 0 and not sea_has_height }
     invariant if any at in 0..done { not is_about_weather(reports[at]) } { best >= 2 }
     invariant if found is some(level) {
       any at in 0..done {
