@@ -121,6 +121,7 @@ fn meanings(word: Str) -> List<Meaning> {
 
 // Splits text into lower-case words, numbers, colons, and a "," for each other break in a sentence.
 // "1,5m" becomes "1.5" and "m". Accents are dropped, except from "à", which isn't the English "a".
+// The seed is made from these, so a change to the reading alone belongs in `words_to_read`.
 fn tokens(description: Str) -> List<Text> {
   chars = unicode.nfd(unicode.lower(description)).char_list()
   var spaced = ""
