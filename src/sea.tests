@@ -256,6 +256,15 @@ test "a range straight after tide at is the tide's too" {
   expect height("tide at 1-2 m") == "heavy"
 }
 
+test "a figure is the tide's when the tide was the last thing named" {
+  expect height(each("calm sea, tide between 1 m and 2 m", "calm, tide at about 1.6 m")) == "calm"
+  expect reading("0,8 m à 14 s, marée haute à 1,6 m")
+    == "a gentle swell, long and slow, smooth, in sunshine"
+
+  // A comma or the sea's name ends that.
+  expect height(each("calm sea, tide 1.6 m, rising to 2 m", "calm, wind swell at 3 m")) == "heavy"
+}
+
 test "à ends a phrase, and a, a colon and a decimal point don't" {
   expect height("grosse houle À la douce aube") == "heavy"
   expect height("huge waves a little low") == "gentle"
