@@ -24,6 +24,10 @@ spec fn is_about_weather(report: Report) -> Bool {
   report.names is :weather or report.topic is :weather
 }
 
+spec fn is_weathers_height(report: Report) -> Bool {
+  report.names is :weather or (report.names is :other and report.has_figure and report.topic is :weather)
+}
+
 // The height in the last phrase that names the sea, or in the last figure for the sea after that.
 spec fn named_height(reports: [Report]) -> Level? {
   if reports.is_empty() { return none }
@@ -47,7 +51,7 @@ pub fn height(reports: [Report]) -> Level? {
   }
 
   claim if any report in reports { not is_about_weather(report) } {
-    any report in reports { report.names is not :weather and result == report.height }
+    any report in reports { not is_weathers_height(report) and result == report.height }
   }
 
   var found: Level? = none, best = 0, sea_has_height = false
@@ -61,7 +65,7 @@ pub fn height(reports: [Report]) -> Level? {
     invariant if any at in 0..done { not is_about_weather(reports[at]) } { best >= 2 }
     invariant if found is some(level) {
       any at in 0..done {
-        reports[at].height == level and (best < 2 or reports[at].names is not :weather)
+        reports[at].height == level and (best < 2 or not is_weathers_height(reports[at]))
       }
     }
 

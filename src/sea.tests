@@ -117,11 +117,21 @@ fn Clause.written(self) -> Text {
   }
 }
 
-table expected_rank(about: About, gives: Gives) -> Int {
-  :sea     | _          => 3
-  :weather | _          => 1
-  :other   | :figure(_) => 3
-  :other   | _          => 2
+table expected_rank(about: About, gives: Gives, last_named: About) -> Int {
+  :sea     | _          | _        => 3
+  :weather | _          | _        => 1
+  :other   | :figure(_) | :weather => 1
+  :other   | :figure(_) | _        => 3
+  :other   | _          | _        => 2
+}
+
+// The last thing named since the last comma, semicolon or end of a sentence.
+fn last_named_in(clauses: [Clause]) -> About {
+  last = clauses.last_where(clause => {
+    clause.about is not :other or (clause.opens_with_stop and pick(stops, clause.opening).size == 1)
+  })
+
+  last?.about else :other
 }
 
 // What the last clause is about, where "tide at 1.6 m" is all about the tide.
@@ -137,8 +147,9 @@ test "the last of the highest-ranking phrases sets the height" (clauses: List<Cl
     topic = topic_of(clauses[..=at])
     if topic is :sea { sea_has_height = true }
     if topic is :weather and sea_has_height { continue }
-    if expected_rank(clause.about, clause.gives) >= best {
-      best = expected_rank(clause.about, clause.gives)
+    rank = expected_rank(clause.about, clause.gives, last_named_in(clauses[..=at]))
+    if rank >= best {
+      best = rank
       expected = level
     }
   }
@@ -173,6 +184,21 @@ test "such a figure never overrules a height that I gave, even with no comma bes
     "{theirs} {mine} swell",
   )
   expect from_words(description).height == given
+}
+
+test "the weather's figures never overrule my height, however many phrases they run on for" (
+  noun: u8,
+  given: Level,
+  later: List<(u8, Level)>,
+) {
+  mine = each(adjectives[given], figures[given], "{adjectives[given]} sea")
+  var theirs = pick(weather_nouns, noun)
+  for (link, level) in later {
+    theirs.add(" {pick("and but with et mais avec {prepositions}", link)} about {figures[level]}")
+  }
+
+  expect from_words(each("{mine}, {theirs}", "{mine} and {theirs}", "{theirs}; {mine}")).height
+    == given
 }
 
 // A remark that neither names the sea nor gives a figure for it.
