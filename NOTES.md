@@ -1,7 +1,6 @@
 # Notes
 
 ## Open questions
-- **Should "calme, marée haute à 1,6 m" be calm too?** Only a figure straight after the name and "at" or "à" ranks last. With anything else between, as here or in "calm, tide at about 1.6 m", the figure still sets the height, unless the sea has been named and given one.
 - **Should a line break, a dash or a bracket end a phrase?** They aren't in your list, so they don't, and "calm sea — strong northerly wind" is heavy. In "Sea: calm" with "Tide: 1.6 m" on the next line, "calm" is taken for the tide's, as in "high tide", and the sea is moderate. So is "swell at 0.8 m (tide 1.6 m)". Ending a phrase there would mend all three, and would misread a sentence that's wrapped in the middle of "strong wind".
 - **Which figures are the tide's, for rule 8?** By your ranking, each of these overrules "calm sea, …": "tide between 1 m and 2 m" and "tide 1.6 m, rising to 2 m" (a new phrase gives a figure), "high water 1.6 m", "pleine mer 1,6 m" and "tide 1.6 m long swell" (the phrase names the sea), and "visibility 500 m", which makes it towering. "High water", "low water", "pleine mer", "basse mer" and "visibility" could rank last.
 - **Should "glassy" and "still" give way to another height in their phrase?** Both mean calm, and the later word wins, so "heavy glassy swell" and "big waves still coming" are calm.
@@ -29,7 +28,8 @@
 - Any space, mark or symbol parts two words, so "«mer calme»", "~3 m" and "3m/14s" are understood. A speed, such as "10 m/s", is no height.
 - Of the phrases that give a height, the highest in rank sets it. Plurals of these names count.
   - First is one that names the sea: sea, swell, wave, surf, roller, water, ocean, groundswell, mer, houle, vague or rouleau.
-  - Last is one that doesn't, and names wind, breeze, gust, tide, current, cloud, rain, chop, harmattan, vent, brise, marée, courant, nuage, pluie, clapot or alizé. So is a figure, or a range such as "1-2 m", straight after one of those and "at" or "à", even with no comma between it and the sea's name, as in "tide at 1.6 m long swell".
+  - Last is one that doesn't, and names wind, breeze, gust, tide, current, cloud, rain, chop, harmattan, vent, brise, marée, courant, nuage, pluie, clapot or alizé. So is one that names nothing and gives a figure, if one of those was the last thing named since the last comma, semicolon or end of a sentence.
+  - A figure, or a range such as "1-2 m", straight after one of those and "at" or "à" is last even in a phrase that names the sea, as in "tide at 1.6 m long swell".
   - Any other ranks between those, or with the first if it gives a height as a figure.
   - A phrase that names nothing, and follows a preposition, is still about any wind, tide or weather before it, and is ignored once the sea has been named and given a height.
 - Even within one phrase, once the sea has been named and given a height, a figure after the name of the wind, the tide or the weather is ignored, as in "calm sea (tide 1.6 m)". One that's straight before the sea's name, as in "light wind 3 m swell", is the sea's.

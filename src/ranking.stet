@@ -13,11 +13,12 @@ pub data Report {
   topic: Subject,
 }
 
-table rank(names: Subject, has_figure: Bool) -> Int {
-  :sea     | _     => 3
-  :other   | true  => 3
-  :other   | false => 2
-  :weather | _     => 1
+table rank(names: Subject, has_figure: Bool, topic: Subject) -> Int {
+  :sea     | _     | _        => 3
+  :other   | true  | :weather => 1
+  :other   | true  | _        => 3
+  :other   | false | _        => 2
+  :weather | _     | _        => 1
 }
 
 spec fn is_about_weather(report: Report) -> Bool {
@@ -71,11 +72,12 @@ pub fn height(reports: [Report]) -> Level? {
 
     if report.topic is :sea { sea_has_height = true }
 
-    // By its rank alone, the figure in "calm sea, tide in at 1.6 m" would overrule the sea.
+    // By its rank alone, the wind in "sea in a lively mood, wind in a wild one" would overrule it.
     if report.topic is :weather and sea_has_height { continue }
 
-    if rank(report.names, report.has_figure) >= best {
-      best = rank(report.names, report.has_figure)
+    ranked = rank(report.names, report.has_figure, report.topic)
+    if ranked >= best {
+      best = ranked
       found = report.height
     }
   }

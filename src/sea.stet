@@ -220,7 +220,19 @@ table qualified(height: Level, is_negated: Bool, is_stressed: Bool) -> Level {
   _     | _     | _    => height
 }
 
-data Word { text: Text, meanings: List<Meaning>, is_weather_figure: Bool, is_denied: Bool }
+data Word {
+  text: Text,
+  meanings: List<Meaning>,
+  // The last thing named up to here, since the last comma, semicolon or end of a sentence.
+  last_named: Subject,
+  is_weather_figure: Bool,
+  is_denied: Bool,
+}
+
+fn named_by(word: Str) -> Subject {
+  if is_one_of(word, sea_names) { return :sea }
+  if is_one_of(word, weather_names) { :weather } else { :other }
+}
 
 // The two words before a figure, or before the whole of a range such as "1-2 m" or "1 to 2 m".
 fn lead_in(words: [Text]) -> [Text] {
@@ -235,7 +247,7 @@ fn lead_in(words: [Text]) -> [Text] {
 
 // Each phrase begins with the word that ended the one before it.
 fn phrases(words: [Text]) -> List<List<Word>> {
-  var ended = List<List<Word>>(), phrase = List<Word>()
+  var ended = List<List<Word>>(), phrase = List<Word>(), last_named = Subject.other
   for at, text in words {
     var found = if is_punctuation(text) { [Meaning.conjunction] } else { meanings(text) }
     if measurement(words[at..]) is some(meaning) { found.push(meaning) }
@@ -244,13 +256,15 @@ fn phrases(words: [Text]) -> List<List<Word>> {
       ended.push(replace(edit phrase, []))
     }
 
+    if text == "," or named_by(text) is not :other { last_named = named_by(text) }
+
     lead = lead_in(words[..at])
     is_weather_figure = found.any(meaning => meaning is :figure(_))
       and lead is [name, "at" | "à"]
       and is_one_of(name, weather_names)
     is_denied =
       lead is [.., "no" | "not" | "pas"] or (lead is [verb, "t"] and meanings(verb).has(:negation))
-    phrase.push(Word { text, meanings: found, is_weather_figure, is_denied })
+    phrase.push(Word { text, meanings: found, last_named, is_weather_figure, is_denied })
   }
 
   if not phrase.is_empty() { ended.push(phrase) }
@@ -267,8 +281,8 @@ fn part_weather_from_sea(phrase: List<Word>) -> List<List<Word>> {
 }
 
 fn subject_of(phrase: [Word]) -> Subject {
-  if phrase.any(word => is_one_of(word.text, sea_names)) { return :sea }
-  if phrase.any(word => word.is_weather_figure or is_one_of(word.text, weather_names)) {
+  if phrase.any(word => named_by(word.text) is :sea) { return :sea }
+  if phrase.any(word => word.is_weather_figure or named_by(word.text) is :weather) {
     return :weather
   }
 
@@ -355,7 +369,13 @@ pub fn from_words(description: Str) -> Sea {
     carried = if names is :sea { Qualifiers {} } else { qualifiers }
     if height_in(phrase, carried) is some(height) {
       has_figure = phrase.any(word => word.meanings.any(meaning => meaning is :figure(_)))
-      reports.push(Report { height, has_figure, names, topic })
+      is_weathers = names is :other and has_figure and phrase[0].last_named is :weather
+      reports.push(Report {
+        height,
+        has_figure,
+        names,
+        topic: if is_weathers { :weather } else { topic },
+      })
     }
 
     for word in phrase {
