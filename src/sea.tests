@@ -291,6 +291,16 @@ test "a figure is the tide's when the tide was the last thing named" {
   expect height(each("calm sea, tide 1.6 m, rising to 2 m", "calm, wind swell at 3 m")) == "heavy"
 }
 
+test "the words of a tide table aren't about the sea" {
+  expect height("heavy surf, low water 0.3 m, visibility 500 m") == "heavy"
+  expect height("mer calme, pleine mer 1,6 m, basse mer 0,8 m, visibilité 500 m") == "calm"
+  expect height(each("high water", "low water", "pleine mer", "basse mer")) == "moderate"
+
+  // Any other water is still the sea.
+  expect height(each("calm sea, rough water", "calm sea, water high", "calme, grosse mer"))
+    == "heavy"
+}
+
 test "à ends a phrase, and a, a colon and a decimal point don't" {
   expect height("grosse houle À la douce aube") == "heavy"
   expect height("huge waves a little low") == "gentle"
