@@ -84,7 +84,7 @@ test "a French adjective goes with its own noun, even with no comma" {
 // The tests below write descriptions of every kind. Their lists are the owner's, and not the
 // code's.
 const sea_nouns = "sea swell wave surf roller water mer houle vague rouleau seas waves rouleaux"
-const weather_nouns = "wind breeze gust tide current cloud rain chop vent brise marée courant nuage pluie clapot gusts marées"
+const weather_nouns = "wind breeze gust tide current cloud rain chop vent brise marée courant nuage pluie clapot gusts marées visibility visibilité"
 const other_nouns = "morning outlook a là"
 const stops = ", ; . ! ? and but with et mais avec"
 const prepositions = "at in under after before à au par sous après avant"
@@ -299,6 +299,19 @@ test "the words of a tide table aren't about the sea" {
   // Any other water is still the sea.
   expect height(each("calm sea, rough water", "calm sea, water high", "calme, grosse mer"))
     == "heavy"
+}
+
+test "a tide table's name is read as high tide is, wherever it stands" (
+  earlier: Clause,
+  later: Clause,
+  link: u8,
+  level: Level,
+) {
+  name = each("High water", "low-water", "high waters", "pleine mer", "Basse mer", "basses mers")
+  start = each("", earlier.written(), "{earlier.written()},", "sea calm")
+  figure = "{pick("of : at à and ,", link)} {figures[level]}"
+  end = each("", later.written(), "{figure} {later.written()}", "{figure} long swell")
+  expect reading("{start} {name} {end}") == reading("{start} high tide {end}")
 }
 
 test "à ends a phrase, and a, a colon and a decimal point don't" {
