@@ -100,9 +100,12 @@ const trailing_adjectives: List<(Text, Text)> = [
 const french_sea_names = "mer houle vague rouleau"
 const sea_names = "sea swell wave surf roller water ocean groundswell {french_sea_names}"
 const weather_names = """
-  wind breeze gust tide current cloud rain chop harmattan
-  vent brise maree courant nuage pluie clapot alize
+  wind breeze gust tide current cloud rain chop harmattan visibility
+  vent brise maree courant nuage pluie clapot alize visibilite
   """
+
+// After one of these adjectives, the noun names the tide.
+const tide_table_names: List<(Text, Text)> = [("high low", "water"), ("pleine basse", "mer")]
 
 // Each of these starts a new phrase. After a preposition, the topic may still be the same.
 const stop_words = ", and but with et mais avec"
@@ -177,12 +180,19 @@ fn is_mark(word: Str) -> Bool {
     and word.chars.any(unicode.is_punctuation_or_symbol)
 }
 
+fn is_tide_table_name(first: Str, second: Str) -> Bool {
+  tide_table_names.any(
+    ((adjectives, noun)) => is_one_of(first, adjectives) and is_one_of(second, noun)
+  )
+}
+
 // A mark keeps "calm" from "wind" in "calm — wind", but "~1.6 m" and "1–2 m" are plain figures.
 fn words_to_read(description: Str) -> List<Text> {
   var words = List<Text>()
   for word in tokens(with_marks_apart(description)) {
-    if is_number(word) and words.last() is some(last) and is_mark(last) { _ = words.pop() }
-    words.push(word)
+    last: Text = words.last() else ""
+    if is_number(word) and is_mark(last) { _ = words.pop() }
+    words.push(if is_tide_table_name(last, word) { "tide" } else { word })
   }
 
   words
@@ -310,7 +320,8 @@ fn is_about_waves(phrase: [Word], at: Int, is_first_height: Bool) -> Bool {
   next = phrase.get(at + 1)?.text else ""
 
   // In "mer calme vent fort", the sea takes its adjective before the wind can.
-  if is_first_height and is_one_of(previous, french_sea_names) { return true }
+  is_state_of_tide = phrase[at].text is "high" | "low" and next == "tide"
+  if is_first_height and is_one_of(previous, french_sea_names) { return not is_state_of_tide }
 
   trails_weather = trailing_adjectives.any(((nouns, fitting)) => {
     is_one_of(previous, nouns) and is_one_of(phrase[at].text, fitting)
