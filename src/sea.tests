@@ -314,6 +314,17 @@ test "a tide table's name is read as high tide is, wherever it stands" (
   expect reading("{start} {name} {end}") == reading("{start} high tide {end}")
 }
 
+test "a pasted forecast's lines, brackets and dashes end its phrases" {
+  expect height(each("Sea: calm\nTide: 1.6 m", "calm sea, tide (1.6 m)")) == "calm"
+  expect reading("calm sea — strong northerly wind") == "a calm swell, steady, choppy, in sunshine"
+  expect height("swell at 0.8 m (tide 1.6 m)") == "gentle"
+  expect reading("no fish - rain") == "a moderate swell, steady, smooth, in rain"
+
+  // These end nothing.
+  expect height(each("calm sea, 1 – 2 m tide", "calm sea, 1 m - 2 m tide")) == "calm"
+  expect height(each("strong-wind", "strong -wind", "strong- wind")) == "moderate"
+}
+
 test "à ends a phrase, and a, a colon and a decimal point don't" {
   expect height("grosse houle À la douce aube") == "heavy"
   expect height("huge waves a little low") == "gentle"
