@@ -325,6 +325,42 @@ test "a pasted forecast's lines, brackets and dashes end its phrases" {
   expect height(each("strong-wind", "strong -wind", "strong- wind")) == "moderate"
 }
 
+const dashes: List<Text> = ["–", "—", " – ", " — ", " - ", "\u{a0}-\u{a0}", " \u{2010} "]
+
+const breaks: List<Text> =
+  dashes + ["\n", "\r\n", "\r", "\u{2028}", "\n- ", "(", ")", " [", "] ", "\{", "}"]
+
+// Words that reach for their neighbours, and so are read differently if a phrase ends between.
+const scraps: List<Text> = [
+  "calm sea",
+  "huge waves",
+  "strong",
+  "high",
+  "water 3 m off",
+  "wind",
+  "tide",
+  "tide at",
+  "no",
+  "very",
+  "rain",
+  "grey",
+  ", light",
+  "0.8 m swell",
+  "1.6 m off",
+]
+
+test "a line break, a bracket or a dash ends a phrase just as and does" (picks: List<u8>) {
+  parts = picks.map(at => scraps[Int(at) % scraps.size])
+  expect reading(parts.join(each(breaks))) == reading(parts.join(" and "))
+}
+
+test "a dash inside a range ends nothing" {
+  (low, high) = each(("1", "2 m"), ("0,5 m", "3 m"), ("2ft", ".9m"))
+  (before, after) = each(("calm sea,", "tide"), ("not", ""), ("calm, tide at", "long swell"))
+  expect reading("{before} {low}{each(dashes)}{high} {after}")
+    == reading("{before} {low}-{high} {after}")
+}
+
 test "à ends a phrase, and a, a colon and a decimal point don't" {
   expect height("grosse houle À la douce aube") == "heavy"
   expect height("huge waves a little low") == "gentle"
