@@ -1,7 +1,6 @@
 # Notes
 
 ## Open questions
-- **Should a line break, a dash or a bracket end a phrase?** They aren't in your list, so they don't, and "calm sea — strong northerly wind" is heavy. In "Sea: calm" with "Tide: 1.6 m" on the next line, "calm" is taken for the tide's, as in "high tide", and the sea is moderate. So is "swell at 0.8 m (tide 1.6 m)". Ending a phrase there would mend all three, and would misread a sentence that's wrapped in the middle of "strong wind".
 - **Should "glassy" and "still" give way to another height in their phrase?** Both mean calm, and the later word wins, so "heavy glassy swell" and "big waves still coming" are calm.
 - **How many more words should it know?** "No waves", "pas de vagues", "30 cm" and "océan déchaîné" give no height, and so are moderate. "No wind or rain" is in rain, and "un peu de clapot" is smooth.
 - **Should a failed save leave the folder as it was?** Each file is replaced whole, but a full disk or a kill can leave a new boat beside an older run's slot. Replacing all seven or none would need a hidden journal in your folder.
@@ -23,7 +22,7 @@
 
 ## Other rules
 - Shores join along their long sides (settled by the owner), so that sea meets sea, sand meets sand, and the boats come in abreast. Only the farthest shore keeps its sky.
-- A phrase ends at a comma, semicolon, full stop, ! or ? (not inside a number), and at and, but, with, at, in, under, after, before, et, mais, avec, à, au, par, sous, après or avant. An ellipsis ends one too. A colon, a dash, a bracket, a line break and the English "a" end nothing.
+- A phrase ends at a comma, semicolon, full stop, ! or ? (not inside a number), and at and, but, with, at, in, under, after, before, et, mais, avec, à, au, par, sous, après or avant. An ellipsis ends one too. So does a line break, a bracket of any of ( ) [ ] { }, an en or em dash, or a hyphen with a space on each side, just as "and" does. A colon, the English "a" and a dash inside a range, such as "1 – 2 m" or "1 m - 2 m", end nothing.
 - Any space, mark or symbol parts two words, so "«mer calme»", "~3 m" and "3m/14s" are understood. A speed, such as "10 m/s", is no height.
 - Of the phrases that give a height, the highest in rank sets it. Plurals of these names count.
   - First is one that names the sea: sea, swell, wave, surf, roller, water, ocean, groundswell, mer, houle, vague or rouleau.
@@ -31,7 +30,7 @@
   - A figure, or a range such as "1-2 m", straight after one of those and "at" or "à" is last even in a phrase that names the sea, as in "tide at 1.6 m long swell".
   - Any other ranks between those, or with the first if it gives a height as a figure.
   - A phrase that names nothing, and follows a preposition, is still about any wind, tide or weather before it, and is ignored once the sea has been named and given a height.
-- Even within one phrase, once the sea has been named and given a height, a figure after the name of the wind, the tide or the weather is ignored, as in "calm sea (tide 1.6 m)". One that's straight before the sea's name, as in "light wind 3 m swell", is the sea's.
+- Even within one phrase, once the sea has been named and given a height, a figure after the name of the wind, the tide or the weather is ignored, as in "calm sea / tide 1.6 m". One that's straight before the sea's name, as in "light wind 3 m swell", is the sea's.
 - "High water", "low water", "pleine mer" and "basse mer" name the tide, and not the sea. Like "strong wind", "high tide", "vent fort" and "marée haute", they give no height at all.
 - French words for the waves' height or length count in the plural too. "Gros" and "petit" count as "grosse" and "petite" do, and "rouleaux" as "rollers".
 - A "no" or a "very" in an earlier phrase doesn't change the height in one that names the sea, so "no boats in heavy surf" is heavy.

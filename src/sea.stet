@@ -67,7 +67,7 @@ const vocabulary: List<(Meaning, Text)> = [
   (:negation, "no not without never neither nor hardly barely isn wasn aren weren"),
   (:negation, "pas sans ni peu aucun aucune"),
   (:emphasis, "very really extremely tres"),
-  (:conjunction, "and but with just only under at et mais avec sous"),
+  (:conjunction, "{gap} and but with just only under at et mais avec sous"),
 ]
 
 // French words for height or length, which count in the plural too. "Long" and "massive" are also
@@ -107,8 +107,13 @@ const weather_names = """
 // After one of these adjectives, the noun names the tide.
 const tide_table_names: List<(Text, Text)> = [("high low", "water"), ("pleine basse", "mer")]
 
+// Every dash is written as `dash`, and every line break, bracket or dash that ends a phrase as
+// `gap`.
+const dash = "–"
+const gap = "["
+
 // Each of these starts a new phrase. After a preposition, the topic may still be the same.
-const stop_words = ", and but with et mais avec"
+const stop_words = ", {gap} and but with et mais avec"
 const preposition_words = "at in under after before à au par sous apres avant"
 
 // Plurals count too.
@@ -157,11 +162,17 @@ fn is_punctuation(token: Str) -> Bool { token is "," | ":" }
 
 // Gives every other mark or symbol a word of its own, so that it hides none that it touches.
 fn with_marks_apart(description: Str) -> Text {
+  chars = description.char_list()
   var spaced = ""
-  for c in description.chars {
+  for at, c in chars {
+    stands_alone = 0 < at < chars.size - 1 and chars[at - 1].is_space() and chars[at + 1].is_space()
     match c {
       '.' | ',' => spaced.push_char(c)
       '…' => spaced.add(" ; ")
+      '\n'..='\r' | '\u{85}' | '\u{2028}' | '\u{2029}' => spaced.add(" {gap} ")
+      '(' | ')' | '[' | ']' | '{' | '}' => spaced.add(" {gap} ")
+      '–' | '—' => spaced.add(" {dash} ")
+      '-' | '\u{2010}' | '\u{2011}' if stands_alone => spaced.add(" {dash} ")
       '“' | '”' | '‘' | '«' | '»' | '\u{2010}' | '\u{2011}' => spaced.add(" ")
       _ if c.is_space() => spaced.add(" ")
       _ if unicode.is_punctuation_or_symbol(c) => spaced.add(" {c} ")
@@ -176,6 +187,7 @@ fn is_number(word: Str) -> Bool { word.to_float() is not none }
 
 fn is_mark(word: Str) -> Bool {
   not is_punctuation(word)
+    and word != gap
     and not is_number(word)
     and word.chars.any(unicode.is_punctuation_or_symbol)
 }
@@ -186,13 +198,33 @@ fn is_tide_table_name(first: Str, second: Str) -> Bool {
   )
 }
 
-// A mark keeps "calm" from "wind" in "calm — wind", but "~1.6 m" and "1–2 m" are plain figures.
+// Whether these are the two sides of a range, such as "1 – 2 m", "9 kt – 12 kt" or "2 ft – 1 m".
+fn is_range(before: [Text], after: [Text]) -> Bool {
+  if after is not [high, ..] or not is_number(high) { return false }
+  match before {
+    [.., low] if is_number(low) => true
+    [.., low, unit] if is_number(low) => after.get(1) == unit
+      or (measurement(before.last_items(2)) is some(:figure(_))
+        and measurement(after) is some(:figure(_)))
+    else => false
+  }
+}
+
+// A mark keeps "calm" from "wind" in "calm / wind", but "~1.6 m" and "1–2 m" are plain figures.
 fn words_to_read(description: Str) -> List<Text> {
+  written = tokens(with_marks_apart(description))
   var words = List<Text>()
-  for word in tokens(with_marks_apart(description)) {
+  for at, word in written {
     last: Text = words.last() else ""
     if is_number(word) and is_mark(last) { _ = words.pop() }
-    words.push(if is_tide_table_name(last, word) { "tide" } else { word })
+
+    if word == dash and not is_range(words, written[at + 1..]) {
+      words.push(gap)
+    } else if is_tide_table_name(last, word) {
+      words.push("tide")
+    } else {
+      words.push(word)
+    }
   }
 
   words
@@ -330,7 +362,7 @@ fn is_about_waves(phrase: [Word], at: Int, is_first_height: Bool) -> Bool {
   not trails_weather and not is_one_of(next, other_subjects)
 }
 
-// Within a phrase, the later height wins, but the tide's figure in "calm sea (tide 1.6 m)" doesn't.
+// Within a phrase, the later height wins, but the tide's figure in "calm sea / tide 1.6 m" doesn't.
 fn height_in(phrase: [Word], carried: Qualifiers) -> Level? {
   var given: Level? = none, qualifiers = carried, has_named_sea = false, has_left_sea = false
   for at, word in phrase {

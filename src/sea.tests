@@ -259,6 +259,7 @@ test "a figure after at or à doesn't overrule a named sea, if it's for the wind
 
 test "the tide's figure doesn't overrule a named sea in the same phrase" {
   expect height(each("calm sea (tide 1.6 m)", "mer calme - marée haute 1,6 m")) == "calm"
+  expect height(each("calm sea / tide 1.6 m", "mer calme marée haute 1,6 m")) == "calm"
   expect height("Swell: 0.8 m\nTide: 1.6 m") == "gentle"
   expect height("calm sea wind 10 metres per second") == "calm"
 
