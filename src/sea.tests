@@ -362,6 +362,15 @@ test "a dash inside a range ends nothing" {
     == reading("{before} {low}-{high} {after}")
 }
 
+test "the sea keeps a height that a dash, a bracket or at parts from its name" {
+  expect height(each("swell at 0.8 m tide 1.6 m", "Swell — 0.8 m | Tide — 1.6 m")) == "gentle"
+  expect height(each("Sea - calm\nWind - strong", "sea (calm), big crowds")) == "calm"
+
+  // Otherwise, such a phrase ranks as it does after "and".
+  expect height(each("3 m, sea (calm)", "big, waves — light northerly wind")) == "heavy"
+  expect height(each("waves (first light) huge", "waves at first light, huge")) == "towering"
+}
+
 test "à ends a phrase, and a, a colon and a decimal point don't" {
   expect height("grosse houle À la douce aube") == "heavy"
   expect height("huge waves a little low") == "gentle"
