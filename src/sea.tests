@@ -371,6 +371,29 @@ test "the sea keeps a height that a dash, a bracket or at parts from its name" {
   expect height(each("waves (first light) huge", "waves at first light, huge")) == "towering"
 }
 
+test "a forecast of labels and values keeps the sea's height, however it's laid out" (
+  noun: u8,
+  level: Level,
+  link: u8,
+  later: List<(u8, u8, Level)>,
+) {
+  label = breaks[Int(link) % breaks.size]
+  (mine, theirs, partings) = each(
+    ("{label}{adjectives[level]}", adjectives, ["\n", ", ", " and "]),
+    ("{label}{adjectives[level]}", figures, ["\n", ", ", " | "]),
+    ("{label}{figures[level]}", figures, ["\n", " ", " | "]),
+    (" at {figures[level]}", figures, ["\n", " ", " | "]),
+  )
+
+  var description = "{pick(sea_nouns, noun)}{mine}"
+  for (parting, name, given) in later {
+    description.add("{partings[Int(parting) % 3]}{pick(weather_nouns, name)}")
+    description.add("{if parting < 128 { label } else { ": " }}{theirs[given]}")
+  }
+
+  expect from_words(description).height == level
+}
+
 test "à ends a phrase, and a, a colon and a decimal point don't" {
   expect height("grosse houle À la douce aube") == "heavy"
   expect height("huge waves a little low") == "gentle"
