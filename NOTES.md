@@ -29,6 +29,7 @@
   - Last is one that doesn't, and names wind, breeze, gust, tide, current, cloud, rain, chop, harmattan, visibility, vent, brise, marée, courant, nuage, pluie, clapot, alizé or visibilité. So is one that names nothing and gives a figure, if one of those was the last thing named since the last comma, semicolon or end of a sentence.
   - A figure, or a range such as "1-2 m", straight after one of those and "at" or "à" is last even in a phrase that names the sea, as in "tide at 1.6 m long swell".
   - Any other ranks between those, or with the first if it gives a height as a figure.
+  - To keep rule 8, a height that's parted from the sea's name only by a line break, a bracket or a dash beats later phrases of its own rank, unless that's the first. So "Sea - calm" with "Wind - strong" on the next line is calm. The same goes for a figure after the sea's name and "at" or "à", as in "swell at 0.8 m tide 1.6 m".
   - A phrase that names nothing, and follows a preposition, is still about any wind, tide or weather before it, and is ignored once the sea has been named and given a height.
 - Even within one phrase, once the sea has been named and given a height, a figure after the name of the wind, the tide or the weather is ignored, as in "calm sea / tide 1.6 m". One that's straight before the sea's name, as in "light wind 3 m swell", is the sea's.
 - "High water", "low water", "pleine mer" and "basse mer" name the tide, and not the sea. Like "strong wind", "high tide", "vent fort" and "marée haute", they give no height at all.

@@ -11,14 +11,19 @@ pub data Report {
   names: Subject,
   // What the phrase is about. In "tide in at 1.6 m", the last names nothing, but is about the tide.
   topic: Subject,
+  // It gives a height for the sea that was named just before it, as the last in "Sea - calm" does.
+  follows_sea: Bool,
 }
 
-table rank(names: Subject, has_figure: Bool, topic: Subject) -> Int {
-  :sea     | _     | _        => 3
-  :other   | true  | :weather => 1
-  :other   | true  | _        => 3
-  :other   | false | _        => 2
-  :weather | _     | _        => 1
+// There are three ranks. In the lower two, a height that follows the sea's name beats its equals.
+table rank(names: Subject, has_figure: Bool, topic: Subject, follows_sea: Bool) -> Int {
+  :sea     | _     | _        | _     => 30
+  :other   | true  | :weather | _     => 10
+  :other   | true  | _        | _     => 30
+  :other   | false | _        | true  => 21
+  :other   | false | _        | false => 20
+  :weather | _     | _        | true  => 11
+  :weather | _     | _        | false => 10
 }
 
 spec fn is_about_weather(report: Report) -> Bool {
@@ -59,14 +64,14 @@ pub fn height(reports: [Report]) -> Level? {
   for done, report in reports {
     invariant (found is none) == (done == 0)
     invariant if named_height(reports[..done]) is some(given) {
-      found == given and best == 3 and sea_has_height
+      found == given and best == 30 and sea_has_height
     }
 
-    invariant best <= 3
-    invariant if any at in 0..done { not is_about_weather(reports[at]) } { best >= 2 }
+    invariant best <= 30
+    invariant if any at in 0..done { not is_about_weather(reports[at]) } { best >= 20 }
     invariant if found is some(level) {
       any at in 0..done {
-        reports[at].height == level and (best < 2 or not is_weathers_height(reports[at]))
+        reports[at].height == level and (best < 20 or not is_weathers_height(reports[at]))
       }
     }
 
@@ -75,7 +80,7 @@ pub fn height(reports: [Report]) -> Level? {
     // By its rank alone, the wind in "sea in a lively mood, wind in a wild one" would overrule it.
     if report.topic is :weather and sea_has_height { continue }
 
-    ranked = rank(report.names, report.has_figure, report.topic)
+    ranked = rank(report.names, report.has_figure, report.topic, report.follows_sea)
     if ranked >= best {
       best = ranked
       found = report.height

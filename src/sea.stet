@@ -363,8 +363,8 @@ fn is_about_waves(phrase: [Word], at: Int, is_first_height: Bool) -> Bool {
 }
 
 // Within a phrase, the later height wins, but the tide's figure in "calm sea / tide 1.6 m" doesn't.
-fn height_in(phrase: [Word], carried: Qualifiers) -> Level? {
-  var given: Level? = none, qualifiers = carried, has_named_sea = false, has_left_sea = false
+fn height_in(phrase: [Word], carried: Qualifiers, follows_sea: Bool) -> Level? {
+  var given: Level? = none, qualifiers = carried, has_named_sea = follows_sea, has_left_sea = false
   for at, word in phrase {
     match subject_of(phrase[at..=at]) {
       :sea => (has_named_sea, has_left_sea) = (true, false)
@@ -390,6 +390,17 @@ fn height_in(phrase: [Word], carried: Qualifiers) -> Level? {
   given
 }
 
+// Whether a phrase gives a height for the sea in the one before, as in "Sea - calm | Tide - 1.6 m"
+// or "swell at 0.8 m tide 1.6 m".
+fn completes_sea(phrase: [Word]) -> Bool {
+  meant = phrase.filter(word => word.last_named is :sea).flat_map(word => word.meanings)
+  match phrase[0].text {
+    sea.gap => meant.any(meaning => meaning is :height(_) | :figure(_))
+    "at" | "à" => meant.any(meaning => meaning is :figure(_))
+    else => false
+  }
+}
+
 // Where two words about the length, the chop or the sky disagree, the later one wins.
 fn Sea.note(edit self, meaning: Meaning, is_negated: Bool) {
   match meaning {
@@ -403,14 +414,18 @@ fn Sea.note(edit self, meaning: Meaning, is_negated: Bool) {
 pub fn from_words(description: Str) -> Sea {
   var sea = Sea { seed: seed_of(tokens(description)) }
   var reports = List<Report>(), topic = Subject.other, qualifiers = Qualifiers {}
+  var is_beside_sea = false
   for phrase in phrases(words_to_read(description)) {
     names = subject_of(phrase)
     if names is not :other or not preposition_words.words().has(phrase[0].text) { topic = names }
 
+    follows_sea = is_beside_sea and completes_sea(phrase)
+    if names is not :other or phrase[0].text != gap { is_beside_sea = names is :sea }
+
     // The "not" of "not in the least rough" carries over. The "no" of "no boats in heavy surf"
     // can't.
     carried = if names is :sea { Qualifiers {} } else { qualifiers }
-    if height_in(phrase, carried) is some(height) {
+    if height_in(phrase, carried, follows_sea) is some(height) {
       has_figure = phrase.any(word => word.meanings.any(meaning => meaning is :figure(_)))
       is_weathers = names is :other and has_figure and phrase[0].last_named is :weather
       reports.push(Report {
@@ -418,6 +433,7 @@ pub fn from_words(description: Str) -> Sea {
         has_figure,
         names,
         topic: if is_weathers { :weather } else { topic },
+        follows_sea,
       })
     }
 
