@@ -394,6 +394,15 @@ test "a forecast of labels and values keeps the sea's height, however it's laid 
   expect from_words(description).height == level
 }
 
+test "glassy and still give way to another height in their phrase" {
+  expect reading("big glassy waves at dawn") == "a heavy swell, steady, smooth, under a low sun"
+  expect height(each("big waves still coming", "3 m glassy swell", "still big")) == "heavy"
+
+  // Otherwise they mean calm.
+  expect height(each("glassy", "still water", "big waves, glassy sea", "big, still")) == "calm"
+  expect height(each("glassy sea light wind", "still sea / tide 1.6 m")) == "calm"
+}
+
 test "à ends a phrase, and a, a colon and a decimal point don't" {
   expect height("grosse houle À la douce aube") == "heavy"
   expect height("huge waves a little low") == "gentle"
