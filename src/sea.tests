@@ -403,6 +403,14 @@ test "glassy and still give way to another height in their phrase" {
   expect height(each("glassy sea light wind", "still sea / tide 1.6 m")) == "calm"
 }
 
+test "wherever glassy or still stands in a phrase, any other height there is kept" {
+  given = each(adjectives + figures + ["not rough", "very big"])
+  word = each("glassy", "still", "very still", "not glassy")
+  phrase =
+    each("{word} {given} waves", "{given} {word} waves", "{given} waves {word}", "{given} {word}")
+  expect height(phrase) == height(given)
+}
+
 test "à ends a phrase, and a, a colon and a decimal point don't" {
   expect height("grosse houle À la douce aube") == "heavy"
   expect height("huge waves a little low") == "gentle"
