@@ -1,7 +1,6 @@
 # Notes
 
 ## Open questions
-- **Should "glassy" and "still" give way to another height in their phrase?** Both mean calm, and the later word wins, so "heavy glassy swell" and "big waves still coming" are calm.
 - **How many more words should it know?** "No waves", "pas de vagues", "30 cm" and "océan déchaîné" give no height, and so are moderate. "No wind or rain" is in rain, and "un peu de clapot" is smooth.
 - **Should a failed save leave the folder as it was?** Each file is replaced whole, but a full disk or a kill can leave a new boat beside an older run's slot. Replacing all seven or none would need a hidden journal in your folder.
 
@@ -33,6 +32,7 @@
   - A phrase that names nothing, and follows a preposition, is still about any wind, tide or weather before it, and is ignored once the sea has been named and given a height.
 - Even within one phrase, once the sea has been named and given a height, a figure after the name of the wind, the tide or the weather is ignored, as in "calm sea / tide 1.6 m". One that's straight before the sea's name, as in "light wind 3 m swell", is the sea's.
 - "High water", "low water", "pleine mer" and "basse mer" name the tide, and not the sea. Like "strong wind", "high tide", "vent fort" and "marée haute", they give no height at all.
+- "Glassy" and "still" give way to any other height in their own phrase, so "big glassy waves" is heavy and smooth. Otherwise they mean calm.
 - French words for the waves' height or length count in the plural too. "Gros" and "petit" count as "grosse" and "petite" do, and "rouleaux" as "rollers".
 - A "no" or a "very" in an earlier phrase doesn't change the height in one that names the sea, so "no boats in heavy surf" is heavy.
 - A figure stands as it's written, so "no more than 0.3 m" is calm and "à peu près 3 m" is heavy. Only a "no", "not", "n't" or "pas" straight before it denies it.

@@ -86,6 +86,9 @@ const vocabulary_with_plurals: List<(Meaning, Text)> = [
   (:weather(:rain), "tempete"),
 ]
 
+// These mean calm only if their phrase gives no other height, as "big glassy waves" does.
+const yielding_words = "glassy still"
+
 // In "strong wind" or "low tide", the first word isn't about the waves.
 const other_subjects =
   "wind breeze gusts air rain fog mist haze sun tide vent brise pluie brume maree"
@@ -365,6 +368,7 @@ fn is_about_waves(phrase: [Word], at: Int, is_first_height: Bool) -> Bool {
 // Within a phrase, the later height wins, but the tide's figure in "calm sea / tide 1.6 m" doesn't.
 fn height_in(phrase: [Word], carried: Qualifiers, follows_sea: Bool) -> Level? {
   var given: Level? = none, qualifiers = carried, has_named_sea = follows_sea, has_left_sea = false
+  var is_firm = false
   for at, word in phrase {
     match subject_of(phrase[at..=at]) {
       :sea => (has_named_sea, has_left_sea) = (true, false)
@@ -372,7 +376,10 @@ fn height_in(phrase: [Word], carried: Qualifiers, follows_sea: Bool) -> Level? {
       :other => {}
     }
 
+    yields = yielding_words.words().has(word.text)
     for meaning in word.meanings {
+      if yields and is_firm { continue }
+
       // In "light wind 3 m swell", the figure goes with the name after its unit.
       if meaning is :figure(_) and has_left_sea {
         if not is_one_of(phrase.get(at + 2)?.text else "", sea_names) { continue }
@@ -381,6 +388,7 @@ fn height_in(phrase: [Word], carried: Qualifiers, follows_sea: Bool) -> Level? {
       if meaning is :height(level) | :figure(level) and is_about_waves(phrase, at, given is none) {
         Qualifiers { is_negated, is_stressed } = qualifiers.on(word)
         given = qualified(level, is_negated, is_stressed)
+        is_firm = not yields
       }
     }
 
