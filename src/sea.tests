@@ -535,3 +535,8 @@ test "a wind or a tide gives no height in the plural either" {
 test "an English word means nothing more with an s" {
   expect reading("harbour lights, mud flats, highs and lows, storms, gross") == reading("")
 }
+
+test "a figure may be in centimetres" {
+  expect height(each("houle de 80 cm", "80cm", "50 centimètres")) == "gentle"
+  expect height(each("calm sea, tide at 160 cm", "calm, 200 cm/s")) == "calm"
+}
