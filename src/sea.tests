@@ -540,3 +540,11 @@ test "a figure may be in centimetres" {
   expect height(each("houle de 80 cm", "80cm", "50 centimètres")) == "gentle"
   expect height(each("calm sea, tide at 160 cm", "calm, 200 cm/s")) == "calm"
 }
+
+test "each figure in centimetres is read as the same figure in metres is" {
+  (before, after) = each(("", ""), ("not", "waves"), ("calm, tide at", "long swell"))
+  for cm in 0..=400 {
+    metres = "{cm / 100}.{(cm % 100).zero_pad(2)}"
+    expect (cm, reading("{before} {cm} cm {after}")) == (cm, reading("{before} {metres} m {after}"))
+  }
+}
