@@ -247,6 +247,8 @@ fn measurement(words: [Text]) -> Meaning? {
   amount = try number.to_float()
   match unit {
     "m" | "metre" | "metres" | "meter" | "meters" => :figure(level_of(amount))
+    "cm" | "centimetre" | "centimetres" | "centimeter" | "centimeters" =>
+      :figure(level_of(amount / 100.0))
     "ft" | "foot" | "feet" => :figure(level_of(amount * 0.3048))
     "s" | "sec" | "second" | "seconds" | "secondes" =>
       :rhythm(if amount < 8.0 { :short } else if amount < 12.0 { :steady } else { :long })
