@@ -548,3 +548,10 @@ test "each figure in centimetres is read as the same figure in metres is" {
     expect (cm, reading("{before} {cm} cm {after}")) == (cm, reading("{before} {metres} m {after}"))
   }
 }
+
+test "un peu denies nothing, and peu alone does" {
+  expect reading("houle de 80 cm, un peu de clapot")
+    == "a gentle swell, steady, choppy, in sunshine"
+  expect height("mer un peu agitée") == "heavy"
+  expect height("mer peu agitée") == "gentle"
+}
