@@ -555,3 +555,12 @@ test "un peu denies nothing, and peu alone does" {
   expect height("mer un peu agitée") == "heavy"
   expect height("mer peu agitée") == "gentle"
 }
+
+test "un peu changes nothing, before any word that's known" {
+  before = each("", "vent", "mer calme,", "pas")
+  for (_, words) in vocabulary + vocabulary_with_plurals {
+    for word in words.words() {
+      expect (word, reading("{before} Un peu {word}")) == (word, reading("{before} {word}"))
+    }
+  }
+}
