@@ -225,6 +225,8 @@ fn words_to_read(description: Str) -> List<Text> {
       words.push(gap)
     } else if is_tide_table_name(last, word) {
       words.push("tide")
+    } else if last == "un" and word == "peu" {
+      _ = words.pop()  // It denies nothing, so "vent un peu fort" is read as "vent fort" is.
     } else {
       words.push(word)
     }
