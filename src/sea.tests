@@ -564,3 +564,14 @@ test "un peu changes nothing, before any word that's known" {
     }
   }
 }
+
+test "a denial carries on past or and ou" {
+  expect reading(each("no wind or rain", "pas de vent ou de pluie", "never in fog or rain or wind"))
+    == "a moderate swell, steady, smooth, in sunshine"
+  expect reading("no big waves or rain") == "a gentle swell, steady, smooth, in sunshine"
+
+  // It goes no further than the word that's joined, and starts only from one that's denied.
+  expect reading(each("no wind or cloud this evening", "no wind, fog or dusk", "no fish, or dusk"))
+    == "a moderate swell, steady, smooth, under a low sun"
+  expect height(each("no boats in heavy surf or big waves", "no more than 2 or 3 m")) == "heavy"
+}
