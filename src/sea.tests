@@ -575,3 +575,15 @@ test "a denial carries on past or and ou" {
     == "a moderate swell, steady, smooth, under a low sun"
   expect height(each("no boats in heavy surf or big waves", "no more than 2 or 3 m")) == "heavy"
 }
+
+test "words that are joined by or are each denied, as if the denial were repeated" (
+  picks: List<u8>,
+) {
+  words = picks.map(at => pick("calm huge long short choppy smooth wind rain fog nuit storm", at))
+  (denial, link) = each(("no", "or"), ("not a", "or a"), ("sans", "ou"), ("pas de", "ou de"))
+  expect reading("{denial} {words.join(" {link} ")}")
+    == reading("{denial} {words.join(" {denial} ")}")
+
+  // With nothing to carry, it's no more than a word between them.
+  expect reading(words.join(" {link} ")) == reading(words.join(" then "))
+}
