@@ -35,6 +35,7 @@
 - "Glassy" and "still" give way to any other height in their own phrase, so "big glassy waves" is heavy and smooth. Otherwise they mean calm.
 - French words for the waves' height or length count in the plural too. "Gros" and "petit" count as "grosse" and "petite" do, and "rouleaux" as "rollers".
 - A "no" or a "very" in an earlier phrase doesn't change the height in one that names the sea, so "no boats in heavy surf" is heavy.
+- A denial carries on to a word that's joined to the denied one by "or" or "ou", as in "no wind or rain", "pas de vent ou de pluie" and "no big waves or rain". It goes no further, and never to a figure.
 - "Un peu" denies nothing, so "un peu de clapot" is choppy. "Peu" alone does, so "mer peu agitée" is gentle.
 - A figure in cm counts as one in metres does, with 100 cm to the metre.
 - A figure stands as it's written, so "no more than 0.3 m" is calm and "à peu près 3 m" is heavy. Only a "no", "not", "n't" or "pas" straight before it denies it.

@@ -338,18 +338,37 @@ fn subject_of(phrase: [Word]) -> Subject {
   :other
 }
 
+// In "no wind or rain", a denial is made at "wind", and "or" carries it to the next word.
+type Denial = absent | made | carried
+
+const articles = "a an any the de d du des la le l les un une"
+
+fn Denial.after(self, word: Word, is_negated: Bool) -> Denial {
+  match self {
+    _ if word.meanings.has(:conjunction) => :absent
+    :made if word.text is "or" | "ou" => :carried
+    :made if named_by(word.text) is not :other => :made  // as in "no big waves or rain"
+    :carried if word.is_qualifier() or articles.words().has(word.text) => :carried
+    else => if is_negated { :made } else { :absent }
+  }
+}
+
 // "Not" and "very" reach as far as the next word that means something.
-data Qualifiers { is_negated: Bool = false, is_stressed: Bool = false }
+data Qualifiers { is_negated: Bool = false, is_stressed: Bool = false, denial: Denial = :absent }
 
 fn Qualifiers.move_past(edit self, word: Word) {
+  @denial = @denial.after(word, @on(word).is_negated)
   if word.meanings.has(:negation) { @is_negated = true }
   if word.meanings.has(:emphasis) { @is_stressed = true }
-  if word.meanings.any(meaning => meaning is not :negation | :emphasis) { self = Qualifiers {} }
+  if word.meanings.any(meaning => meaning is not :negation | :emphasis) {
+    self = Qualifiers { denial: @denial }
+  }
 }
 
 // They don't change a figure, as in "no more than 3 m", unless it's flatly denied.
 fn Qualifiers.on(self, word: Word) -> Qualifiers {
-  if is_number(word.text) { Qualifiers { is_negated: word.is_denied } } else { self }
+  if is_number(word.text) { return Qualifiers { is_negated: word.is_denied } }
+  Qualifiers { ..self, is_negated: @is_negated or @denial is :carried }
 }
 
 fn Word.is_qualifier(self) -> Bool { @meanings.has(:negation) or @meanings.has(:emphasis) }
@@ -390,7 +409,7 @@ fn height_in(phrase: [Word], carried: Qualifiers, follows_sea: Bool) -> Level? {
       }
 
       if meaning is :height(level) | :figure(level) and is_about_waves(phrase, at, given is none) {
-        Qualifiers { is_negated, is_stressed } = qualifiers.on(word)
+        Qualifiers { is_negated, is_stressed, .. } = qualifiers.on(word)
         given = qualified(level, is_negated, is_stressed)
         is_firm = not yields
       }
