@@ -587,3 +587,24 @@ test "words that are joined by or are each denied, as if the denial were repeate
   // With nothing to carry, it's no more than a word between them.
   expect reading(words.join(" {link} ")) == reading(words.join(" then "))
 }
+
+test "no waves is a calm sea" {
+  expect reading(
+    each(
+      "no waves",
+      "Pas de vagues",
+      "no waves, no wind or rain",
+      "no waves or rain",
+      "no wind or waves",
+      "pas de vent ou de vagues",
+    )
+  ) == "a calm swell, steady, smooth, in sunshine"
+
+  // These deny only one kind of wave.
+  expect height(each("no big waves", "no waves big enough to surf", "pas de vagues trop hautes"))
+    == "gentle"
+  expect reading("pas de vagues longues") == reading("")
+
+  // It needs no more words than these.
+  expect height(each("waves", "sun or waves", "no swell", "océan déchaîné")) == "moderate"
+}
