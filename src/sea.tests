@@ -608,3 +608,14 @@ test "no waves is a calm sea" {
   // It needs no more words than these.
   expect height(each("waves", "sun or waves", "no swell", "océan déchaîné")) == "moderate"
 }
+
+test "no waves counts as calm sea does, whatever is said around it" (
+  earlier: List<Clause>,
+  later: List<Clause>,
+) {
+  start = earlier.map(clause => clause.written()).join("")
+  remark = each("", "this evening", "tide 1.6 m", "light wind", "glassy", "big swell", "over 3 m")
+  end = "{remark} {later.map(clause => clause.written()).join("")}"
+  expect reading("{start} {each("no waves", "pas de vagues")} {end}")
+    == reading("{start} calm sea {end}")
+}
