@@ -1,7 +1,6 @@
 # Notes
 
 ## Open questions
-- **How many more words should it know?** "No waves", "pas de vagues", "30 cm" and "océan déchaîné" give no height, and so are moderate. "No wind or rain" is in rain, and "un peu de clapot" is smooth.
 - **Should a failed save leave the folder as it was?** Each file is replaced whole, but a full disk or a kill can leave a new boat beside an older run's slot. Replacing all seven or none would need a hidden journal in your folder.
 
 ## Rules that must always hold
@@ -35,6 +34,7 @@
 - "Glassy" and "still" give way to any other height in their own phrase, so "big glassy waves" is heavy and smooth. Otherwise they mean calm.
 - French words for the waves' height or length count in the plural too. "Gros" and "petit" count as "grosse" and "petite" do, and "rouleaux" as "rollers".
 - A "no" or a "very" in an earlier phrase doesn't change the height in one that names the sea, so "no boats in heavy surf" is heavy.
+- "No waves" and "pas de vagues" count as "calm sea" does, in the singular too, and so does "no wind or waves". With an adjective of their own after them, as in "pas de vagues hautes", they deny only that. "No swell" gives no height.
 - A denial carries on to a word that's joined to the denied one by "or" or "ou", as in "no wind or rain", "pas de vent ou de pluie" and "no big waves or rain". It goes no further, and never to a figure.
 - "Un peu" denies nothing, so "un peu de clapot" is choppy. "Peu" alone does, so "mer peu agitée" is gentle.
 - A figure in cm counts as one in metres does, with 100 cm to the metre.

@@ -38,6 +38,7 @@ pub fn Sea.summary(self) -> Text {
 type Meaning =
   | height(Level)
   | figure(Level)
+  | all_waves  // The sea is calm if these are denied.
   | rhythm(Rhythm)
   | choppy(Bool)
   | weather(Weather)
@@ -294,12 +295,30 @@ fn lead_in(words: [Text]) -> [Text] {
   words[..words.size - range_start].last_items(2)
 }
 
+// Whether the words begin with an adjective for the waves before them, as in "no waves big enough".
+fn narrows_waves(after: [Text]) -> Bool {
+  at = after.find_where(word => word is not "too" | "trop" and not meanings(word).has(:emphasis))
+    else return false
+  noun = after.get(at + 1) else ""
+  meanings(after[at]).any(meaning => meaning is :height(2..=4) | :rhythm(_))
+    and named_by(noun) is :other
+    and not is_one_of(noun, other_subjects)
+}
+
+// These are the waves of "no waves", "pas de vagues" and "no wind or waves".
+fn means_all_waves(words: [Text], at: Int) -> Bool {
+  is_one_of(words[at], "wave vague")
+    and words[..at] is [.., "no" | "or" | "ou"] | [.., "pas" | "ou", "de"]
+    and not narrows_waves(words[at + 1..])
+}
+
 // Each phrase begins with the word that ended the one before it.
 fn phrases(words: [Text]) -> List<List<Word>> {
   var ended = List<List<Word>>(), phrase = List<Word>(), last_named = Subject.other
   for at, text in words {
     var found = if is_punctuation(text) { [Meaning.conjunction] } else { meanings(text) }
     if measurement(words[at..]) is some(meaning) { found.push(meaning) }
+    if means_all_waves(words, at) { found.push(:all_waves) }
 
     if at > 0 and (stop_words.words().has(text) or preposition_words.words().has(text)) {
       ended.push(replace(edit phrase, []))
@@ -399,6 +418,10 @@ fn height_in(phrase: [Word], carried: Qualifiers, follows_sea: Bool) -> Level? {
       :other => {}
     }
 
+    if word.meanings.has(:all_waves) and qualifiers.on(word).is_negated {
+      (given, is_firm) = (0, true)
+    }
+
     yields = yielding_words.words().has(word.text)
     for meaning in word.meanings {
       if yields and is_firm { continue }
@@ -438,7 +461,7 @@ fn Sea.note(edit self, meaning: Meaning, is_negated: Bool) {
     :rhythm(rhythm) => if not is_negated { @rhythm = rhythm }
     :choppy(is_choppy) => @is_choppy = is_choppy != is_negated
     :weather(weather) => if not is_negated { @weather = weather }
-    :height(_) | :figure(_) | :negation | :emphasis | :conjunction => {}
+    :height(_) | :figure(_) | :all_waves | :negation | :emphasis | :conjunction => {}
   }
 }
 

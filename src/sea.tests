@@ -614,7 +614,16 @@ test "no waves counts as calm sea does, whatever is said around it" (
   later: List<Clause>,
 ) {
   start = earlier.map(clause => clause.written()).join("")
-  remark = each("", "this evening", "tide 1.6 m", "light wind", "glassy", "big swell", "over 3 m")
+  remark = each(
+    "",
+    "this evening",
+    "tide 1.6 m",
+    "light wind",
+    "heavy fog",
+    "glassy",
+    "big swell",
+    "over 3 m",
+  )
   end = "{remark} {later.map(clause => clause.written()).join("")}"
   expect reading("{start} {each("no waves", "pas de vagues")} {end}")
     == reading("{start} calm sea {end}")
