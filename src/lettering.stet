@@ -110,3 +110,10 @@ test "an accent sits over its letter and takes no room" {
   expect label("É").width == label("E").width
   expect label("É").strokes[2].all(point => point.y > 1.0 and 0.0 < point.x < label("E").width)
 }
+
+test "two accents over one letter are left to the viewer's font" {
+  expect spell("NGUYỄN") is none
+
+  // One above and one below don't meet.
+  expect spell("Ḉ") is not none
+}
