@@ -117,3 +117,21 @@ test "two accents over one letter are left to the viewer's font" {
   // One above and one below don't meet.
   expect spell("Ḉ") is not none
 }
+
+test "a letter's accents are brushed clear of each other, or not brushed at all" {
+  marks = List.filled_by(0x70, at => u32(0x300 + at)).filter_map(code => Char.of(code))
+  letter = each("E", "I", "Ŋ")
+  start = label(letter).strokes.size
+  between = each("", " ")
+  for first in marks {
+    one = spell("{letter}{first}") else continue
+    for second in marks {
+      if spell("{letter}{first}{between}{second}") is none { continue }
+      other = label("{letter}{second}")
+      for a in one.strokes[start..].flat_map(stroke => copy stroke) {
+        // That's more than the brush's width and the longest step between two points together.
+        expect other.strokes[start..].all(stroke => stroke.all(b => (b - a).length() > 0.6))
+      }
+    }
+  }
+}
