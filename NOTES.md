@@ -43,6 +43,6 @@
 - The big wave comes last, just before the lull, with up to two lesser ones before it if there's room. A long, heavy or towering sea is one wave, and so is a steady moderate one.
 - A choppy sea's three to five ripples lie before its first wave. Only the rear tab rides the first three, so they rock the stern as the haul begins.
 - Even a calm sea has a wave of about 5 mm, so that there's always a ride.
-- Names are painted in capitals. One with a character outside the built-in alphabet, as an Arabic name has, is set in the viewer's own font.
+- Names are painted in capitals. One with a character outside the built-in alphabet, as an Arabic name has, or with stacked accents, as Nguyễn has, is set in the viewer's own font.
 - A long name is narrowed, then split in two rows or shrunk. Under 1.5 mm high it's still painted, with a warning.
 - A blank name, or one with control characters other than tabs and line breaks, which count as spaces, is refused with exit code 2. A failure to save gives 1, prints only the error, and may leave some of the files saved.

@@ -68,19 +68,28 @@ table accent(mark: Char) -> Str? {
   else      => none
 }
 
-// Returns none if the alphabet lacks one of the characters.
+const cedilla = '\u{327}'
+
+// Returns none if the alphabet lacks one of the characters, or if a letter has two accents above it
+// or two below, since each side has room for only one.
 pub fn spell(text: Str) -> Lettering? {
   var strokes = List<Line>(), x = 0.0, last_middle = 0.0
+  var has_above = false, has_below = false
   for c in unicode.nfd(text).chars {
     if c == ' ' {
       x += word_gap + letter_gap
     } else if accent(c) is some(source) {
+      edit is_taken = if c == cedilla { has_below } else { has_above }
+      if is_taken { return none }
+      is_taken = true
+
       glyph = parse_glyph(source)
       strokes += glyph.at(last_middle - glyph.width / 2.0, 0.0, 1.0)
     } else {
       glyph = try alphabet.get("{c}")
       strokes += glyph.at(x, 0.0, 1.0)
       last_middle = x + glyph.width / 2.0
+      (has_above, has_below) = (false, false)
       x += glyph.width + letter_gap
     }
   }
