@@ -31,7 +31,7 @@
   - A phrase that names nothing, and follows a preposition, is still about any wind, tide or weather before it, and is ignored once the sea has been named and given a height.
 - Even within one phrase, once the sea has been named and given a height, a figure after the name of the wind, the tide or the weather is ignored, as in "calm sea / tide 1.6 m". One that's straight before the sea's name, as in "light wind 3 m swell", is the sea's.
 - "High water", "low water", "pleine mer" and "basse mer" name the tide, and not the sea. Like "strong wind", "high tide", "vent fort" and "marée haute", they give no height at all.
-- "Glassy" and "still" give way to any other height in their own phrase, so "big glassy waves" is heavy and smooth. Otherwise they mean calm.
+- "Glassy" and "still" give way to any other height in their own phrase, so "big glassy waves" is heavy and smooth. Otherwise they mean calm. To keep rule 8, "tide 1.6 m glassy sea" is calm too, as it is with a figure for the cloud or the visibility.
 - French words for the waves' height or length count in the plural too. "Gros" and "petit" count as "grosse" and "petite" do, and "rouleaux" as "rollers".
 - A "no" or a "very" in an earlier phrase doesn't change the height in one that names the sea, so "no boats in heavy surf" is heavy.
 - "No waves" and "pas de vagues" count as "calm sea" does, in the singular too, and so does "no wind or waves". With an adjective of their own after them, as in "pas de vagues hautes", they deny only that. "No swell" gives no height.

@@ -90,6 +90,9 @@ const vocabulary_with_plurals: List<(Meaning, Text)> = [
 // These mean calm only if their phrase gives no other height, as "big glassy waves" does.
 const yielding_words = "glassy still"
 
+// Unlike the wind, these are measured in metres, so "tide 1.6 m glassy sea" has no other height.
+const measured_names = "tide cloud visibility maree nuage visibilite"
+
 // In "strong wind" or "low tide", the first word isn't about the waves.
 const other_subjects =
   "wind breeze gusts air rain fog mist haze sun tide vent brise pluie brume maree"
@@ -410,8 +413,13 @@ fn is_about_waves(phrase: [Word], at: Int, is_first_height: Bool) -> Bool {
 // Within a phrase, the later height wins, but the tide's figure in "calm sea / tide 1.6 m" doesn't.
 fn height_in(phrase: [Word], carried: Qualifiers, follows_sea: Bool) -> Level? {
   var given: Level? = none, qualifiers = carried, has_named_sea = follows_sea, has_left_sea = false
-  var is_firm = false
+  var is_firm = false, is_measuring_other = false
+  names_sea = subject_of(phrase) is :sea
   for at, word in phrase {
+    if named_by(word.text) is not :other {
+      is_measuring_other = names_sea and is_one_of(word.text, measured_names)
+    }
+
     match subject_of(phrase[at..=at]) {
       :sea => (has_named_sea, has_left_sea) = (true, false)
       :weather => has_left_sea = has_named_sea and given is not none
@@ -434,7 +442,7 @@ fn height_in(phrase: [Word], carried: Qualifiers, follows_sea: Bool) -> Level? {
       if meaning is :height(level) | :figure(level) and is_about_waves(phrase, at, given is none) {
         Qualifiers { is_negated, is_stressed, .. } = qualifiers.on(word)
         given = qualified(level, is_negated, is_stressed)
-        is_firm = not yields
+        is_firm = not yields and not (is_measuring_other and meaning is :figure(_))
       }
     }
 

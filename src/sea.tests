@@ -411,6 +411,13 @@ test "wherever glassy or still stands in a phrase, any other height there is kep
   expect height(phrase) == height(given)
 }
 
+test "a glassy sea doesn't give way to the tide's figure, on either side of it" {
+  theirs = "{each("tide", "high water", "marée haute", "visibility:")} {each(figures)}"
+  mine = each("glassy sea", "sea: still /")
+  expect height(each("{theirs} {mine}", "{mine} {theirs}")) == "calm"
+  expect height("light wind 3 m glassy swell") == "heavy"
+}
+
 test "à ends a phrase, and a, a colon and a decimal point don't" {
   expect height("grosse houle À la douce aube") == "heavy"
   expect height("huge waves a little low") == "gentle"
