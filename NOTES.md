@@ -1,7 +1,7 @@
 # Notes
 
 ## Open questions
-- **Should a failed save leave the folder as it was?** Each file is replaced whole, but a full disk or a kill can leave a new boat beside an older run's slot. Replacing all seven or none would need a hidden journal in your folder.
+None.
 
 ## Rules that must always hold
 1. My boat travels the whole slot without jamming, on every sea.
@@ -15,7 +15,7 @@
 5. No cut leaves a piece too frail to use. The narrowest neck is 4 mm (settled by the owner), on card of about 200 g/m² (0.3 mm thick at most). The long band over the slot is held only at its ends, so it's at least 7 mm wide, and 10 mm as far as the beach.
 6. I can't see the slot from the front.
 7. Every piece is whole on its sheet, at true size, and clear of the others.
-8. Once I've named the sea and given its height, no other phrase changes that height, unless it names the sea too or gives a figure. A figure for the wind or the tide never does.
+8. Once I've named the sea and given its height, no other phrase changes that height, unless it names the sea too or gives a figure. A figure that the rules below give to the wind, the tide or the weather never does.
 9. The same name, words and variation give the same sheets each time that they're run.
 
 ## Other rules
@@ -25,8 +25,8 @@
 - Of the phrases that give a height, the highest in rank sets it. Plurals of these names count.
   - First is one that names the sea: sea, swell, wave, surf, roller, water, ocean, groundswell, mer, houle, vague or rouleau.
   - Last is one that doesn't, and names wind, breeze, gust, tide, current, cloud, rain, chop, harmattan, visibility, vent, brise, marée, courant, nuage, pluie, clapot, alizé or visibilité. So is one that names nothing and gives a figure, if one of those was the last thing named since the last comma, semicolon or end of a sentence.
-  - A figure, or a range such as "1-2 m", straight after one of those and "at" or "à" is last even in a phrase that names the sea, as in "tide at 1.6 m long swell".
   - Any other ranks between those, or with the first if it gives a height as a figure.
+  - A figure, or a range such as "1-2 m", straight after a name that ranks last and "at" or "à" is last even in a phrase that names the sea, as in "tide at 1.6 m long swell".
   - To keep rule 8, a height that's parted from the sea's name only by a line break, a bracket or a dash beats later phrases of its own rank, unless that's the first. So "Sea - calm" with "Wind - strong" on the next line is calm. The same goes for a figure after the sea's name and "at" or "à", as in "swell at 0.8 m tide 1.6 m".
   - A phrase that names nothing, and follows a preposition, is still about any wind, tide or weather before it, and is ignored once the sea has been named and given a height.
 - Even within one phrase, once the sea has been named and given a height, a figure after the name of the wind, the tide or the weather is ignored, as in "calm sea / tide 1.6 m". One that's straight before the sea's name, as in "light wind 3 m swell", is the sea's.
@@ -39,10 +39,10 @@
 - "Un peu" denies nothing, so "un peu de clapot" is choppy. "Peu" alone does, so "mer peu agitée" is gentle.
 - A figure in cm counts as one in metres does, with 100 cm to the metre.
 - A figure stands as it's written, so "no more than 0.3 m" is calm and "à peu près 3 m" is heavy. Only a "no", "not", "n't" or "pas" straight before it denies it.
-- Among phrases of equal rank, within a phrase, and for the length, the chop and the sky, the later word wins. With no words that it knows, the sea is moderate, steady and smooth.
+- Among phrases of equal rank, within a phrase, and for the length, the chop and the sky, the later word wins. With no words that it knows, the sea is moderate, steady and smooth. It needs no more words (settled by the owner), so "océan déchaîné" is moderate.
 - The big wave comes last, just before the lull, with up to two lesser ones before it if there's room. A long, heavy or towering sea is one wave, and so is a steady moderate one.
 - A choppy sea's three to five ripples lie before its first wave. Only the rear tab rides the first three, so they rock the stern as the haul begins.
 - Even a calm sea has a wave of about 5 mm, so that there's always a ride.
 - Names are painted in capitals. One with a character outside the built-in alphabet, as an Arabic name has, or with stacked accents, as Nguyễn has, is set in the viewer's own font.
 - A long name is narrowed, then split in two rows or shrunk. Under 1.5 mm high it's still painted, with a warning.
-- A blank name, or one with control characters other than tabs and line breaks, which count as spaces, is refused with exit code 2. A failure to save gives 1, prints only the error, and may leave some of the files saved.
+- A blank name, or one with control characters other than tabs and line breaks, which count as spaces, is refused with exit code 2. A failure to save gives 1, prints only the error, and may leave new sheets beside old ones, since the folder gets no hidden files (settled by the owner).

@@ -14,21 +14,26 @@ Each run saves these in the folder that you name, replacing any that are there:
 | `lesson.svg` | The assembly lesson, in nine chalked steps. You'll need scissors, a knife and glue. |
 | `preview.svg` | The finished shore, scaled to fit the window. In a browser, the crew haul the boat home. |
 
+If a run fails or is stopped while it saves, old sheets may be left beside new ones, so run it again before printing.
+
 The same name, words and variation give the same sheets each time. `--variation N` invents another hull and painting for the same sea.
 
 ## Describing the sea
-Write freely, in English or French. The program prints what it understood.
+Write freely, in English or French.
 
 | What changes | Some of the words |
 |-|-|
-| The big wave's height | calm, glassy, gentle, moderate, heavy, huge, `2.5 m`, `6 ft` |
+| The big wave's height | calm, glassy, gentle, moderate, heavy, huge, no waves, `2.5 m`, `80 cm`, `6 ft` |
 | The waves' length | short, steady, long, rollers, `14 s` |
 | Ripples in the slot | choppy, wind, smooth, glassy |
 | The sky | dawn, sunset, night, haze, harmattan, rain, storm |
 
 "Very", "no" and "not" work too. Two seas that the program calls different in height, length or chop have slots at least 1 mm apart somewhere, which is taken as plain to the hand. Two wordings of one kind needn't feel different: every word, known or not, nudges the shape of the swell, but often by too little to feel.
 
-Where several phrases give a height, the one that names the sea or gives a figure wins, one about the wind, the tide or the weather comes last even with a figure, as in "tide at 1.6 m", and among equals the later wins. A phrase ends at a comma, a semicolon, the end of a sentence or a small word such as "and", "at" or "après", and no more is understood than that: "calm after the storm" is read as towering, and "calm sea after the storm" as calm.
+Reading free words is a guess, so **check the line that's printed, and reword if it's wrong.**
+- **What ends a phrase:** a comma, a semicolon, the end of a sentence, a line break, a bracket, an en or em dash, a hyphen with a space on each side, or a small word such as "and", "at" or "après". The dash in a range, such as "1 – 2 m", doesn't. A line that's wrapped in the middle of "strong wind" may be misread.
+- **Whose a figure is:** it belongs to what its phrase names. If that names nothing, it belongs to the last thing named since the last comma, semicolon or end of a sentence, or else to the sea. So both figures in "tide between 1 m and 2 m" are the tide's, but the second in "tide 1.6 m, rising to 2 m" is the sea's. Keep the sea and the tide in separate phrases.
+- **Which height wins:** one whose phrase names the sea, or a figure for the sea. One for the wind, the tide or the weather comes last, and among equals the later usually wins. So "calm after the storm" is towering, and "calm sea after the storm" is calm.
 
 ## What's proved, and what isn't
 **Proved** of every slot, with the middles of the tabs on its centre line:
@@ -47,7 +52,7 @@ Where several phrases give a height, the one that names the sea or gives a figur
 
 Those proofs stop at the points of the edges. Making pieces of them, and writing the SVG, is only tested.
 
-**Proved** of the choice among phrases: once one has named the sea and given its height, only a later one that names the sea, or gives a figure that isn't for the wind, the tide or the weather, can change it. The height is always one that a phrase gave, and comes from a phrase that names the wind, the tide or the weather only if every phrase with a height is about those. Finding the phrases, and what each is about, is only tested.
+**Proved** of the choice among phrases: once one has named the sea and given its height, only a later one that names the sea, or gives a figure that isn't for the wind, the tide or the weather, can change it. The height is always one that a phrase gave, and comes from a phrase that names the wind, the tide or the weather, or from a figure for those, only if every phrase with a height is about those. Finding the phrases, and whose each figure is, is only tested. So is keeping a height that isn't in the same phrase as the sea's name, as in "Sea - calm".
 
 **Proved** of the command: it prints nothing on standard output until it has finished saving, so a closed pipe can't cost you a sheet.
 
@@ -65,6 +70,7 @@ Those proofs stop at the points of the edges. Making pieces of them, and writing
 - All 38 glued edges meet their partners when the pieces are folded up in three dimensions.
 - The lesson names every seam in the right step, and each seam's letter is printed beside it on one piece or both. A, for the bow and the stern, is in the waste card beside each of the hull's four tips, 1 mm clear of all else.
 - The painting agrees across the hull's folds and at its ends, and the name is the right way round on both sides. On the written sheets, it also agrees across the sky's join, the rope's splice, both edges of each rail, and where the girdles cross the deck. The tide lines run on from shore to shore.
+- No two accents on one letter are brushed over each other. A name that would need that, such as Nguyễn, is set in the viewer's own font.
 - The slot is hidden from the front, from up to 30° above.
 - Thirty descriptions, which cover every kind of swell and every sky, give byte for byte the same files when they're run again.
 - The shore's glued edges are where earlier versions put them, and four sample boats have the hulls and painting that they had.
