@@ -31,7 +31,8 @@ spec fn is_about_weather(report: Report) -> Bool {
 }
 
 spec fn is_weathers_height(report: Report) -> Bool {
-  report.names is :weather or (report.names is :other and report.has_figure and report.topic is :weather)
+  report.names is :weather
+    or (report.names is :other and report.has_figure and report.topic is :weather)
 }
 
 // The height in the last phrase that names the sea, or in the last figure for the sea after that.
