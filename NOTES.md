@@ -1,7 +1,7 @@
 # Notes
 
 ## Open questions
-None.
+- May a fleet's slotted waves be cut lower too? Only far waves are, since a shore's other pieces have to be those of a single run. From exactly 20°, a towering, choppy sea's slotted wave clears the band behind it by about 2 mm with her tabs on the slot's centre line, and by almost nothing with them on its lower edge. So tipping her by hand, to the end of the slot's play, can dip a corner of the band about 1 mm behind that wave. Rule 10 is taken to be about the haul, and not about that.
 
 ## Rules that must always hold
 1. My boat travels the whole slot without jamming, on every sea.
@@ -16,7 +16,9 @@ None.
 6. I can't see the slot from the front.
 7. Every piece is whole on its sheet, at true size, and clear of the others.
 8. Once I've named the sea and given its height, no other phrase changes that height, unless it names the sea too or gives a figure. A figure that the rules below give to the wind, the tide or the weather never does.
-9. The same name, words and variation give the same sheets each time that they're run.
+9. The same name, words and variation give the same sheets each time that they're run. Fleets change nothing that a single run saves or prints.
+10. In a fleet, whatever the seas and their order, looking from the front and from 20° above or more, no wave of a shore in front hides any of the band that a boat's name is painted on, anywhere in her haul.
+11. Every shore of a fleet keeps all of these rules, and its boat rides just as she would alone. Its pieces are those of a single run, except that a shore with another behind it has no sky and a lower far wave.
 
 ## Other rules
 - Shores join along their long sides (settled by the owner), so that sea meets sea, sand meets sand, and the boats come in abreast. Only the farthest shore keeps its sky.
@@ -46,3 +48,8 @@ None.
 - Names are painted in capitals. One with a character outside the built-in alphabet, as an Arabic name has, or with stacked accents, as Nguyễn has, is set in the viewer's own font.
 - A long name is narrowed, then split in two rows or shrunk. Under 1.5 mm high it's still painted, with a warning.
 - A blank name, or one with control characters other than tabs and line breaks, which count as spaces, is refused with exit code 2. A failure to save gives 1, prints only the error, and may leave new sheets beside old ones, since the folder gets no hidden files (settled by the owner).
+- A lowered far wave is nowhere higher than the sand, whichever sea is behind it. Its crests still grow with its own sea's height.
+- A fleet's list may begin with a byte-order mark. One that isn't UTF-8 can't be read, and gives 1. A line with three bars has a fourth part, even if that's empty. `--variation` can't be given with `--fleet`.
+- A fleet's names are printed as the list gives them, with a space for any tab. The warnings for long names come only if the whole list is good.
+- A fleet's sheets are labelled at the foot, as in "Shore 2: TERANGA". A name that's too long for the sheet's width ends in "...". The sky's sheet has no label.
+- A fleet's preview is seen from the same angle as a single shore's. As there, a boat's own hiding wave may lap at her name as she crosses a crest, and a boat in front may pass before it.
