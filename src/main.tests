@@ -1,4 +1,5 @@
 // These tests run the real main on a simulated machine.
+import fnv
 import server/scenarios { read_file, run_command, start_command }
 import ./geometry { Line, Point, distance, rectangle, turned, xy }
 import ./printout { box_around }
@@ -58,6 +59,19 @@ test "every file is either an A4 page at true size, or scales to the window" (da
         and root.contains("viewBox='0 0 297 210'")
     }
   }
+}
+
+// These digests were taken from the last version that had no fleets.
+test "a single run saves and prints what it always did" with scenarios {
+  (arguments, digest) = each(
+    ("Ndar calm out", "be314eecf6eb05e7"),
+    ("Nguyễn storm out --variation 3", "e1d2ababffdf4612"),
+  )
+  with_tool(() => {
+    said = run_command(arguments).stdout
+    saved = said.lines()[1..].filter_map(name => read_file("out/{name.trim()}"))
+    expect fnv.hash_64(said + saved.join("")).hex(16) == digest
+  })
 }
 
 // The rest of this file takes a ruler to the saved files. Its figures are the README's, and its
