@@ -16,7 +16,14 @@ import ./slot { Slot }
 import ./swell
 import ./tray
 
-pub data Kit { name: Text, sea: Sea, track: Slot, shape: Hull, livery: Livery }
+pub data Kit {
+  name: Text,
+  sea: Sea,
+  track: Slot,
+  shape: Hull,
+  livery: Livery,
+  is_farthest: Bool = true,  // A shore with another behind it has a low far wave, and no sky.
+}
 
 // Each `variation` is another boat with the same name, on the same sea.
 pub fn Kit.new(name: Str, sea: Sea, variation: Int = 0) -> Kit {
@@ -37,7 +44,7 @@ pub fn Kit.near_side(self) -> Mark {
 
 pub fn Kit.deck(self) -> Piece { Piece { ..hull.deck(), paint: @livery.deck_paint() } }
 
-pub fn Kit.wave(self, row: tray.Row) -> Piece { tray.wave(row, @sea, @track) }
+pub fn Kit.wave(self, row: tray.Row) -> Piece { tray.wave(row, @sea, @track, @is_farthest) }
 
 // A tie is glued across the ends of two neighbouring shores, half on each.
 fn tie() -> Piece {
@@ -45,7 +52,6 @@ fn tie() -> Piece {
 }
 
 pub fn Kit.sheets(self) -> List<Sheet> {
-  (sea_sky, town_sky) = sky.halves(@sea)
   boat: List<List<Piece>> = [
     [@shell(), crew.figures(@sea)],
     [@deck(), hull.keel(), hull.keeper()],
@@ -55,11 +61,14 @@ pub fn Kit.sheets(self) -> List<Sheet> {
 
   ends: List<Piece> = [tray.sea_end(@sea), beach.bank(@sea), beach.land_end(@sea)]
   rails: List<List<Piece>> = [[Rail.far.piece(@sea)], [Rail.near.piece(@sea)]]
-  [
+  sheets: List<Sheet> = [
     Sheet { title: "1 Boat", rows: boat },
     Sheet { title: "2 Waves", rows: [[@wave(:slotted)], [@wave(:screen)], [@wave(:near)]] },
     Sheet { title: "3 Floor", rows: [[@wave(:far)], ends] },
     Sheet { title: "4 Beach", rows: rails + [[beach.sand(@sea)]] },
-    Sheet { title: "5 Sky", rows: [[sea_sky], [town_sky]] },
   ]
+  if not @is_farthest { return sheets }
+
+  (sea_sky, town_sky) = sky.halves(@sea)
+  sheets + [Sheet { title: "5 Sky", rows: [[sea_sky], [town_sky]] }]
 }

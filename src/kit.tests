@@ -4,8 +4,11 @@ import ./geometry { Point, xy }
 import ./piece { Fold }
 import ./strength
 
+// A shore by itself, and the same one with another behind it.
+fn either_shore(sea: Sea) -> Kit { Kit { ..Kit("Ndar", sea), is_farthest: each(true, false) } }
+
 test "pieces keep clear of each other, and of the margins of A4 and US Letter" (sea: Sea) {
-  for page in Kit("Ndar", sea).sheets() {
+  for page in either_shore(sea).sheets() {
     var boxes = List<(Point, Point)>()
     offsets = page.offsets()
     for at, card in page.pieces() {
@@ -97,7 +100,8 @@ fn built(card: Piece, point: Point, on_panel: Point) -> Spot {
 
 test "when the shore is built, each glued edge lies exactly along its partner" (sea: Sea) {
   var edges = Map<Text, List<(Spot, Spot)>>()
-  for card in Kit("Ndar", sea).sheets().flat_map(page => page.pieces()) {
+  kit = either_shore(sea)
+  for card in kit.sheets().flat_map(page => page.pieces()) {
     for seam in card.seams {
       middle = seam.from.mix(seam.to, 0.5)
       edges.get_or_insert(seam.name, [])
@@ -108,7 +112,9 @@ test "when the shore is built, each glued edge lies exactly along its partner" (
     }
   }
 
-  expect edges.size == 38
+  // The sky has three seams. Without it, nothing is glued to the back of the beach.
+  if not kit.is_farthest { expect edges.swap_remove("M3")?.size == 1 }
+  expect edges.size == if kit.is_farthest { 38 } else { 35 }
   for name, pair in edges {
     expect (name, pair.size) == (name, 2)
     gap = (pair[0].0 - pair[1].0).length() + (pair[0].1 - pair[1].1).length()
@@ -117,8 +123,9 @@ test "when the shore is built, each glued edge lies exactly along its partner" (
 }
 
 test "every wave ends level with the sand" (sea: Sea) {
+  kit = either_shore(sea)
   for row in tray.Row.all {
-    outline = Kit("Ndar", sea).wave(row).outline
+    outline = kit.wave(row).outline
     expect outline.filter(point => point.x == 250.0).max_by(point => point.y) == xy(250.0, 28.0)
   }
 }
@@ -216,4 +223,25 @@ test "on any sea, the shore keeps its size and its glued edges" (sea: Sea) {
   pieces = Kit("Ndar", sea).sheets().flat_map(page => page.pieces())
   seams = pieces.filter(card => card.name != "Hull").flat_map(card => card.seams)
   expect digest([:fill(seams.map(seam => [seam.from, seam.to]), 0)]) == "b2e501b19c876d91"
+}
+
+test "a shore in front of another differs only in its far wave, and in having no sky" (sea: Sea) {
+  alone = Kit("Ndar", sea)
+  pieces = alone.sheets()[..4].flat_map(page => page.pieces())
+  in_front = Kit { ..alone, is_farthest: false }.sheets().flat_map(page => page.pieces())
+  expect in_front.size == pieces.size
+  for at, card in pieces {
+    lowered = in_front[at]
+    if card.name != "Floor and far wave" {
+      expect lowered == card
+      continue
+    }
+
+    seams = card.seams.filter(seam => seam.name != "M2")
+    expect lowered == Piece { ..card, seams, outline: lowered.outline, paint: lowered.paint }
+    for step, point in card.outline {
+      cut = lowered.outline[step]
+      expect if point.y > 28.0 { cut.x == point.x and cut.y <= 28.0 } else { cut == point }
+    }
+  }
 }

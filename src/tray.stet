@@ -28,13 +28,27 @@ fn skyline_at(x: F64, height: F64, level_off_from: F64) -> Point {
   xy(x, height * (1.0 - ashore) + sand_height * ashore)
 }
 
+// A point on the upper edge of a far wave that has another shore's boat behind it. `lift` is what
+// its crests add there.
+fn lowered_top(x: F64, lift: F64) -> Point {
+  require 0.0 <= x <= half_length, -0.0001 <= lift <= 6.0
+
+  // It never stands above the sand. From 20° above, any boat's name shows over that.
+  claim result.y <= 28.001
+
+  skyline_at(x, 22.0 + lift, 200.0)
+}
+
 // The near and far waves are only scenery, so they can be steeper than any slot.
-fn breakers(row: Row, sea: Sea, edit chalk: Chalk) -> Line {
-  height = 2.5 + 1.7 * F64(sea.height)
+fn breakers(row: Row, sea: Sea, is_lowered: Bool, edit chalk: Chalk) -> Line {
+  growth = if is_lowered { 0.8 } else { 1.7 }
+  height = 2.5 + growth * F64(sea.height)
   crests = surf.crests(edit chalk, 30.0 + 8.0 * F64(Int(sea.rhythm)), height)
   level = if row is :near { sea_end_height } else { 35.0 + F64(sea.height) }
   top = List.filled_by(slot.stations, station => {
     x = F64(station)
+    if is_lowered { return lowered_top(x, surf.lift(crests, x)) }
+
     over_sand = max(22.0 - level, 0.0) * ease(x, 165.0, 220.0)
     skyline_at(x, level + over_sand + surf.lift(crests, x), 200.0)
   })
@@ -103,10 +117,11 @@ fn slot_cut(track: Slot) -> Line {
   centre.map(point => point - half) + centre.reversed().map(point => point + half)
 }
 
-pub fn wave(row: Row, sea: Sea, track: Slot) -> Piece {
+// Only the farthest shore of a fleet has a tall far wave, with a sky glued behind it.
+pub fn wave(row: Row, sea: Sea, track: Slot, is_farthest: Bool = true) -> Piece {
   var chalk = Chalk(sea.seed +% u64(row.number))
   top = match row {
-    :near | :far => breakers(row, sea, edit chalk)
+    :near | :far => breakers(row, sea, row is :far and not is_farthest, edit chalk)
     :screen | :slotted => day_swell(row, sea, track, edit chalk)
   }
 
@@ -124,7 +139,7 @@ pub fn wave(row: Row, sea: Sea, track: Slot) -> Piece {
     card.fold(sea_foot, land_foot, :valley)
     card.flap("G{row.number}", sea_foot, sea_top, :valley, :back)
     card.flap("J{row.number}", land_foot, land_top, :valley, :back)
-    card.seam("M2", xy(0.0, sand_height), land_top)
+    if is_farthest { card.seam("M2", xy(0.0, sand_height), land_top) }
     mark_floor(edit card, edit chalk)
   } else {
     card.flap("F{row.number}", sea_foot, land_foot)
