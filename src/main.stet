@@ -1,18 +1,10 @@
 import cli
 import io
-import unicode
 import ./kit { Kit }
 import ./lesson
-import ./nameplate
+import ./nameplate { Name }
 import ./preview
 import ./sea
-
-type Name = Text where is_paintable(it), "needs something to paint, and no control characters"
-
-fn is_paintable(name: Str) -> Bool {
-  chars = unicode.words(name).join("").char_list()
-  chars.any(c => not unicode.is_default_ignorable(c)) and not chars.any(c => c.is_unsafe_to_print())
-}
 
 // Makes a paper model of a pirogue coming home to Saint-Louis, as SVG sheets to cut, fold and glue.
 data Options {

@@ -35,8 +35,8 @@ test "the last file is saved even if nobody reads what's printed" with scenarios
 }
 
 test "a name that can't be painted is refused" {
-  expect not is_paintable(each("", " \u{a0}", "\u{200b}", "a\u{1b}"))
-  expect is_paintable(each("Ndèye Fatou", "الحمد لله", "<&>"))
+  expect not nameplate.is_paintable(each("", " \u{a0}", "\u{200b}", "a\u{1b}"))
+  expect nameplate.is_paintable(each("Ndèye Fatou", "الحمد لله", "<&>"))
 }
 
 test "a name that's too long to read gets a warning" with scenarios {

@@ -4,6 +4,13 @@ import ./drawing { Colour, Drawing, Mark, Pen }
 import ./geometry { Frame, xy }
 import ./lettering
 
+pub type Name = Text where is_paintable(it), "needs something to paint, and no control characters"
+
+pub fn is_paintable(name: Str) -> Bool {
+  chars = unicode.words(name).join("").char_list()
+  chars.any(c => not unicode.is_default_ignorable(c)) and not chars.any(c => c.is_unsafe_to_print())
+}
+
 pub const width = 53.0
 
 // A painter narrows the letters this far before making them smaller.
