@@ -19,6 +19,7 @@ import ./tray
 pub data Kit {
   name: Text,
   sea: Sea,
+  variation: Int,
   track: Slot,
   shape: Hull,
   livery: Livery,
@@ -29,7 +30,7 @@ pub data Kit {
 pub fn Kit.new(name: Str, sea: Sea, variation: Int = 0) -> Kit {
   var rng = random.stream(fnv.hash_64(unicode.name_key(name), sea.seed), variation)
   shape = Hull.invent(edit rng)
-  Kit { name, sea, track: swell.slot_for(sea), shape, livery: Livery.invent(edit rng) }
+  Kit { name, sea, variation, track: swell.slot_for(sea), shape, livery: Livery.invent(edit rng) }
 }
 
 pub fn Kit.shell(self) -> Piece {

@@ -46,6 +46,9 @@ pub fn Livery.invent(edit rng: Rng) -> Livery {
   }
 }
 
+// The main paint on her bottom.
+pub fn Livery.hull_colour(self) -> Colour { @palette.deep[0] }
+
 data Patch { outline: Line, colour: Colour }
 
 // Shapes on a straight plank, in the order that they're painted.
@@ -178,7 +181,7 @@ fn Patch.on_side(self, shape: Hull) -> Mark {
 // The girdles run straight across the sheet, from one gunwale around the bottom to the other.
 pub fn Livery.hull_paint(self, shape: Hull, name: Str) -> Drawing {
   side_paint = @side().patches.map(patch => patch.on_side(shape))
-  var marks: Drawing = [:fill([rectangle(-85.0, -10.0, 85.0, 10.0)], @palette.deep[0])]
+  var marks: Drawing = [:fill([rectangle(-85.0, -10.0, 85.0, 10.0)], @hull_colour())]
   for side in Side.all {
     marks.push(:placed(side.frame(), [:clipped([rectangle(-85.0, 0.0, 85.0, 40.0)], side_paint)]))
   }

@@ -1,0 +1,41 @@
+// Makes a shore for each boat of a list, with neighbours painted in different colours.
+import ./drawing { Colour }
+import ./kit { Kit }
+import ./roster { Boat }
+
+fn colour_of(boat: Boat, variation: Int) -> Colour {
+  Kit(boat.name, boat.sea, variation).livery.hull_colour()
+}
+
+// There are six colours, and at most two are taken, so this soon ends.
+fn lowest_variation(boat: Boat, in_front: Colour?, behind: Colour?) -> Int {
+  var variation = 0
+  while colour_of(boat, variation) == in_front or colour_of(boat, variation) == behind {
+    variation += 1
+  }
+
+  variation
+}
+
+// From the front shore to the farthest.
+pub fn kits(boats: [Boat]) -> List<Kit> {
+  var shores = List<Kit>()
+  for at, boat in boats {
+    in_front = shores.last().map(kit => kit.livery.hull_colour())
+    behind: Colour? = if boats.get(at + 1) is some(next) and next.variation is some(given) {
+      colour_of(next, given)
+    } else {
+      none
+    }
+
+    variation = if boat.variation is some(given) {
+      Int(given)
+    } else {
+      lowest_variation(boat, in_front, behind)
+    }
+
+    shores.push(Kit { ..Kit(boat.name, boat.sea, variation), is_farthest: at == boats.size - 1 })
+  }
+
+  shores
+}
