@@ -34,7 +34,11 @@ pub fn kits(boats: [Boat]) -> List<Kit> {
       lowest_variation(boat, in_front, behind)
     }
 
-    shores.push(Kit { ..Kit(boat.name, boat.sea, variation), is_farthest: at == boats.size - 1 })
+    shores.push(Kit {
+      ..Kit(boat.name, boat.sea, variation),
+      place: at + 1,
+      is_farthest: at == boats.size - 1,
+    })
   }
 
   shores

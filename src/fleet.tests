@@ -31,7 +31,8 @@ test "each shore is a single run's, with the lowest variation whose paint is fre
   expect shores.size == boats.size
   for at, boat in boats {
     chosen = shores[at].variation
-    expect shores[at] == Kit { ..Kit("Ndar", boat.sea, chosen), is_farthest: at == boats.size - 1 }
+    expect shores[at]
+      == Kit { ..Kit("Ndar", boat.sea, chosen), place: at + 1, is_farthest: at == boats.size - 1 }
     if boat.variation is some(given) {
       expect chosen == given
       continue

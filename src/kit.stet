@@ -10,7 +10,7 @@ import ./hull { Hull }
 import ./ornament { Livery }
 import ./piece { Piece }
 import ./sea { Sea }
-import ./sheet { Sheet }
+import ./sheet { Label, Sheet }
 import ./sky
 import ./slot { Slot }
 import ./swell
@@ -23,6 +23,7 @@ pub data Kit {
   track: Slot,
   shape: Hull,
   livery: Livery,
+  place: Int? = none,        // in a fleet, where the front shore is 1
   is_farthest: Bool = true,  // A shore with another behind it has a low far wave, and no sky.
 }
 
@@ -62,11 +63,12 @@ pub fn Kit.sheets(self) -> List<Sheet> {
 
   ends: List<Piece> = [tray.sea_end(@sea), beach.bank(@sea), beach.land_end(@sea)]
   rails: List<List<Piece>> = [[Rail.far.piece(@sea)], [Rail.near.piece(@sea)]]
+  label = @place.map(place => Label { place, name: @name })
   sheets: List<Sheet> = [
-    Sheet { title: "1 Boat", rows: boat },
-    Sheet { title: "2 Waves", rows: [[@wave(:slotted)], [@wave(:screen)], [@wave(:near)]] },
-    Sheet { title: "3 Floor", rows: [[@wave(:far)], ends] },
-    Sheet { title: "4 Beach", rows: rails + [[beach.sand(@sea)]] },
+    Sheet { title: "1 Boat", label, rows: boat },
+    Sheet { title: "2 Waves", label, rows: [[@wave(:slotted)], [@wave(:screen)], [@wave(:near)]] },
+    Sheet { title: "3 Floor", label, rows: [[@wave(:far)], ends] },
+    Sheet { title: "4 Beach", label, rows: rails + [[beach.sand(@sea)]] },
   ]
   if not @is_farthest { return sheets }
 

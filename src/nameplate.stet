@@ -1,4 +1,4 @@
-// Fits a boat's name into its place on the hull.
+// Fits a boat's name into its place on the hull, or in a sheet's margin.
 import unicode
 import ./drawing { Colour, Drawing, Mark, Pen }
 import ./geometry { Frame, xy }
@@ -22,6 +22,8 @@ fn natural_width(row: Str) -> F64 {
   lettering.spell(row)?.width else (0.68 * F64(max(unicode.display_width(row), 1)))
 }
 
+fn capitals(name: Str) -> Text { unicode.words(unicode.upper(name)).join(" ") }
+
 data Layout { rows: List<Text>, size: F64 }
 
 fn Layout.new(take rows: List<Text>, tallest: F64) -> Layout {
@@ -32,7 +34,7 @@ fn Layout.new(take rows: List<Text>, tallest: F64) -> Layout {
 
 // One row, unless breaking at the space nearest the middle gives larger letters.
 fn layout(name: Str) -> Layout {
-  whole = unicode.words(unicode.upper(name)).join(" ")
+  whole = capitals(name)
   one_row = Layout([whole], if whole.is_ascii() { 5.4 } else { 4.4 })
   spaces = List.filled_by(whole.size, at => at).filter(at => whole[at] == ' ')
   gap = spaces.min_by(at => (2 * at - whole.size).abs()) else return one_row
@@ -65,6 +67,40 @@ pub fn paint(name: Str, colour: Colour, shadow: Colour) -> Drawing {
   }
 
   marks
+}
+
+// The whole row if it fits, or else as many of its first characters as fit before "...".
+fn shortened(row: Str, room: F64) -> Text {
+  if natural_width(row) <= room { return row }
+
+  characters = unicode.graphemes(row).list()
+  var best = "...", kept = 0, too_many = characters.size
+  while too_many - kept > 1 {
+    middle = (kept + too_many) / 2
+    attempt = "{characters[..middle].join("").trim_end()}..."
+    if natural_width(attempt) <= room {
+      (best, kept) = (attempt, middle)
+    } else {
+      too_many = middle
+    }
+  }
+
+  best
+}
+
+// The name in one row of plain capitals 1 high, which starts at the origin and fits in `room`.
+pub fn caption(name: Str, room: F64, colour: Colour) -> Mark {
+  row = shortened(capitals(name), room)
+  spelled = lettering.spell(row) else return :text(row, natural_width(row), colour)
+  :stroke(spelled.strokes, Pen { colour, width: 0.11 })
+}
+
+test "a name is shortened only if it won't fit, and never inside a character" {
+  expect shortened("MAME COUMBA", natural_width("MAME COUMBA")) == "MAME COUMBA"
+  expect shortened("MAME COUMBA", natural_width("MAME CO...")) == "MAME CO..."
+  expect shortened("MAME COUMBA", natural_width("MAME ...")) == "MAME..."
+  expect shortened("E\u{301}".repeat(9), natural_width("EE...")) == "E\u{301}E\u{301}..."
+  expect shortened("الحمد لله", 4.1) == "الح..."
 }
 
 test "a long name takes two rows" {

@@ -2,6 +2,7 @@
 import ./drawing { Drawing, Mark, Pen }
 import ./geometry { Line, Point, rectangle, shifted, xy }
 import ./lettering
+import ./nameplate
 import ./piece { Crease, Piece }
 import ./strength
 
@@ -9,9 +10,18 @@ pub const page = xy(297.0, 210.0)
 
 const left = 16.5
 const heading_line = 198.0
+const label_line = 11.0
 const gap = 6.0
 
-pub data Sheet { title: Text, rows: List<List<Piece>> }
+// Which shore of a fleet a sheet is for, and its boat's name.
+pub data Label { place: Int, name: Text }
+
+pub data Sheet { title: Text, label: Label? = none, rows: List<List<Piece>> }
+
+pub fn Sheet.file_name(self) -> Text {
+  usual = "{@title.lower_ascii().replace(" ", "-")}.svg"
+  if @label is some(label) { "{label.place.zero_pad(2)}-{usual}" } else { usual }
+}
 
 // How far each piece is moved to put it on the page, row by row from the top.
 pub fn Sheet.offsets(self) -> List<Point> {
@@ -57,12 +67,29 @@ fn heading(title: Str) -> Drawing {
   ]
 }
 
+// It runs along the foot of the sheet, below the pieces.
+fn Label.printed(self) -> Mark {
+  size = 3.6
+  words = "Shore {@place}:"
+  start = left + (lettering.label(words).width + 1.0) * size
+  name = nameplate.caption(@name, (page.x - left - start) / size, piece.ink)
+
+  // The viewer's font may stack accents to any height.
+  margin = rectangle(0.0, 0.0, page.x, label_line + 2.0 * size)
+  :clipped(
+    [margin],
+    [caption(words, left, label_line, size), :placed(shifted(start, label_line, size), [name])],
+  )
+}
+
 pub fn Sheet.to_svg(self) -> Text {
   // No piece is printed until it has been searched for a weak point, and none was found.
   claim before Piece.printed(card) { strength.weak_point(card) returned none }
 
   var marks: Drawing = [:fill([rectangle(0.0, 0.0, page.x, page.y)], 0xffffff)]
   marks += heading(@title)
+  if @label is some(label) { marks.push(label.printed()) }
+
   offsets = @offsets()
   for at, card in @pieces() {
     if strength.weak_point(card) is not none { panic("no design has a frail piece") }

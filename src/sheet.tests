@@ -78,3 +78,37 @@ test "the ruler is 50 mm long, and the key shows dashes for away and dots for to
     expect at is some(caption) and is_dotted(printed[caption - 1]) == has_dots
   }
 }
+
+test "a fleet's sheets give their place and their boat, clear of all else that's printed" (
+  sea: Sea,
+  variation: u8,
+) {
+  set_time_limit(120s)
+  sheets = Kit { ..Kit("Ndèye Aïda", sea, variation), place: 12 }.sheets()
+  expect sheets[4].label is none
+  for sheet in sheets[..4] {
+    // The first ink is the paper, and paint is clipped to its own piece.
+    printed = read_page(sheet.to_svg())
+    at = printed.find_where(ink => ink.spells("Shore 12:")) else panic("the place is written")
+    expect printed[at + 1].spells("NDÈYE AÏDA")
+    [place, name] = printed[at..at + 2].map(ink => box_around(ink.lines.flat_map(line => line)))
+      else panic("a label has two parts")
+    expect 16.0 <= place.0.x and place.1.x + 2.0 < name.0.x
+    expect [place, name].all(((low, high)) => 8.0 < low.y and high.y < 18.0)
+    for ink in printed[1..at] + printed[at + 2..] {
+      expect (ink.clips.first() else ink.lines).all(line => line.all(point => point.y > 22.0))
+    }
+  }
+}
+
+test "any name keeps within the margins of A4 and US Letter" (name: Text) {
+  label = Label { place: 12, name: "{each("", "W", "Ç ", "ل", "漢").repeat(200)}N{name}" }
+  :clipped(_, [_, :placed(frame, [letters])]) = label.printed() else panic("a label has a name")
+  right = match letters {
+    :text(_, width, _) => width
+    :stroke(lines, _) => box_around(lines.flat_map(line => line)).1.x
+    else => panic("a name is set or brushed")
+  }
+
+  expect frame.place(xy(right, 0.0)).x <= 281.0
+}
