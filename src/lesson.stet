@@ -28,7 +28,7 @@ table Step | title: Str {
   fleet    | "Gather a fleet"
 }
 
-fn words(step: Step) -> Text {
+fn words(step: Step, shores: Int = 1) -> Text {
   match step {
     :hull => """
       Fold the sides up, paint outward. Beyond the dotted lines, glue them back to back at the bow
@@ -66,6 +66,11 @@ fn words(step: Step) -> Text {
     :haul => """
       Let it all dry. Hold the beach, and draw the crew slowly up the sand. Feel her lift, hang,
       dip, glide and settle. To go out again, slide the boat back by her hull.
+      """
+    :fleet if shores > 1 => """
+      Shore 1 stands in front, with the rest close behind it in order, sand to sand. Only shore
+      {shores} takes the sky. At each join, glue a tie across the two land ends, and another across
+      the two sea ends.
       """
     :fleet => """
       Stand each new shore close in front of the last, sand to sand, and leave off its sky. Glue a
@@ -207,7 +212,8 @@ fn sketch(edit chalk: Chalk, kit: Kit, step: Step) {
   }
 }
 
-pub fn to_svg(kit: Kit) -> Text {
+// `shores` is how many are being built together.
+pub fn to_svg(kit: Kit, shores: Int = 1) -> Text {
   title = "Bringing the Pirogue Home"
   var board = Chalk(kit.sea.seed)
   board.marks.push(:fill([rectangle(0.0, 0.0, page.x, page.y)], 0x37414a))
@@ -218,7 +224,7 @@ pub fn to_svg(kit: Kit) -> Text {
     var panel = Chalk(kit.sea.seed +% u64(at))
     panel.draw(lettering.label("{at + 1}  {step.title}").at(0.0, 27.5, 3.2), 0.45)
     sketch(edit panel, kit, step)
-    write(edit panel, words(step), 0.0, -5.5)
+    write(edit panel, words(step, shores), 0.0, -5.5)
     corner = shifted(17.0 + 90.5 * F64(at % 3), 151.5 - 60.5 * F64(at / 3))
     board.marks.push(:placed(corner, panel.marks))
   }
@@ -227,7 +233,7 @@ pub fn to_svg(kit: Kit) -> Text {
 }
 
 test "each step's words fit above the next step, and none is lost" {
-  text = words(each(Step.all))
+  text = words(each(Step.all), each(1..=12))
   rows = wrap(text, column_width)
   expect rows.size <= 5 and rows.join(" ") == text.words().list().join(" ")
 }

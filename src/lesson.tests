@@ -208,3 +208,16 @@ test "the written lesson has every step's words, in order and on the slate" {
     rest.remove_range(0, at + 1)
   }
 }
+
+test "a fleet's lesson ends by saying which shore stands in front, and which takes the sky" {
+  shores = each(2, 12)
+  rows = wrap(words(:fleet, shores), column_width)
+  expect rows.join(" ").contains("Shore 1 stands in front")
+  expect rows.join(" ").contains("Only shore {shores} takes the sky")
+
+  // All that comes before those words is a single shore's lesson.
+  printed = printout.read_page(to_svg(any_kit(), shores))
+  start = printed.size - rows.size
+  expect printed[..start] == printout.read_page(to_svg(any_kit()))[..start]
+  for at, row in rows { expect printed[start + at].spells(row) }
+}
