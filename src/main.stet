@@ -19,7 +19,7 @@ Options is cli.Cli { name as "NAME", sea as "SEA", folder as "FOLDER" }
 // Each file's name and contents.
 fn files(kit: Kit) -> List<(Text, Text)> {
   sheets = kit.sheets().map(sheet => (sheet.file_name(), sheet.to_svg()))
-  sheets + [("lesson.svg", lesson.to_svg(kit)), ("preview.svg", preview.to_svg(kit))]
+  sheets + [("lesson.svg", lesson.to_svg(kit)), ("preview.svg", preview.to_svg([kit]))]
 }
 
 fn save(pictures: [(Text, Text)], folder: Path) {

@@ -1,4 +1,4 @@
-// A moving picture of the finished shore, put together from the same pieces that are printed.
+// A moving picture of the finished shore or fleet, put together from the pieces that are printed.
 import ./beach
 import ./chalk
 import ./crew
@@ -35,18 +35,31 @@ fn end_wall(card: Piece, x: F64, height: F64) -> Mark {
   )
 }
 
-// The boat's pose at each step of the haul, with a rest on the beach. The loop begins where the bow
-// is highest, since that's all that a viewer without animation will show.
+// The boat's pose at each step of the haul, with a rest on the beach.
 fn haul(kit: Kit) -> List<Frame> {
   var poses = List<Frame>()
   for progress in slot.launch..=slot.landing by slot.mm / 2 {
     poses.push(swell.pose(kit.track, progress))
   }
 
-  proudest =
-    poses[..200].find_max_by(pose => pose.place(xy(70.0, 0.0)).y) else panic("a haul has steps")
   poses.grow_by(70, poses[poses.size - 1])
-  poses[proudest..] + poses[..proudest]
+  poses
+}
+
+// How many steps each crew is ahead of the one in front. It's the golden section of a haul, which
+// scatters any number of boats.
+const stagger = 165
+
+// Each boat's haul, as a loop. The front one's begins where her bow is highest, since that's all
+// that a viewer without animation will show.
+fn hauls(kits: [Kit]) -> List<List<Frame>> {
+  whole = kits.map(haul)
+  proudest =
+    whole[0][..200].find_max_by(pose => pose.place(xy(70.0, 0.0)).y) else panic("a haul has steps")
+  List.filled_by(kits.size, at => {
+    start = (proudest + at * stagger) % whole[at].size
+    whole[at][start..] + whole[at][..start]
+  })
 }
 
 // The near side is drawn flat, with the white inside of the far one showing above it.
@@ -80,17 +93,21 @@ fn crew_on_sled(kit: Kit) -> Drawing {
   ]
 }
 
-// From back to front.
-fn scene(kit: Kit) -> Drawing {
+fn backdrop(kit: Kit) -> Drawing {
+  if not kit.is_farthest { return [] }
+
   (sea_sky, town_sky) = sky.halves(kit.sea)
+  [:placed(standing(0.0, depth), sea_sky.face() + town_sky.face())]
+}
+
+// From back to front.
+fn scene(kit: Kit, poses: [Frame]) -> Drawing {
   sand = beach.sand(kit.sea)
   floor = panel(kit.wave(:far), xy(0.0, -depth), xy(half_length, 0.0))
   sand_top = Frame { origin: xy(half_length, sand_height), up: recede }.moved(recede * -sand_height)
   rope = crew.towline(kit.sea).face()
     + panel(crew.strip(kit.sea), xy(0.0, -3.0), xy(crew.rope_length, 3.0))
-  poses = haul(kit)
-  [
-    :placed(standing(0.0, depth), sea_sky.face() + town_sky.face()),
+  backdrop(kit) + [
     :placed(Frame { origin: recede * depth, up: recede }, floor),
     wave(kit, :far),
     end_wall(tray.sea_end(kit.sea), 0.0, shore.sea_end_height),
@@ -128,22 +145,35 @@ fn beach_edges() -> Mark {
   })
 }
 
-const size = xy(580.0, 165.0)
-const on_table = shifted(35.0, 18.0)
+fn picture_size(shores: Int) -> Point { xy(580.0, 165.0) + recede * depth * F64(shores - 1) }
 
-pub fn to_svg(kit: Kit) -> Text {
+fn on_table(shores_in_front: Int) -> Frame {
+  shifted(35.0, 18.0).moved(recede * depth * F64(shores_in_front))
+}
+
+// The farthest is drawn first.
+fn joined_shores(kits: [Kit]) -> Drawing {
+  var marks: Drawing = []
+  for at, poses in reverse hauls(kits) { marks.push(:placed(on_table(at), scene(kits[at], poses))) }
+  marks
+}
+
+// `kits` run from the front shore to the farthest.
+pub fn to_svg(kits: [Kit]) -> Text {
+  size = picture_size(kits.size)
   table_top = Mark.fill([rectangle(0.0, 0.0, size.x, size.y)], 0x1f252a)
-  drawing.to_svg(kit.name, size, [table_top, :placed(on_table, scene(kit))], :fit_window)
+  title = kits.map(kit => kit.name).join(", ")
+  drawing.to_svg(title, size, [table_top] + joined_shores(kits), :fit_window)
 }
 
 test "the picture shows the whole haul, and starts with the bow lifted" (sea: Sea) {
-  poses = haul(Kit("Ndar", sea))
+  poses = hauls([Kit("Ndar", sea)])[0]
   expect poses[0].across.y > 0.0
   expect poses.any(pose => pose.origin.x == 38.0) and poses.any(pose => pose.origin.x > 218.0)
 }
 
 test "the picture takes its width from the window" {
-  svg = to_svg(Kit("Ndèye Aïda", sea.from_words("1 m at 6 s, choppy"), 2))
+  svg = to_svg([Kit("Ndèye Aïda", sea.from_words("1 m at 6 s, choppy"), 2)])
   root = svg.cut('>').0
   expect root.contains("width='100%'") and root.contains("viewBox='0 0 580 165'")
 }
@@ -155,5 +185,13 @@ test "the shore and the crew stay inside the picture for the whole haul" (sea: S
     points.push(xy(crew.sled_position(pose) + crew.sled_length, sand_height) + recede * depth)
   }
 
-  expect on_table.place_all(points).all(point => 0.0 < point.x < size.x and 0.0 < point.y < size.y)
+  points += standing(0.0, depth).place_all(sky.halves(sea).1.outline)
+  for shores in 1..=12 {
+    size = picture_size(shores)
+    for at in 0..shores {
+      expect on_table(at)
+        .place_all(points)
+        .all(point => 0.0 < point.x < size.x and 0.0 < point.y < size.y)
+    }
+  }
 }
