@@ -43,3 +43,17 @@ pub fn kits(boats: [Boat]) -> List<Kit> {
 
   shores
 }
+
+// A line for each boat, and one for the sky.
+pub fn summary(shores: [Kit]) -> List<Text> {
+  var lines = List<Text>()
+  for at, kit in shores {
+    // A name may hold tabs and stray line breaks, which count as spaces.
+    name = kit.name.char_list().map(c => "{if c.is_unsafe_to_print() { ' ' } else { c }}").join("")
+    lines.push(
+      "{at + 1}. {name} (variation {kit.variation}) comes home on {kit.sea.swell_summary()}."
+    )
+  }
+
+  lines + ["The fleet comes home {shores[shores.size - 1].sea.weather.phrase}."]
+}

@@ -30,10 +30,12 @@ pub data Sea {
 
 const height_phrases: List<Text> = ["calm", "gentle", "moderate", "heavy", "towering"]
 
-pub fn Sea.summary(self) -> Text {
+pub fn Sea.swell_summary(self) -> Text {
   surface = if @is_choppy { "choppy" } else { "smooth" }
-  "a {height_phrases[@height]} swell, {@rhythm.phrase}, {surface}, {@weather.phrase}"
+  "a {height_phrases[@height]} swell, {@rhythm.phrase}, {surface}"
 }
+
+pub fn Sea.summary(self) -> Text { "{@swell_summary()}, {@weather.phrase}" }
 
 type Meaning =
   | height(Level)
