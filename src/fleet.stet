@@ -2,6 +2,7 @@
 import ./drawing { Colour }
 import ./kit { Kit }
 import ./roster { Boat }
+import ./swell
 
 fn colour_of(boat: Boat, variation: Int) -> Colour {
   Kit(boat.name, boat.sea, variation).livery.hull_colour()
@@ -9,6 +10,11 @@ fn colour_of(boat: Boat, variation: Int) -> Colour {
 
 // There are six colours, and at most two are taken, so this soon ends.
 fn lowest_variation(boat: Boat, in_front: Colour?, behind: Colour?) -> Int {
+  claim result >= 0 and colour_of(boat, result) != in_front and colour_of(boat, result) != behind
+  claim every lower in 0..result {
+    colour_of(boat, lower) == in_front or colour_of(boat, lower) == behind
+  }
+
   var variation = 0
   while colour_of(boat, variation) == in_front or colour_of(boat, variation) == behind {
     variation += 1
@@ -19,8 +25,30 @@ fn lowest_variation(boat: Boat, in_front: Colour?, behind: Colour?) -> Int {
 
 // From the front shore to the farthest.
 pub fn kits(boats: [Boat]) -> List<Kit> {
+  claim result.size == boats.size
+  claim every at, boat in boats {
+    if boat.variation is some(given) { result[at].variation == given }
+  }
+
+  // Neighbours share a hull colour only if the list gives both of their variations.
+  claim every at in 1..boats.size {
+    if boats[at - 1].variation is none or boats[at].variation is none {
+      result[at - 1].livery.hull_colour() != result[at].livery.hull_colour()
+    }
+  }
+
+  // Each boat rides the slot that she would alone.
+  claim every at, boat in boats { result[at].track == swell.slot_for(boat.sea) }
+
   var shores = List<Kit>()
   for at, boat in boats {
+    // The boat in front has already given way, if this one's variation is given and hers isn't.
+    invariant if 0 < at < boats.size
+        and boats[at - 1].variation is none
+        and boats[at].variation is some(given) {
+      shores[at - 1].livery.hull_colour() != colour_of(boats[at], given)
+    }
+
     in_front = shores.last().map(kit => kit.livery.hull_colour())
     behind: Colour? = if boats.get(at + 1) is some(next) and next.variation is some(given) {
       colour_of(next, given)
