@@ -1,7 +1,7 @@
 # Notes
 
 ## Open questions
-- May a fleet's slotted waves be cut lower too? Only far waves are, since a shore's other pieces have to be those of a single run. From exactly 20°, a towering, choppy sea's slotted wave clears the band behind it by about 2 mm with her tabs on the slot's centre line, and by almost nothing with them on its lower edge. So tipping her by hand, to the end of the slot's play, can dip a corner of the band about 1 mm behind that wave. Rule 10 is taken to be about the haul, and not about that.
+- May a fleet's slotted waves be cut lower too? Only far waves are, since a shore's other pieces have to be those of a single run. From exactly 20°, a towering, choppy sea's slotted wave clears the band behind it by about 2 mm with her tabs on the slot's centre line, and by almost nothing with them on its lower edge. So tipping her by hand, to the end of the slot's play, can dip a corner of the band about 0.5 mm behind that wave, which is less than the margin under her letters. Rule 10 is taken to be about the haul, and not about that.
 
 ## Rules that must always hold
 1. My boat travels the whole slot without jamming, on every sea.

@@ -18,6 +18,26 @@ If a run fails or is stopped while it saves, old sheets may be left beside new o
 
 The same name, words and variation give the same sheets each time. `--variation N` invents another hull and painting for the same sea.
 
+## A fleet
+    tmp/main --fleet boats.txt tmp/fleet
+
+The list is UTF-8 text with 2 to 12 boats, one to a line, front shore first. A line is `NAME`, `NAME | SEA` or `NAME | SEA | VARIATION`:
+
+    Ndar | calm sea
+    Teranga
+    Ndèye Aïda | long heavy rollers at dawn | 2
+
+A boat with no sea has that of the boat before. One with no variation takes the lowest whose hull colour differs from that of the boat in front, and from that of the boat behind if that one's variation is given. The variations are printed.
+
+| File | What it is |
+|-|-|
+| `01-1-boat.svg` to `01-4-beach.svg`, and so on | Each shore's pieces, with its place and its boat's name at the foot of the sheet. All but the farthest have a lower far wave, so that the name behind shows from 20° above. |
+| `5-sky.svg` | The one sky. **Hang it on the farthest shore,** and skip the lesson's step 7 for the others. |
+| `lesson.svg` | The lesson, drawn with the front boat. |
+| `preview.svg` | The whole fleet, each crew hauling in its own time. It takes about 2 MB for each boat. |
+
+Other files in the folder are left alone, including any sheets of an earlier, larger fleet. A bad list saves nothing and exits with 2, naming its first bad line if it has one. A list that can't be read exits with 1.
+
 ## Describing the sea
 Write freely, in English or French.
 
@@ -54,6 +74,12 @@ Those proofs stop at the points of the edges. Making pieces of them, and writing
 
 **Proved** of the choice among phrases: once one has named the sea and given its height, only a later one that names the sea, or gives a figure that isn't for the wind, the tide or the weather, can change it. The height is always one that a phrase gave, and comes from a phrase that names the wind, the tide or the weather, or from a figure for those, only if every phrase with a height is about those. Finding the phrases, and whose each figure is, is only tested. So is keeping a height that isn't in the same phrase as the sea's name, as in "Sea - calm".
 
+**Proved** of a fleet:
+- A list is only accepted with 2 to 12 boats. The rest of how it's read is only tested.
+- A given variation is kept, and two neighbours share a hull colour only if both of theirs are given. That each other boat gets the lowest variation that will do, and that this colour is the one printed on her bottom, is only tested.
+- Each boat's slot has the centre line that it would have alone.
+- The points of a lowered far wave's edge are no higher than the sand, to within a micrometre. This takes its crests to add at most 6 mm, which is checked on every run. That the name behind shows over it is only tested.
+
 **Proved** of the command: it prints nothing on standard output until it has finished saving, so a closed pipe can't cost you a sheet.
 
 **Checked on every run:** no piece has a neck of card under 4 mm wide, or a point that's sharper than about 40°. It's proved that no piece is put on a sheet without passing that check. The check itself is only tested.
@@ -67,13 +93,16 @@ Those proofs stop at the points of the edges. Making pieces of them, and writing
 - The bow lifts, hangs, dips, glides and settles.
 - Among seas of one height, a longer one's big wave is broader at half its height.
 - A choppy sea has at least three ripples, each of which lifts a 5 mm tab by 0.8 mm or more, and a smooth sea has none.
-- All 38 glued edges meet their partners when the pieces are folded up in three dimensions.
+- All 38 glued edges meet their partners when the pieces are folded up in three dimensions, as do the 35 of a shore with no sky.
 - The lesson names every seam in the right step, and each seam's letter is printed beside it on one piece or both. A, for the bow and the stern, is in the waste card beside each of the hull's four tips, 1 mm clear of all else.
 - The painting agrees across the hull's folds and at its ends, and the name is the right way round on both sides. On the written sheets, it also agrees across the sky's join, the rope's splice, both edges of each rail, and where the girdles cross the deck. The tide lines run on from shore to shore.
 - No two accents on one letter are brushed over each other. A name that would need that, such as Nguyễn, is set in the viewer's own font.
 - The slot is hidden from the front, from up to 30° above.
 - Thirty descriptions, which cover every kind of swell and every sky, give byte for byte the same files when they're run again.
 - The shore's glued edges are where earlier versions put them, and four sample boats have the hulls and painting that they had.
-- The preview holds the whole shore and the crew, and takes its size from the window.
+- The preview holds the whole shore or fleet and the crews, and takes its size from the window. In a fleet's, neighbours are never in step, and no wave hides the name's band on the shore behind.
+- From the front and 20° above, no wave of the shore in front hides the band of a boat's name, with her tabs on the slot's centre line. The same goes for a sample of the tallest seas with her tabs on its lower edge, and for the far wave however they sit.
+- A fleet's shore has a single run's pieces, apart from its far wave and its sky. Its sheets' labels keep within the margins, and clear of all else.
+- Two sample single runs save and print, byte for byte, what they did before there were fleets.
 
 Nobody has yet built one from real card.
