@@ -1,7 +1,7 @@
 # Notes
 
 ## Open questions
-- May a fleet's slotted waves be cut lower too? Only far waves are, since a shore's other pieces have to be those of a single run. From exactly 20°, a towering, choppy sea's slotted wave clears the band behind it by about 2 mm with her tabs on the slot's centre line, and by almost nothing with them on its lower edge. So tipping her by hand, to the end of the slot's play, can dip a corner of the band about 0.5 mm behind that wave, which is less than the margin under her letters. Rule 10 is taken to be about the haul, and not about that.
+None.
 
 ## Rules that must always hold
 1. My boat travels the whole slot without jamming, on every sea.
@@ -16,9 +16,11 @@
 6. I can't see the slot from the front.
 7. Every piece is whole on its sheet, at true size, and clear of the others.
 8. Once I've named the sea and given its height, no other phrase changes that height, unless it names the sea too or gives a figure. A figure that the rules below give to the wind, the tide or the weather never does.
-9. The same name, words and variation give the same sheets each time that they're run. Fleets change nothing that a single run saves or prints.
-10. In a fleet, whatever the seas and their order, looking from the front and from 20° above or more, no wave of a shore in front hides any of the band that a boat's name is painted on, anywhere in her haul.
+9. The same name, words, variation and crew give the same sheets each time that they're run. Fleets change nothing that a single run saves or prints. Without `--crew`, a single run and a fleet save and print what they did before there was such an option, and `--crew 5` saves the same.
+10. In a fleet, whatever the seas and their order, looking from the front and from 20° above or more, no wave of a shore in front hides any of the band that a boat's name is painted on, anywhere in her haul. It needn't show while someone tips her by hand, so the slotted waves aren't cut lower (settled by the owner).
 11. Every shore of a fleet keeps all of these rules, and its boat rides just as she would alone. Its pieces are those of a single run, except that a shore with another behind it has no sky and a lower far wave.
+12. I get exactly as many haulers as I asked for, from 3 to 10, each with both hands on the rope.
+13. The size of the crew changes nothing about the boat's painting or her ride, nor the lesson or sheets 2 to 5.
 
 ## Other rules
 - Shores join along their long sides (settled by the owner), so that sea meets sea, sand meets sand, and the boats come in abreast. Only the farthest shore keeps its sky.
@@ -53,3 +55,7 @@
 - A fleet's names are printed as the list gives them, with a space for any tab. The warnings for long names come only if the whole list is good.
 - A fleet's sheets are labelled at the foot, as in "Shore 2: TERANGA". A name that's too long for the sheet's width ends in "...". The sky's sheet has no label.
 - A fleet's preview is seen from the same angle as a single shore's. As there, a boat's own hiding wave may lap at her name as she crosses a crest, and a boat in front may pass before it.
+- Haulers stand in one row, 11.6 mm apart, and every second one wears a robe. The first is always as far from the boat. The rest are added or dropped at the landward end, where the crew piece and the sled grow or shrink by 11.6 mm for each, and the rope's slack falls behind the last.
+- The tail of a crew of more than five passes the end of the sand as she lands (settled by the owner). The preview is wider by as much.
+- To keep rule 7, the rope of a crew of 8 or more is spliced farther from the boat, so its towline is longer and the whole rope is as long as ever. A crew of 9 or 10 changes places with the deck on sheet 1.
+- Whenever `--crew` is given, even as 5, a line such as "Crew: 7 haulers." is printed straight before the list of files. Any value but a whole number from 3 to 10 is refused with exit code 2, before anything is saved or printed.
