@@ -79,6 +79,15 @@ fn run_fleet(list: [u8], folder: Str = "out") -> CommandResult {
   run_command("--fleet boats.txt {folder}")
 }
 
+// This digest was taken from the last version in which every crew was five.
+test "a fleet saves and prints what it always did" with scenarios {
+  with_tool(() => {
+    said = run_fleet("Ndar | calm sea\nTeranga | storm\n").stdout
+    saved = said.lines()[3..].filter_map(name => read_file("out/{name.trim()}"))
+    expect fnv.hash_64(said + saved.join("")).hex(16) == "9391fc10f37c992c"
+  })
+}
+
 // `summary` has a line for each boat, and one for the sky.
 fn expect_fleet(list: Str, summary: [Text]) {
   var names = List<Text>()
