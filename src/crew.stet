@@ -11,10 +11,16 @@ import ./shore
 
 // With the boat at the start of the slot, this puts the crew at the water's edge.
 pub const rope_length = 217.0
-pub const sled_length = 68.0
 
-const haulers = 5
+pub type Haulers = Int where 3 <= it <= 10, "must be a whole number from 3 to 10"
+pub const usual: Haulers = 5
+
 const spacing = 11.6
+
+// How much longer than the usual crew this one is, at its landward end.
+fn growth(haulers: Haulers) -> F64 { spacing * F64(haulers - usual) }
+
+pub fn sled_length(haulers: Haulers) -> F64 { 68.0 + growth(haulers) }
 
 // How far along the shore the sled begins, with the rope taut.
 pub fn sled_position(pose: Frame) -> F64 {
@@ -50,8 +56,8 @@ pub fn towline(sea: Sea) -> Piece {
   card
 }
 
-pub fn strip(sea: Sea) -> Piece {
-  end = rope_length + sled_length
+pub fn strip(sea: Sea, haulers: Haulers) -> Piece {
+  end = rope_length + sled_length(haulers)
   half: Line = [
     xy(splice - flap_depth, half_rope.y),
     xy(rope_length - 1.0, half_rope.y),
@@ -111,25 +117,24 @@ fn hauler(edit chalk: Chalk, x: F64, wears_robe: Bool) -> Point {
 }
 
 // The crew are cut out together, with a margin, so that nobody has an arm to lose.
-pub fn figures(sea: Sea) -> Piece {
+pub fn figures(sea: Sea, haulers: Haulers) -> Piece {
   var chalk = Chalk(sea.seed +% 10), heads = List<Point>()
   for at in 0..haulers {
     heads.push(hauler(edit chalk, 10.5 + spacing * F64(at), at % 2 == 1))
   }
 
-  slack = rope_at(57.0)
-  chalk.draw(
-    [curve(40, t => rope_at(t * slack.x)) + bend(slack, xy(65.0, 13.0), xy(65.5, 1.0))],
-    0.45,
-  )
+  length = sled_length(haulers)
+  slack = rope_at(length - 11.0)
+  taut = curve(8 * haulers, t => rope_at(t * slack.x))
+  chalk.draw([taut + bend(slack, xy(length - 3.0, 13.0), xy(length - 2.5, 1.0))], 0.45)
 
-  top = curve(68, t => {
-    x = sled_length * (1.0 - t)
+  top = curve(geometry.steps_in(length, 1.0), t => {
+    x = length * (1.0 - t)
     over_heads = heads.map(head => head.y + 4.2 - 0.06 * (x - head.x).powi(2))
     xy(x, max(over_heads.max_by(y => y) else panic("there's a crew"), min(8.0 + 1.3 * x, 18.0)))
   })
 
-  (left, right) = (xy(0.0, 0.0), xy(sled_length, 0.0))
+  (left, right) = (xy(0.0, 0.0), xy(length, 0.0))
   var card = Piece {
     name: "Crew",
     outline: [left, right] + top,

@@ -1,23 +1,83 @@
 import ./geometry { Frame, distance }
+import ./printout { box_around }
 import ./shore
 import ./slot { Slot }
 import ./strength
 import ./swell
 
 test "neither the crew nor their strip is frail" (sea: Sea) {
-  expect strength.weak_point(figures(sea)) is none and strength.weak_point(strip(sea)) is none
+  haulers = each(3..=10)
+  expect strength.weak_point(figures(sea, haulers)) is none
+  expect strength.weak_point(strip(sea, haulers)) is none
+}
+
+// The chalk's main lines of one width, without the dust and the threads around them.
+fn lines_drawn(card: Piece, width: F64) -> List<List<Line>> {
+  printout.inks(card.paint)
+    .filter(ink => ink.pen is some(pen) and pen.width == width and pen.opacity == 0.5)
+    .map(ink => ink.lines)
+}
+
+fn touches(line: Line, point: Point) -> Bool {
+  any at in 1..line.size { printout.distance_to(line[at - 1], line[at], point) < 0.1 }
+}
+
+test "there are as many haulers as were asked for, each with both hands on the rope" (sea: Sea) {
+  haulers = each(3..=10)
+  card = figures(sea, haulers)
+  (bodies, limbs) = (lines_drawn(card, 0.42), lines_drawn(card, 0.7))
+  [[rope]] = lines_drawn(card, 0.45) else panic("there's one rope")
+  expect bodies.size == haulers and limbs.size == haulers
+  for at in 0..haulers {
+    [shirt, head] = bodies[at] else panic("a hauler has a shirt and a head")
+    [leg, _, arm, other_arm] = limbs[at] else panic("a hauler has four limbs")
+    expect touches(rope, arm[2]) and touches(rope, other_arm[2])
+    expect (leg[3].x - (2.7 + 11.6 * F64(at))).abs() < 1e-9
+
+    // A robe comes down to the knees.
+    expect (box_around(shirt).0.y < 7.0) == (at % 2 == 1)
+
+    // Nobody is cut through.
+    for point in shirt + head + limbs[at].flat_map(limb => limb) {
+      expect strength.encloses(card.outline, point)
+    }
+  }
+
+  // The slack falls to the sand behind the last heel.
+  tail = rope[rope.size - 1]
+  expect tail.y == 1.0 and tail.x > limbs[haulers - 1][1][2].x + 5.0
+  expect rope[1..].all(point => strength.encloses(card.outline, point))
+}
+
+test "haulers are added and dropped at the landward end, and the rest stay as they are" (sea: Sea) {
+  haulers = each(3..=10)
+  common = min(haulers, 5)
+  for width in [0.42, 0.7] {
+    expect lines_drawn(figures(sea, haulers), width)[..common]
+      == lines_drawn(figures(sea, 5), width)[..common]
+  }
+}
+
+test "the crew piece and the sled are 11.6 mm longer for each hauler, and begin where they did" {
+  (haulers, length) = each((3, 44.8), (4, 56.4), (5, 68.0), (6, 79.6), (10, 126.0))
+  (low, high) = figures(Sea {}, haulers).bounds()
+  expect low.x == 0.0 and (high.x - length).abs() < 1e-9
+
+  sled = strip(Sea {}, haulers)
+  expect (sled.bounds().1.x - 217.0 - length).abs() < 1e-9
+  expect sled.seams.any(seam => seam.name == "K" and seam.from.x == 217.0)
 }
 
 const lip = xy(shore.half_length, shore.sand_height)
 
 const forefoot = xy(hull.stem + 12.5, hull.keel_depth + 9.2)
 
-test "the crew stay on the sand, and every step back brings the boat on" (sea: Sea) {
+test "the first five stay on the sand, and every step back brings the boat on" (sea: Sea) {
   track = swell.slot_for(sea)
   var last = shore.half_length
   for progress in slot.launch..=slot.landing by 1000 {
     sled = sled_position(swell.pose(track, progress))
-    expect last + 0.5 < sled and sled + sled_length <= 2.0 * shore.half_length
+    expect last + 0.5 < sled and sled + sled_length(5) <= 2.0 * shore.half_length
     last = sled
   }
 }

@@ -55,9 +55,9 @@ fn tie() -> Piece {
 
 pub fn Kit.sheets(self) -> List<Sheet> {
   boat: List<List<Piece>> = [
-    [@shell(), crew.figures(@sea)],
+    [@shell(), crew.figures(@sea, crew.usual)],
     [@deck(), hull.keel(), hull.keeper()],
-    [crew.strip(@sea)],
+    [crew.strip(@sea, crew.usual)],
     [crew.towline(@sea), tie(), tie()],
   ]
 

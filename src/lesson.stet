@@ -192,7 +192,7 @@ fn sketch(edit chalk: Chalk, kit: Kit, step: Step) {
     :haul => {
       slot_with_boat(edit chalk, kit, shifted(0.0, 2.0, 0.22), 190_000)
       trace_lines(edit chalk, "48,8 60,9.2", 0.35)
-      chalk.marks.push(:placed(shifted(60.0, 9.2, 0.32), crew.figures(kit.sea).paint))
+      chalk.marks.push(:placed(shifted(60.0, 9.2, 0.32), crew.figures(kit.sea, crew.usual).paint))
       arrow(edit chalk, xy(62.0, 5.0), xy(80.0, 5.0))
     }
     :fleet => {

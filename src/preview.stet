@@ -85,8 +85,8 @@ fn rope_frame(pose: Frame) -> Frame {
 }
 
 fn crew_on_sled(kit: Kit) -> Drawing {
-  sled = panel(crew.strip(kit.sea), xy(crew.rope_length, -5.5), xy(999.0, 5.5))
-  figures = panel(crew.figures(kit.sea), xy(0.0, 0.0), xy(99.0, 99.0))
+  sled = panel(crew.strip(kit.sea, crew.usual), xy(crew.rope_length, -5.5), xy(999.0, 5.5))
+  figures = panel(crew.figures(kit.sea, crew.usual), xy(0.0, 0.0), xy(99.0, 99.0))
   [
     :placed(Frame { origin: xy(-crew.rope_length, 0.0), up: recede }, sled),
     :placed(standing(0.0, -piece.flap_depth / 2.0), figures),
@@ -106,7 +106,7 @@ fn scene(kit: Kit, poses: [Frame]) -> Drawing {
   floor = panel(kit.wave(:far), xy(0.0, -depth), xy(half_length, 0.0))
   sand_top = Frame { origin: xy(half_length, sand_height), up: recede }.moved(recede * -sand_height)
   rope = crew.towline(kit.sea).face()
-    + panel(crew.strip(kit.sea), xy(0.0, -3.0), xy(crew.rope_length, 3.0))
+    + panel(crew.strip(kit.sea, crew.usual), xy(0.0, -3.0), xy(crew.rope_length, 3.0))
   backdrop(kit) + [
     :placed(Frame { origin: recede * depth, up: recede }, floor),
     wave(kit, :far),
@@ -182,7 +182,9 @@ test "the shore and the crew stay inside the picture for the whole haul" (sea: S
   var points = rectangle(0.0, 0.0, 2.0 * half_length, sand_height)
   points += points.map(point => point + recede * depth)
   for pose in haul(Kit("Ndar", sea)) {
-    points.push(xy(crew.sled_position(pose) + crew.sled_length, sand_height) + recede * depth)
+    points.push(
+      xy(crew.sled_position(pose) + crew.sled_length(crew.usual), sand_height) + recede * depth
+    )
   }
 
   points += standing(0.0, depth).place_all(sky.halves(sea).1.outline)
