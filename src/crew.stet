@@ -7,6 +7,7 @@ import ./geometry { Frame, Line, Point, bend, circle, curve, rectangle, xy }
 import ./hull { rope_width }
 import ./piece { Piece, flap_depth }
 import ./sea { Sea }
+import ./sheet
 import ./shore
 
 // With the boat at the start of the slot, this puts the crew at the water's edge.
@@ -31,7 +32,11 @@ pub fn sled_position(pose: Frame) -> F64 {
 // The rope is longer than a sheet, so its first stretch is a separate piece, the towline. Both are
 // measured from the hitch and share one painting, so the strands run on across the splice. The
 // towline goes on top, since a cut end underneath would catch on the edge of the sand.
-const splice = 55.0
+fn splice_for(haulers: Haulers) -> F64 {
+  // A long sled leaves less room for rope on its row of the sheet, so the towline takes the rest.
+  max(55.0, rope_length + sled_length(haulers) + flap_depth - sheet.row_width)
+}
+
 const half_rope = xy(0.0, rope_width / 2.0)
 
 fn rope_paint(sea: Sea) -> Drawing {
@@ -47,7 +52,8 @@ fn rope_paint(sea: Sea) -> Drawing {
   chalk.marks
 }
 
-pub fn towline(sea: Sea) -> Piece {
+pub fn towline(sea: Sea, haulers: Haulers) -> Piece {
+  splice = splice_for(haulers)
   outline = rectangle(-flap_depth, -half_rope.y, splice, half_rope.y)
   var card = Piece { name: "Towline", outline, ground: beach.ground, paint: rope_paint(sea) }
   card.fold(-half_rope, half_rope, :mountain)
@@ -57,6 +63,7 @@ pub fn towline(sea: Sea) -> Piece {
 }
 
 pub fn strip(sea: Sea, haulers: Haulers) -> Piece {
+  splice = splice_for(haulers)
   end = rope_length + sled_length(haulers)
   half: Line = [
     xy(splice - flap_depth, half_rope.y),

@@ -147,6 +147,6 @@ test "the towline's end doesn't butt against the edge of the sand" {
   expect 55.0 < distance(knot, lip) < 63.0 and knot.y < lip.y - 2.0
 
   // A patch on its upper side would put the towline underneath, with its cut end leading.
-  patches = towline(Sea {}).guides.filter(mark => mark is :fill(_, _))
+  patches = towline(Sea {}, 5).guides.filter(mark => mark is :fill(_, _))
   expect patches.all(patch => patch is :fill([area], _) and area.all(point => point.x <= 0.0))
 }

@@ -3,7 +3,7 @@ import fnv
 import random
 import unicode
 import ./beach { Rail }
-import ./crew
+import ./crew { Haulers }
 import ./drawing { Mark }
 import ./geometry
 import ./hull { Hull }
@@ -23,6 +23,7 @@ pub data Kit {
   track: Slot,
   shape: Hull,
   livery: Livery,
+  haulers: Haulers = crew.usual,
   place: Int? = none,        // in a fleet, where the front shore is 1
   is_farthest: Bool = true,  // A shore with another behind it has a low far wave, and no sky.
 }
@@ -54,11 +55,14 @@ fn tie() -> Piece {
 }
 
 pub fn Kit.sheets(self) -> List<Sheet> {
+  // No more than eight fit beside the longest hull, so a larger crew changes places with the deck.
+  figures = crew.figures(@sea, @haulers)
+  (by_hull, by_keel) = if @haulers <= 8 { (figures, @deck()) } else { (@deck(), figures) }
   boat: List<List<Piece>> = [
-    [@shell(), crew.figures(@sea, crew.usual)],
-    [@deck(), hull.keel(), hull.keeper()],
-    [crew.strip(@sea, crew.usual)],
-    [crew.towline(@sea), tie(), tie()],
+    [@shell(), by_hull],
+    [by_keel, hull.keel(), hull.keeper()],
+    [crew.strip(@sea, @haulers)],
+    [crew.towline(@sea, @haulers), tie(), tie()],
   ]
 
   ends: List<Piece> = [tray.sea_end(@sea), beach.bank(@sea), beach.land_end(@sea)]

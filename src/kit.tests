@@ -7,8 +7,8 @@ import ./strength
 // A shore by itself, and the same one with another behind it.
 fn either_shore(sea: Sea) -> Kit { Kit { ..Kit("Ndar", sea), is_farthest: each(true, false) } }
 
-test "pieces keep clear of each other, and of the margins of A4 and US Letter" (sea: Sea) {
-  for page in either_shore(sea).sheets() {
+fn expect_clear(pages: [Sheet]) {
+  for page in pages {
     var boxes = List<(Point, Point)>()
     offsets = page.offsets()
     for at, card in page.pieces() {
@@ -21,6 +21,31 @@ test "pieces keep clear of each other, and of the margins of A4 and US Letter" (
 
       boxes.push((low, high))
     }
+  }
+}
+
+test "pieces keep clear of each other, and of the margins of A4 and US Letter" (sea: Sea) {
+  expect_clear(either_shore(sea).sheets())
+}
+
+test "any crew fits on the sheet with the largest hull, above a fleet's label" (sea: Sea) {
+  bow = hull.End { reach: 81.0, lift: 15.0, has_spur: true }
+  shape = Hull { bow, stern: hull.End { ..bow, reach: 72.0, lift: 11.5 }, sweep: 1.9 }
+  page = Kit { ..Kit("Ndar", sea), shape, haulers: each(3..=10) }.sheets()[0]
+  expect_clear([page])
+  for at, offset in page.offsets() { expect page.pieces()[at].bounds().0.y + offset.y > 22.0 }
+}
+
+test "the size of the crew changes no piece but theirs and their rope" (
+  sea: Sea,
+  variation: u8,
+  haulers: Haulers,
+) {
+  five = Kit("Ndar", sea, variation).sheets()
+  chosen = Kit { ..Kit("Ndar", sea, variation), haulers }.sheets()
+  expect chosen[1..] == five[1..] and chosen[0].pieces().size == five[0].pieces().size
+  for card in five[0].pieces() {
+    expect card.name is "Crew" | "Rope and sled" | "Towline" or chosen[0].pieces().has(card)
   }
 }
 
@@ -98,9 +123,12 @@ fn built(card: Piece, point: Point, on_panel: Point) -> Spot {
     + place.across.cross(place.up) * folded.z
 }
 
-test "when the shore is built, each glued edge lies exactly along its partner" (sea: Sea) {
+test "when the shore is built, each glued edge lies exactly along its partner" (
+  sea: Sea,
+  haulers: Haulers,
+) {
   var edges = Map<Text, List<(Spot, Spot)>>()
-  kit = either_shore(sea)
+  kit = Kit { ..either_shore(sea), haulers }
   for card in kit.sheets().flat_map(page => page.pieces()) {
     for seam in card.seams {
       middle = seam.from.mix(seam.to, 0.5)
@@ -173,8 +201,11 @@ fn is_covered_at(card: Piece, point: Point) -> Bool {
   card.guides.any(mark => mark is :fill([patch], _) and strength.encloses(patch, point))
 }
 
-test "no cut end on the underside of the rope is dragged against the edge of the sand" (sea: Sea) {
-  kit = Kit("Ndar", sea)
+test "no cut end on the underside of the rope is dragged against the edge of the sand" (
+  sea: Sea,
+  haulers: Haulers,
+) {
+  kit = Kit { ..Kit("Ndar", sea), haulers }
   knot = swell.pose(kit.track, slot.launch).place(hull.hitch)
 
   // These lie flat, printed side up, and are measured from the hitch.

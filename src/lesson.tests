@@ -175,8 +175,9 @@ fn tips_of(cut: Line) -> List<Point> {
 test "on any hull, an A is in the waste beside each tip, clear of all else that's printed" (
   sea: Sea,
   variation: u32,
+  haulers: crew.Haulers,
 ) {
-  printed = printout.read_page(Kit("Ndar", sea, variation).sheets()[0].to_svg())
+  printed = printout.read_page(Kit { ..Kit("Ndar", sea, variation), haulers }.sheets()[0].to_svg())
   cuts = printed.filter(ink => ink.is_cut()).map(ink => ink.lines[0])
   for tip in tips_of(cuts[0]) {
     letters = printed.filter(ink => ink.spells("A") and geometry.distance(ink.middle(), tip) < 7.0)
@@ -207,6 +208,10 @@ test "the written lesson has every step's words, in order and on the slate" {
     expect rest[at].lines.all(line => line.all(p => 8.0 < p.x < 289.0 and 8.0 < p.y < 202.0))
     rest.remove_range(0, at + 1)
   }
+}
+
+test "the lesson is the same for any crew" {
+  expect to_svg(Kit { ..any_kit(), haulers: each(3..=10) }) == to_svg(any_kit())
 }
 
 test "a fleet's lesson ends by saying which shore stands in front, and which takes the sky" {

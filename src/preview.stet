@@ -105,7 +105,7 @@ fn scene(kit: Kit, poses: [Frame]) -> Drawing {
   sand = beach.sand(kit.sea)
   floor = panel(kit.wave(:far), xy(0.0, -depth), xy(half_length, 0.0))
   sand_top = Frame { origin: xy(half_length, sand_height), up: recede }.moved(recede * -sand_height)
-  rope = crew.towline(kit.sea).face()
+  rope = crew.towline(kit.sea, crew.usual).face()
     + panel(crew.strip(kit.sea, crew.usual), xy(0.0, -3.0), xy(crew.rope_length, 3.0))
   backdrop(kit) + [
     :placed(Frame { origin: recede * depth, up: recede }, floor),

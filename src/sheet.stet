@@ -9,6 +9,7 @@ import ./strength
 pub const page = xy(297.0, 210.0)
 
 const left = 16.5
+pub const row_width = page.x - 2.0 * left
 const heading_line = 198.0
 const label_line = 11.0
 const gap = 6.0

@@ -1,4 +1,5 @@
 // These tests measure the sheets as they're written.
+import ./crew { Haulers }
 import ./kit { Kit }
 import ./printout { Ink, box_around, coincide, read_page }
 import ./sea { Sea }
@@ -54,9 +55,10 @@ fn expect_clear(cuts: [Ink]) {
 test "as it's written, each piece is whole, at true size, unmirrored and clear of the others" (
   sea: Sea,
   variation: u8,
+  haulers: Haulers,
 ) {
   set_time_limit(120s)
-  for sheet in Kit("Ndèye Aïda", sea, variation).sheets() {
+  for sheet in Kit { ..Kit("Ndèye Aïda", sea, variation), haulers }.sheets() {
     printed = read_page(sheet.to_svg())
     ends = List.filled_by(printed.size, at => at).filter(at => printed[at].is_cut())
     expect ends.size == sheet.pieces().size
