@@ -23,6 +23,9 @@ fn growth(haulers: Haulers) -> F64 { spacing * F64(haulers - usual) }
 
 pub fn sled_length(haulers: Haulers) -> F64 { 68.0 + growth(haulers) }
 
+// How far the sled passes the end of the sand as she lands. The usual crew stop just short of it.
+pub fn overhang(haulers: Haulers) -> F64 { max(growth(haulers), 0.0) }
+
 // How far along the shore the sled begins, with the rope taut.
 pub fn sled_position(pose: Frame) -> F64 {
   knot = pose.place(hull.hitch)

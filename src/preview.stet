@@ -1,7 +1,7 @@
 // A moving picture of the finished shore or fleet, put together from the pieces that are printed.
 import ./beach
 import ./chalk
-import ./crew
+import ./crew { Haulers }
 import ./drawing { Drawing, Mark, Pen }
 import ./geometry { Frame, Point, rectangle, shifted, xy }
 import ./hull
@@ -85,8 +85,9 @@ fn rope_frame(pose: Frame) -> Frame {
 }
 
 fn crew_on_sled(kit: Kit) -> Drawing {
-  sled = panel(crew.strip(kit.sea, crew.usual), xy(crew.rope_length, -5.5), xy(999.0, 5.5))
-  figures = panel(crew.figures(kit.sea, crew.usual), xy(0.0, 0.0), xy(99.0, 99.0))
+  sled = panel(crew.strip(kit.sea, kit.haulers), xy(crew.rope_length, -5.5), xy(999.0, 5.5))
+  right = 99.0 + crew.overhang(kit.haulers)
+  figures = panel(crew.figures(kit.sea, kit.haulers), xy(0.0, 0.0), xy(right, 99.0))
   [
     :placed(Frame { origin: xy(-crew.rope_length, 0.0), up: recede }, sled),
     :placed(standing(0.0, -piece.flap_depth / 2.0), figures),
@@ -105,9 +106,14 @@ fn scene(kit: Kit, poses: [Frame]) -> Drawing {
   sand = beach.sand(kit.sea)
   floor = panel(kit.wave(:far), xy(0.0, -depth), xy(half_length, 0.0))
   sand_top = Frame { origin: xy(half_length, sand_height), up: recede }.moved(recede * -sand_height)
-  rope = crew.towline(kit.sea, crew.usual).face()
-    + panel(crew.strip(kit.sea, crew.usual), xy(0.0, -3.0), xy(crew.rope_length, 3.0))
-  backdrop(kit) + [
+  rope = crew.towline(kit.sea, kit.haulers).face()
+    + panel(crew.strip(kit.sea, kit.haulers), xy(0.0, -3.0), xy(crew.rope_length, 3.0))
+  hauling = Mark.moving(
+    poses.map(pose => shifted(crew.sled_position(pose), sand_height).moved(recede * lane_depth)),
+    crew_on_sled(kit),
+  )
+
+  behind = backdrop(kit) + [
     :placed(Frame { origin: recede * depth, up: recede }, floor),
     wave(kit, :far),
     end_wall(tray.sea_end(kit.sea), 0.0, shore.sea_end_height),
@@ -118,10 +124,9 @@ fn scene(kit: Kit, poses: [Frame]) -> Drawing {
       poses.map(pose => pose.moved(recede * (shore.wall_depth - 2.0 * hull.half_beam))),
       boat(kit),
     ),
-    :moving(
-      poses.map(pose => shifted(crew.sled_position(pose), sand_height).moved(recede * lane_depth)),
-      crew_on_sled(kit),
-    ),
+  ]
+
+  in_front: Drawing = [
     wave(kit, :screen),
     :placed(
       sand_top,
@@ -132,6 +137,10 @@ fn scene(kit: Kit, poses: [Frame]) -> Drawing {
     end_wall(beach.land_end(kit.sea), 2.0 * half_length, sand_height),
     beach_edges(),
   ]
+
+  // Those who pass the end of the sand stand over its wall, which mustn't hide their legs.
+  passes_the_end = crew.overhang(kit.haulers) > 0.0
+  if passes_the_end { behind + in_front + [hauling] } else { behind + [hauling] + in_front }
 }
 
 // The light on the beach's folds.
@@ -145,7 +154,9 @@ fn beach_edges() -> Mark {
   })
 }
 
-fn picture_size(shores: Int) -> Point { xy(580.0, 165.0) + recede * depth * F64(shores - 1) }
+fn picture_size(shores: Int, haulers: Haulers) -> Point {
+  xy(580.0 + crew.overhang(haulers), 165.0) + recede * depth * F64(shores - 1)
+}
 
 fn on_table(shores_in_front: Int) -> Frame {
   shifted(35.0, 18.0).moved(recede * depth * F64(shores_in_front))
@@ -158,9 +169,9 @@ fn joined_shores(kits: [Kit]) -> Drawing {
   marks
 }
 
-// `kits` run from the front shore to the farthest.
+// `kits` run from the front shore to the farthest, and their crews are all of one size.
 pub fn to_svg(kits: [Kit]) -> Text {
-  size = picture_size(kits.size)
+  size = picture_size(kits.size, kits[0].haulers)
   table_top = Mark.fill([rectangle(0.0, 0.0, size.x, size.y)], 0x1f252a)
   title = kits.map(kit => kit.name).join(", ")
   drawing.to_svg(title, size, [table_top] + joined_shores(kits), :fit_window)
@@ -178,18 +189,20 @@ test "the picture takes its width from the window" {
   expect root.contains("width='100%'") and root.contains("viewBox='0 0 580 165'")
 }
 
-test "the shore and the crew stay inside the picture for the whole haul" (sea: Sea) {
+test "the shore and the crew stay inside the picture for the whole haul" (
+  sea: Sea,
+  haulers: Haulers,
+) {
   var points = rectangle(0.0, 0.0, 2.0 * half_length, sand_height)
   points += points.map(point => point + recede * depth)
   for pose in haul(Kit("Ndar", sea)) {
-    points.push(
-      xy(crew.sled_position(pose) + crew.sled_length(crew.usual), sand_height) + recede * depth
-    )
+    tail = crew.sled_position(pose) + crew.sled_length(haulers)
+    points.push(xy(tail, sand_height) + recede * depth)
   }
 
   points += standing(0.0, depth).place_all(sky.halves(sea).1.outline)
   for shores in 1..=12 {
-    size = picture_size(shores)
+    size = picture_size(shores, haulers)
     for at in 0..shores {
       expect on_table(at)
         .place_all(points)

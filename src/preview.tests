@@ -1,4 +1,4 @@
-// These tests read back a fleet's picture.
+// These tests read back the picture of a shore or a fleet.
 import ./fleet
 import ./geometry { Line }
 import ./printout
@@ -69,5 +69,24 @@ test "no wave in the picture hides the name's band on the shore behind" (sea: Se
   for outline in waves_of(front) {
     crest = printout.box_around(outline).1.y
     expect not band.any(point => point.y <= crest and strength.encloses(outline, point))
+  }
+}
+
+test "the picture shows the whole of the chosen crew, and nothing covers them as she lands" {
+  kit = Kit { ..Kit("Ndar", Sea {}), haulers: each(3..=10) }
+  landed = [swell.pose(kit.track, slot.landing)]
+  marks = scene(kit, landed)
+  at = marks.find_where(mark => mark is :moving(_, inner) and inner == crew_on_sled(kit))
+    else panic("the shore has a crew")
+  :moving([frame], figures) = marks[at] else panic("there's one pose")
+  bodies = printout.inks(figures, frame)
+    .filter(ink => ink.pen is some(pen) and [0.42, 0.7].has(pen.width) and pen.opacity == 0.5)
+  expect bodies.size == 2 * kit.haulers
+
+  covers = printout.inks(marks[at + 1..]).filter(ink => ink.pen is none)
+  for body in bodies {
+    points = body.lines.flat_map(line => line)
+    expect points.all(point => body.clips.all(clip => strength.encloses(clip[0], point)))
+    expect printout.colours_at(covers, points) == printout.colours_at([], points)
   }
 }
