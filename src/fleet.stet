@@ -1,4 +1,5 @@
 // Makes a shore for each boat of a list, with neighbours painted in different colours.
+import ./crew { Haulers }
 import ./drawing { Colour }
 import ./kit { Kit }
 import ./roster { Boat }
@@ -24,7 +25,7 @@ fn lowest_variation(boat: Boat, in_front: Colour?, behind: Colour?) -> Int {
 }
 
 // From the front shore to the farthest.
-pub fn kits(boats: [Boat]) -> List<Kit> {
+pub fn kits(boats: [Boat], haulers: Haulers = crew.usual) -> List<Kit> {
   claim result.size == boats.size
   claim every at, boat in boats {
     if boat.variation is some(given) { result[at].variation == given }
@@ -64,6 +65,7 @@ pub fn kits(boats: [Boat]) -> List<Kit> {
 
     shores.push(Kit {
       ..Kit(boat.name, boat.sea, variation),
+      haulers,
       place: at + 1,
       is_farthest: at == boats.size - 1,
     })

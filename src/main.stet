@@ -1,5 +1,6 @@
 import cli
 import io
+import ./crew { Haulers }
 import ./fleet
 import ./kit { Kit }
 import ./lesson
@@ -15,6 +16,7 @@ data Options {
   sea: Text?,  // the day's sea, such as "long heavy rollers at dawn" or "1.5 m at 7 s, choppy"
   folder: cli.File?,  // where to save the sheets
   variation: u32?,  // invent another hull and painting, for the same name and sea (0 by default)
+  crew: Haulers?,  // how many haul each boat, from 3 to 10 (5 by default)
 
   // make 2 to 12 shores, from a line for each, front shore first: NAME [| SEA [| VARIATION]]
   fleet: (cli.File, cli.File)?,
@@ -42,13 +44,19 @@ fn save_and_report(kits: [Kit], folder: Path, summary: [Text]) {
   for (name, _) in pictures { Console.print("  {name}") }
 }
 
-fn make_shore(kit: Kit, folder: Path) {
-  if not nameplate.is_legible(kit.name) { Log.line("pirogue: {long_name_warning}") }
-
-  save_and_report([kit], folder, ["She comes home on {kit.sea.summary()}."])
+// The crew is only mentioned if its size was chosen.
+fn crew_summary(chosen: Haulers?) -> List<Text> {
+  if chosen is some(haulers) { ["Crew: {haulers} haulers."] } else { [] }
 }
 
-fn make_fleet(list: Path, folder: Path) {
+fn make_shore(kit: Kit, folder: Path, haulers: Haulers?) {
+  if not nameplate.is_legible(kit.name) { Log.line("pirogue: {long_name_warning}") }
+
+  summary = ["She comes home on {kit.sea.summary()}."] + crew_summary(haulers)
+  save_and_report([Kit { ..kit, haulers: haulers else crew.usual }], folder, summary)
+}
+
+fn make_fleet(list: Path, folder: Path, haulers: Haulers?) {
   boats = roster.parse(io.read_text(list))
   for boat in boats {
     if not nameplate.is_legible(boat.name) {
@@ -56,8 +64,8 @@ fn make_fleet(list: Path, folder: Path) {
     }
   }
 
-  kits = fleet.kits(boats)
-  save_and_report(kits, folder, fleet.summary(kits))
+  kits = fleet.kits(boats, haulers else crew.usual)
+  save_and_report(kits, folder, fleet.summary(kits) + crew_summary(haulers))
 }
 
 // The operands are optional only so that --fleet can do without them.
@@ -71,12 +79,16 @@ fn make(options: Options) {
       fail cli.invalid("pirogue", "--fleet takes every name, sea and variation from its list")
     }
 
-    return make_fleet(list.path(), folder.path())
+    return make_fleet(list.path(), folder.path(), options.crew)
   }
 
   (some(name), some(words), some(folder)) =
     (options.name, options.sea, options.folder) else fail wrong_count("few")
-  make_shore(Kit(name, sea.from_words(words), options.variation else 0), folder.path())
+  make_shore(
+    Kit(name, sea.from_words(words), options.variation else 0),
+    folder.path(),
+    options.crew,
+  )
 }
 
 fn main() -> u8 {

@@ -223,6 +223,92 @@ test "a command line is for one shore or for a fleet" with scenarios {
   })
 }
 
+const usual_files = ["1-boat", "2-waves", "3-floor", "4-beach", "5-sky", "lesson", "preview"]
+
+test "a crew whose size is given is announced before the files" with scenarios {
+  (arguments, sea_line, crew_line) = each(
+    (
+      "Ndar 'calm sea' out --crew 7",
+      "She comes home on a calm swell, steady, smooth, in sunshine.",
+      "Crew: 7 haulers.",
+    ),
+    (
+      "'Ndèye Aïda' '1 m at 6 s, choppy' out --crew 3",
+      "She comes home on a gentle swell, short and quick, choppy, in sunshine.",
+      "Crew: 3 haulers.",
+    ),
+    (
+      "--crew 5 'Mame Coumba Bang' 'long heavy rollers at dawn' out --variation 2",
+      "She comes home on a heavy swell, long and slow, smooth, under a low sun.",
+      "Crew: 5 haulers.",
+    ),
+  )
+  listing = usual_files.map(name => "  {name}.svg\n").join("")
+  with_tool(() => {
+    expect run_command(arguments) == CommandResult { stdout: "{sea_line}\n{crew_line}\n{listing}" }
+  })
+}
+
+// Each hauler's limbs are one stroke of chalk, and nothing else is drawn with that pen.
+fn haulers_in(file: Str) -> Int {
+  svg = read_file(file) else panic("the file was saved")
+  svg.words().list().join(" ").count("stroke-width='0.7' stroke-opacity='0.5'")
+}
+
+test "the crew's size changes only the boat's sheet and the preview, and five changes nothing"
+    with scenarios {
+  haulers = each(3..=10)
+  with_tool(() => {
+    expect run_command("Ndar storm usual").exit_code == 0
+    expect run_command("Ndar storm out --crew {haulers}").exit_code == 0
+    for name in usual_files {
+      is_same = read_file("out/{name}.svg") == read_file("usual/{name}.svg")
+      expect (name, is_same) == (name, haulers == 5 or name is not "1-boat" | "preview")
+    }
+
+    expect haulers_in("out/1-boat.svg") == haulers and haulers_in("out/preview.svg") == haulers
+  })
+}
+
+test "every boat of a fleet has the chosen crew" with scenarios {
+  with_tool(() => {
+    write_file("boats.txt", "Ndar | calm sea\nTeranga\n")
+    expect run_command("--fleet boats.txt out --crew 6") == CommandResult {
+      stdout: """
+        1. Ndar (variation 0) comes home on a calm swell, steady, smooth.
+        2. Teranga (variation 2) comes home on a calm swell, steady, smooth.
+        The fleet comes home in sunshine.
+        Crew: 6 haulers.
+          01-1-boat.svg
+          01-2-waves.svg
+          01-3-floor.svg
+          01-4-beach.svg
+          02-1-boat.svg
+          02-2-waves.svg
+          02-3-floor.svg
+          02-4-beach.svg
+          5-sky.svg
+          lesson.svg
+          preview.svg\n
+        """,
+    }
+
+    expect ["01-1-boat", "02-1-boat", "preview"].map(name => haulers_in("out/{name}.svg"))
+      == [6, 6, 12]
+  })
+}
+
+test "any other size of crew is refused, and nothing is saved" with scenarios {
+  command = each("Ndar 'calm sea' out", "--fleet boats.txt out")
+  value = each("2", "11", "seven", "0", "-3", "6.5", "99999999999999999999", "''", "")
+  with_tool(() => {
+    write_file("boats.txt", "Ndar | calm sea\nTeranga\n")
+    run = run_command("{command} --crew {value}")
+    expect run.exit_code == 2 and run.stdout == "" and run.stderr.contains("--crew")
+    expect read_file("out/1-boat.svg") is none and read_file("out/01-1-boat.svg") is none
+  })
+}
+
 // The rest of this file takes a ruler to the saved files. Its figures are the README's, and its
 // pieces are found by their shapes, so that it takes no measurement from the code.
 

@@ -31,6 +31,14 @@ for name in sys.argv[1:]: xml.parse(name)
 "$PROGRAM" --fleet boats.txt again > said 2> complaint
 diff -rq first again
 
+# A crew of five is the usual one, and the largest changes only the boats' sheets and the preview.
+"$PROGRAM" --fleet boats.txt again --crew 5 > said 2> complaint
+diff -rq first again
+"$PROGRAM" --crew 10 --fleet boats.txt again > said 2> complaint
+grep -qx "Crew: 10 haulers." said
+diff -rq -x '*-1-boat.svg' -x preview.svg first again
+[ "$(diff -rq first again | wc -l)" -eq 13 ]
+
 # One boat too many leaves no folder behind.
 echo Fatou >> boats.txt
 code=0

@@ -16,6 +16,10 @@ diff -r first again
 if cmp -s first/1-boat.svg again/1-boat.svg; then echo "the boat is the same"; exit 1; fi
 for sheet in 2-waves 3-floor 4-beach 5-sky; do cmp "first/$sheet.svg" "again/$sheet.svg"; done
 
+# The folder is still the third operand when an option comes first.
+"$PROGRAM" --crew 10 "Mame Coumba Bang" "long heavy rollers at dawn" family > said
+grep -qx "Crew: 10 haulers." said
+
 code=0
 "$PROGRAM" " " calm nameless 2> complaint || code=$?
 [ "$code" = 2 ]
@@ -29,4 +33,4 @@ grep -q "too small to read" complaint
 python3 -c '
 import sys, xml.etree.ElementTree as xml
 for name in sys.argv[1:]: xml.parse(name)
-' first/*.svg odd/*.svg long/1-boat.svg
+' first/*.svg family/*.svg odd/*.svg long/1-boat.svg
