@@ -41,6 +41,16 @@ pub fn kits(boats: [Boat], haulers: Haulers = crew.usual) -> List<Kit> {
   // Each boat rides the slot that she would alone.
   claim every at, boat in boats { result[at].track == swell.slot_for(boat.sea) }
 
+  // Each has the crew that was asked for, and the hull and livery that she'd have with any other.
+  claim every at in 0..boats.size { result[at].haulers == haulers }
+  claim every at, boat in boats {
+    identical(result[at].shape, Kit(boat.name, boat.sea, result[at].variation).shape)
+  }
+
+  claim every at, boat in boats {
+    identical(result[at].livery, Kit(boat.name, boat.sea, result[at].variation).livery)
+  }
+
   var shores = List<Kit>()
   for at, boat in boats {
     // The boat in front has already given way, if this one's variation is given and hers isn't.
