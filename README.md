@@ -16,7 +16,9 @@ Each run saves these in the folder that you name, replacing any that are there:
 
 If a run fails or is stopped while it saves, old sheets may be left beside new ones, so run it again before printing.
 
-The same name, words and variation give the same sheets each time. `--variation N` invents another hull and painting for the same sea.
+The same name, words, variation and crew give the same sheets each time. `--variation N` invents another hull and painting for the same sea.
+
+`--crew N` puts from 3 to 10 haulers on the rope, in place of five. With `--fleet`, it applies to every boat. Only the boat's sheet and the preview change, and the lesson still shows five. The tail of a crew of more than five passes the end of the sand as she lands, by nearly 6 cm for ten, so leave room there. Cut the towline and the rope from the same sheet, since a large crew's are spliced in another place.
 
 ## A fleet
     tmp/main --fleet boats.txt tmp/fleet
@@ -77,7 +79,8 @@ Those proofs stop at the points of the edges. Making pieces of them, and writing
 **Proved** of a fleet:
 - A list is only accepted with 2 to 12 boats. The rest of how it's read is only tested.
 - A given variation is kept, and two neighbours share a hull colour only if both of theirs are given. That each other boat gets the lowest variation that will do, and that this colour is the one printed on her bottom, is only tested.
-- Each boat's slot has the centre line that it would have alone.
+- Each boat's slot has the centre line that it would have alone, and her hull's shape and her livery are those that she'd have alone with five haulers, whatever the size of the crew.
+- Each shore is given the same size of crew. Drawing that many is only tested.
 - The points of a lowered far wave's edge are no higher than the sand, to within a micrometre. This takes its crests to add at most 6 mm, which is checked on every run. That the name behind shows over it is only tested.
 
 **Proved** of the command: it prints nothing on standard output until it has finished saving, so a closed pipe can't cost you a sheet.
@@ -89,7 +92,8 @@ Those proofs stop at the points of the edges. Making pieces of them, and writing
 - The written sheets are read back and measured. Every cut and fold is within 0.01 mm of its true size and shape, the ruler is 50 mm, and the pieces keep clear of each other and the margins.
 - The saved slot is the day's swell, the saved keel rides it all the way home, and the keeper takes both tabs.
 - There's 7 mm of card all around the slot in every direction, and 10 mm as far as the beach. How much the band bends isn't worked out.
-- The rope doesn't wedge the tabs, in a balance of forces with a friction of 0.5 and the tabs on the centre line. The boat clears the floor and both ends however the tabs sit in the slot, it clears the waves beside it, no cut end under the rope meets the edge of the sand, the sled slides under its rails, and the crew stay on the sand.
+- The rope doesn't wedge the tabs, in a balance of forces with a friction of 0.5 and the tabs on the centre line. The boat clears the floor and both ends however the tabs sit in the slot, it clears the waves beside it, no cut end under the rope meets the edge of the sand, the sled slides under its rails, and the first five of the crew stay on the sand.
+- A crew of any size has as many haulers as were asked for, 11.6 mm apart, each with both hands on the rope, and every second one in a robe. Its pieces fit on the sheet with the largest hull. Its size changes no piece but the crew, the rope and sled, and the towline, and nothing in the lesson or sheets 2 to 5.
 - The bow lifts, hangs, dips, glides and settles.
 - Among seas of one height, a longer one's big wave is broader at half its height.
 - A choppy sea has at least three ripples, each of which lifts a 5 mm tab by 0.8 mm or more, and a smooth sea has none.
@@ -100,9 +104,9 @@ Those proofs stop at the points of the edges. Making pieces of them, and writing
 - The slot is hidden from the front, from up to 30° above.
 - Thirty descriptions, which cover every kind of swell and every sky, give byte for byte the same files when they're run again.
 - The shore's glued edges are where earlier versions put them, and four sample boats have the hulls and painting that they had.
-- The preview holds the whole shore or fleet and the crews, and takes its size from the window. In a fleet's, neighbours are never in step, and no wave hides the name's band on the shore behind.
+- The preview holds the whole shore or fleet and the crews, even where they pass the end of the sand, and takes its size from the window. In a fleet's, neighbours are never in step, and no wave hides the name's band on the shore behind.
 - From the front and 20° above, no wave of the shore in front hides the band of a boat's name, with her tabs on the slot's centre line. The same goes for a sample of the tallest seas with her tabs on its lower edge, and for the far wave however they sit.
 - A fleet's shore has a single run's pieces, apart from its far wave and its sky. Its sheets' labels keep within the margins, and clear of all else.
-- Two sample single runs save and print, byte for byte, what they did before there were fleets.
+- Two sample single runs save and print, byte for byte, what they did before there were fleets, and a sample fleet what it did before there was `--crew`. `--crew 5` saves the same files as leaving it out.
 
 Nobody has yet built one from real card.
