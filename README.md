@@ -58,37 +58,43 @@ Reading free words is a guess, so **check the line that's printed, and reword if
 - **Which height wins:** one whose phrase names the sea, or a figure for the sea. One for the wind, the tide or the weather comes last, and among equals the later usually wins. So "calm after the storm" is towering, and "calm sea after the storm" is calm.
 
 ## What's proved, and what isn't
+The proofs are about the shapes that the program works out. Making pieces of those shapes, and writing the SVG, is only tested.
+
 **Proved** of every slot, with the middles of the tabs on its centre line:
-- No stretch is steeper than 23°, and a swell that's within that limit is followed exactly.
-- Anywhere along the haul, at any pitch that the slot allows, each tab has 0.5 mm above and below its middle plane for the card's thickness, and 1 mm at the slot's ends.
+- No stretch is steeper than 23°.
+- All along the haul, each tab has 0.5 mm above and below it for the card's thickness, even if it's tilted as much as the steepest slot. It stays at least 1 mm from the slot's ends.
 - Wherever the front tab is, there's a place for the rear one 40 mm away, and the stern never has to back up for the bow to go on.
 
-**Proved** of the slot's centre line, for any wording:
-- Two seas that differ in height, length or chop are at least 1 mm apart in height, somewhere that a tab rides.
-- A higher sea's big wave is at least 1 mm taller than anything before a lower sea's beach, and a towering one stands at least 14 mm above the lull.
-- No wave or ripple is eased away for being too steep, and the lull is level for 45 mm.
+A real tab can sit higher or lower in the slot than that. That the boat never jams as the rope pulls her is only tested.
+
+**Proved** of the slot's centre line, for every sea as the program reads it:
+- Two seas that it calls different in height, length or chop are at least 1 mm apart in height, somewhere that a tab rides.
+- A higher sea's big wave is at least 1 mm taller than any wave of a lower sea, and a towering one stands at least 14 mm above the lull.
+- No wave or ripple is flattened for being too steep, and the lull is level for 45 mm.
 
 **Proved** of the card around the slot, to within a few micrometres:
-- The slot's two edges are 2.6 mm above and below that centre line, from 14 mm to 242 mm along its wave.
-- At each millimetre, the tops of the slotted wave and the hiding wave are at least 7.4 mm above the slot. As far as 200 mm, where the beach nears, the slotted wave's is 12.4 mm above it. This takes the small crests to add height and not take it away, which is checked on every run.
+- The slot's two edges are 2.6 mm above and below its centre line, from 14 mm to 242 mm along its wave.
+- At each millimetre, the slotted wave and the hiding wave stand at least 7.4 mm above the slot. For its first 200 mm, the slotted wave stands at least 12.4 mm above it. This relies on the small crests only adding height, which is checked on every run.
 
-Those proofs stop at the points of the edges. Making pieces of them, and writing the SVG, is only tested.
+**Proved** of the choice among phrases that give a height:
+- Once a phrase has named the sea and given its height, a later one can change it only by naming the sea too, or by giving a figure that isn't for the wind, the tide or the weather.
+- The height is always one that a phrase gave. It comes from a phrase that names the wind, the tide or the weather, or from a figure for those, only if every phrase with a height is about those.
 
-**Proved** of the choice among phrases: once one has named the sea and given its height, only a later one that names the sea, or gives a figure that isn't for the wind, the tide or the weather, can change it. The height is always one that a phrase gave, and comes from a phrase that names the wind, the tide or the weather, or from a figure for those, only if every phrase with a height is about those. Finding the phrases, and whose each figure is, is only tested. So is keeping a height that isn't in the same phrase as the sea's name, as in "Sea - calm".
+That doesn't prove that you get the sea that you meant. Where a phrase ends, what it's about and what height it gives are only tested, and can be wrong: "waves 30 cm high" is read as heavy, and "light sea breeze" as naming the sea. Keeping a height that's in the phrase after the sea's name, as in "Sea - calm", is only tested too.
 
 **Proved** of a fleet:
 - A list is only accepted with 2 to 12 boats. The rest of how it's read is only tested.
-- A given variation is kept, and two neighbours share a hull colour only if both of theirs are given. That each other boat gets the lowest variation that will do, and that this colour is the one printed on her bottom, is only tested.
-- Each boat's slot has the centre line that it would have alone, and her hull's shape and her livery are those that she'd have alone with five haulers, whatever the size of the crew.
-- Each shore is given the same size of crew. Drawing that many is only tested.
-- The points of a lowered far wave's edge are no higher than the sand, to within a micrometre. This takes its crests to add at most 6 mm, which is checked on every run. That the name behind shows over it is only tested.
+- A given variation is kept, and two neighbours share a hull colour only if both of their variations are given. That the other boats get the lowest variation that will do is only tested.
+- Each boat has the slot, hull shape, colours and patterns that she'd have alone with the same variation, whatever the size of the crew. That her own name is painted on her is only tested.
+- Every shore is given the same size of crew. That you get as many haulers as you asked for, in a fleet or a single run, is only tested.
+- A lowered far wave is no higher than the sand, to within a micrometre. This relies on its crests adding at most 6 mm, which is checked on every run. That the right shores get one, and that the name behind shows over it, is only tested.
 
 **Proved** of the command: it prints nothing on standard output until it has finished saving, so a closed pipe can't cost you a sheet.
 
-**Checked on every run:** no piece has a neck of card under 4 mm wide, or a point that's sharper than about 40°. It's proved that no piece is put on a sheet without passing that check. The check itself is only tested.
+**Checked on every run:** no piece has a neck of card under 4 mm wide, or a point that's sharper than about 40°. If one did, the run would stop. It's proved that no piece is put on a sheet without passing that check. The check itself is only tested.
 
 **Only tested:**
-- The rest of how a description is read, including the ranking of its phrases.
+- The rest of how a description is read, including the waves' length, the chop and the sky.
 - The written sheets are read back and measured. Every cut and fold is within 0.01 mm of its true size and shape, the ruler is 50 mm, and the pieces keep clear of each other and the margins.
 - The saved slot is the day's swell, the saved keel rides it all the way home, and the keeper takes both tabs.
 - There's 7 mm of card all around the slot in every direction, and 10 mm as far as the beach. How much the band bends isn't worked out.
@@ -99,6 +105,7 @@ Those proofs stop at the points of the edges. Making pieces of them, and writing
 - A choppy sea has at least three ripples, each of which lifts a 5 mm tab by 0.8 mm or more, and a smooth sea has none.
 - All 38 glued edges meet their partners when the pieces are folded up in three dimensions, as do the 35 of a shore with no sky.
 - The lesson names every seam in the right step, and each seam's letter is printed beside it on one piece or both. A, for the bow and the stern, is in the waste card beside each of the hull's four tips, 1 mm clear of all else.
+- The hull colour that a fleet compares is the one printed on her bottom.
 - The painting agrees across the hull's folds and at its ends, and the name is the right way round on both sides. On the written sheets, it also agrees across the sky's join, the rope's splice, both edges of each rail, and where the girdles cross the deck. The tide lines run on from shore to shore.
 - No two accents on one letter are brushed over each other. A name that would need that, such as Nguyễn, is set in the viewer's own font.
 - The slot is hidden from the front, from up to 30° above.
