@@ -635,3 +635,19 @@ test "no waves counts as calm sea does, whatever is said around it" (
   expect reading("{start} {each("no waves", "pas de vagues")} {end}")
     == reading("{start} calm sea {end}")
 }
+
+test "high or tall straight after a measured height gives no height of its own" {
+  expect reading("waves 30 cm high") == "a calm swell, steady, smooth, in sunshine"
+  expect reading("huge waves 5 m high at 14 s")
+    == "a towering swell, long and slow, smooth, in sunshine"
+  expect height(each("waves 1 ft tall", "a 30-cm-high swell", "calm sea, 20 cm high")) == "calm"
+
+  // These still name the tide.
+  expect height(each("calm sea, 3 m high tide", "calm sea, 3 m high water")) == "calm"
+
+  // None of these is straight after a height.
+  expect height(each("waves 14 s high", "waves 30 cm then high", "1 m/s high waves")) == "heavy"
+
+  // With the word between, these two figures are no range.
+  expect height("swell 3 m high – 0.4 m low tide") == "heavy"
+}
