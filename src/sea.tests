@@ -651,3 +651,23 @@ test "high or tall straight after a measured height gives no height of its own" 
   // With the word between, these two figures are no range.
   expect height("swell 3 m high – 0.4 m low tide") == "heavy"
 }
+
+test "a figure counts the same when it's called high or tall, wherever it stands" (
+  earlier: Clause,
+  later: Clause,
+  level: Level,
+) {
+  figure = each(figures[level], ranges[level], "{30 + 90 * level} cm")
+  start = each(
+    "",
+    "huge waves",
+    "not",
+    "calm sea light wind",
+    "sea (",
+    "calm, tide at",
+    earlier.written(),
+  )
+  end = each("", "swell", "glassy sea", "high tide", "low water 1 m", later.written())
+  expect reading("{start} {figure} {each("high", "Tall")} {end}")
+    == reading("{start} {figure} {end}")
+}
