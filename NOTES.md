@@ -21,6 +21,7 @@ None.
 11. Every shore of a fleet keeps all of these rules, and its boat rides just as she would alone. Its pieces are those of a single run, except that a shore with another behind it has no sky and a lower far wave.
 12. I get exactly as many haulers as I asked for, from 3 to 10, each with both hands on the rope.
 13. The size of the crew changes nothing about the boat's painting or her ride, nor the lesson or sheets 2 to 5.
+14. Calling waves of a measured height "high" or "tall", straight after the figure, never changes that height.
 
 ## Other rules
 - Shores join along their long sides (settled by the owner), so that sea meets sea, sand meets sand, and the boats come in abreast. Only the farthest shore keeps its sky.
@@ -42,6 +43,7 @@ None.
 - A denial carries on to a word that's joined to the denied one by "or" or "ou", as in "no wind or rain", "pas de vent ou de pluie" and "no big waves or rain". It goes no further, and never to a figure.
 - "Un peu" denies nothing, so "un peu de clapot" is choppy. "Peu" alone does, so "mer peu agitée" is gentle.
 - A figure in cm counts as one in metres does, with 100 cm to the metre.
+- "High" or "tall" straight after a measured height gives no height of its own, so "waves 30 cm high" is calm. "High tide" and "high water" still name the tide there.
 - A figure stands as it's written, so "no more than 0.3 m" is calm and "à peu près 3 m" is heavy. Only a "no", "not", "n't" or "pas" straight before it denies it.
 - Among phrases of equal rank, within a phrase, and for the length, the chop and the sky, the later word wins. With no words that it knows, the sea is moderate, steady and smooth. It needs no more words (settled by the owner), so "océan déchaîné" is moderate.
 - The big wave comes last, just before the lull, with up to two lesser ones before it if there's room. A long, heavy or towering sea is one wave, and so is a steady moderate one.

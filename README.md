@@ -80,7 +80,7 @@ A real tab can sit higher or lower in the slot than that. That the boat never ja
 - Once a phrase has named the sea and given its height, a later one can change it only by naming the sea too, or by giving a figure that isn't for the wind, the tide or the weather.
 - The height is always one that a phrase gave. It comes from a phrase that names the wind, the tide or the weather, or from a figure for those, only if every phrase with a height is about those.
 
-That doesn't prove that you get the sea that you meant. Where a phrase ends, what it's about and what height it gives are only tested, and can be wrong: "waves 30 cm high" is read as heavy, and "light sea breeze" as naming the sea. Keeping a height that's in the phrase after the sea's name, as in "Sea - calm", is only tested too.
+That doesn't prove that you get the sea that you meant. Where a phrase ends, what it's about and what height it gives are only tested, and can be wrong: "light sea breeze" is read as naming the sea. Keeping a height that's in the phrase after the sea's name, as in "Sea - calm", is only tested too.
 
 **Proved** of a fleet:
 - A list is only accepted with 2 to 12 boats. The rest of how it's read is only tested.

@@ -264,6 +264,14 @@ fn measurement(words: [Text]) -> Meaning? {
   }
 }
 
+// In "waves 30 cm high", the last word only says what the figure measures.
+const measuring_words = "high tall"
+
+fn is_measuring_word(words: [Text], at: Int) -> Bool {
+  measuring_words.words().has(words[at])
+    and measurement(words[..at].last_items(2)) is some(:figure(_))
+}
+
 fn level_of(metres: F64) -> Level { [0.5, 1.25, 2.0, 3.5].count(step => metres >= step) }
 
 // "Not rough" is gentle and "very rough" is towering.
@@ -322,6 +330,7 @@ fn phrases(words: [Text]) -> List<List<Word>> {
   var ended = List<List<Word>>(), phrase = List<Word>(), last_named = Subject.other
   for at, text in words {
     var found = if is_punctuation(text) { [Meaning.conjunction] } else { meanings(text) }
+    if is_measuring_word(words, at) { found.clear() }
     if measurement(words[at..]) is some(meaning) { found.push(meaning) }
     if means_all_waves(words, at) { found.push(:all_waves) }
 
@@ -412,6 +421,12 @@ fn is_about_waves(phrase: [Word], at: Int, is_first_height: Bool) -> Bool {
   not trails_weather and not is_one_of(next, other_subjects)
 }
 
+// In "light wind 3 m swell" or "light wind 3 m high swell", the figure goes with the name after it.
+fn measures_sea(from_figure: [Word]) -> Bool {
+  next = from_figure[2..].first_where(word => not measuring_words.words().has(word.text))
+  is_one_of(next?.text else "", sea_names)
+}
+
 // Within a phrase, the later height wins, but the tide's figure in "calm sea / tide 1.6 m" doesn't.
 fn height_in(phrase: [Word], carried: Qualifiers, follows_sea: Bool) -> Level? {
   var given: Level? = none, qualifiers = carried, has_named_sea = follows_sea, has_left_sea = false
@@ -436,10 +451,7 @@ fn height_in(phrase: [Word], carried: Qualifiers, follows_sea: Bool) -> Level? {
     for meaning in word.meanings {
       if yields and is_firm { continue }
 
-      // In "light wind 3 m swell", the figure goes with the name after its unit.
-      if meaning is :figure(_) and has_left_sea {
-        if not is_one_of(phrase.get(at + 2)?.text else "", sea_names) { continue }
-      }
+      if meaning is :figure(_) and has_left_sea and not measures_sea(phrase[at..]) { continue }
 
       if meaning is :height(level) | :figure(level) and is_about_waves(phrase, at, given is none) {
         Qualifiers { is_negated, is_stressed, .. } = qualifiers.on(word)
