@@ -671,3 +671,17 @@ test "a figure counts the same when it's called high or tall, wherever it stands
   expect reading("{start} {figure} {each("high", "Tall")} {end}")
     == reading("{start} {figure} {end}")
 }
+
+test "metres followed directly by centimetres are one figure" {
+  expect reading(each("2 m 30 cm", "2m30cm", "a 2-metre 30-centimetre high swell"))
+    == "a heavy swell, steady, smooth, in sunshine"
+  expect reading("houle de 3 m 60 cm, marée à 1 m 20 cm")
+    == "a towering swell, steady, smooth, in sunshine"
+
+  // These are two figures, and the later wins.
+  expect height(each("0.5 m-80 cm", "0.5 m – 80 cm", "2 m, 80 cm", "2 m / 80 cm", "6 ft 80 cm"))
+    == "gentle"
+
+  // A speed adds nothing.
+  expect height("1 m 90 cm/s") == "gentle"
+}
