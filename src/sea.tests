@@ -685,3 +685,31 @@ test "metres followed directly by centimetres are one figure" {
   // A speed adds nothing.
   expect height("1 m 90 cm/s") == "gentle"
 }
+
+// Each is a figure in metres and centimetres, and then their sum in metres.
+fn split_figure(whole: Int, cm: Int, gaps: (Str, Str, Str)) -> (Text, Text) {
+  ("{whole}{gaps.0}m{gaps.1}{cm}{gaps.2}cm", "{whole + cm / 100}.{(cm % 100).zero_pad(2)} m")
+}
+
+test "metres and centimetres add up, on both sides of every step in height" {
+  gaps = each((" ", " ", " "), ("", " ", ""), ("", "", ""), ("", "", " "))
+  for whole in 0..=4 {
+    for cm in 0..=130 {
+      (split, sum) = split_figure(whole, cm, gaps)
+      expect (split, height(split)) == (split, height(sum))
+    }
+  }
+}
+
+test "metres and centimetres count as their sum does, whoever they belong to" (
+  earlier: Clause,
+  later: Clause,
+  level: Level,
+  cm: u8,
+) {
+  (split, sum) = split_figure(level, cm, (" ", " ", " "))
+  start =
+    each("", "not", "calm, tide at", "huge waves wind", "sea at", "10 cm –", earlier.written())
+  end = each("", "high", "swell", "long swell", "– 4 m tide", later.written())
+  expect reading("{start} {split} {end}") == reading("{start} {sum} {end}")
+}
