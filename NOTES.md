@@ -42,7 +42,7 @@ None.
 - "No waves" and "pas de vagues" count as "calm sea" does, in the singular too, and so does "no wind or waves". With an adjective of their own after them, as in "pas de vagues hautes", they deny only that. "No swell" gives no height.
 - A denial carries on to a word that's joined to the denied one by "or" or "ou", as in "no wind or rain", "pas de vent ou de pluie" and "no big waves or rain". It goes no further, and never to a figure.
 - "Un peu" denies nothing, so "un peu de clapot" is choppy. "Peu" alone does, so "mer peu agitée" is gentle.
-- A figure in cm counts as one in metres does, with 100 cm to the metre.
+- A figure in cm counts as one in metres does, with 100 cm to the metre. Metres followed directly by centimetres, as in "2 m 30 cm" or "2m30cm", are one figure, their sum, whoever it belongs to. With a hyphen or a dash between them, they're a range.
 - "High" or "tall" straight after a measured height gives no height of its own, so "waves 30 cm high" is calm. "High tide" and "high water" still name the tide there.
 - A figure stands as it's written, so "no more than 0.3 m" is calm and "à peu près 3 m" is heavy. Only a "no", "not", "n't" or "pas" straight before it denies it.
 - Among phrases of equal rank, within a phrase, and for the length, the chop and the sky, the later word wins. With no words that it knows, the sea is moderate, steady and smooth. It needs no more words (settled by the owner), so "océan déchaîné" is moderate.

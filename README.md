@@ -45,7 +45,7 @@ Write freely, in English or French.
 
 | What changes | Some of the words |
 |-|-|
-| The big wave's height | calm, glassy, gentle, moderate, heavy, huge, no waves, `2.5 m`, `80 cm`, `6 ft` |
+| The big wave's height | calm, glassy, gentle, moderate, heavy, huge, no waves, `2.5 m`, `80 cm high`, `2 m 30 cm`, `6 ft` |
 | The waves' length | short, steady, long, rollers, `14 s` |
 | Ripples in the slot | choppy, wind, smooth, glassy |
 | The sky | dawn, sunset, night, haze, harmattan, rain, storm |

@@ -121,6 +121,12 @@ const tide_table_names: List<(Text, Text)> = [("high low", "water"), ("pleine ba
 const dash = "–"
 const gap = "["
 
+// A hyphen before a digit is written as this, so that "0.5 m-80 cm" isn't taken for a sum.
+const hyphen = "\u{2010}"
+
+const metre_units = "m metre metres meter meters"
+const centimetre_units = "cm centimetre centimetres centimeter centimeters"
+
 // Each of these starts a new phrase. After a preposition, the topic may still be the same.
 const stop_words = ", {gap} and but with et mais avec"
 const preposition_words = "at in under after before à au par sous apres avant"
@@ -175,6 +181,7 @@ fn with_marks_apart(description: Str) -> Text {
   var spaced = ""
   for at, c in chars {
     stands_alone = 0 < at < chars.size - 1 and chars[at - 1].is_space() and chars[at + 1].is_space()
+    precedes_digit = chars.get(at + 1) is some(next) and next.is_digit()
     match c {
       '.' | ',' => spaced.push_char(c)
       '…' => spaced.add(" ; ")
@@ -182,6 +189,7 @@ fn with_marks_apart(description: Str) -> Text {
       '(' | ')' | '[' | ']' | '{' | '}' => spaced.add(" {gap} ")
       '–' | '—' => spaced.add(" {dash} ")
       '-' | '\u{2010}' | '\u{2011}' if stands_alone => spaced.add(" {dash} ")
+      '-' | '\u{2010}' | '\u{2011}' if precedes_digit => spaced.add(" {hyphen} ")
       '“' | '”' | '‘' | '«' | '»' | '\u{2010}' | '\u{2011}' => spaced.add(" ")
       _ if c.is_space() => spaced.add(" ")
       _ if unicode.is_punctuation_or_symbol(c) => spaced.add(" {c} ")
@@ -219,9 +227,45 @@ fn is_range(before: [Text], after: [Text]) -> Bool {
   }
 }
 
+// If the words begin with metres and then centimetres, returns their sum and the words after them.
+fn leading_sum(words: [Text]) -> (F64, [Text])? {
+  [number, second, ..] = words else return none
+  metres = try number.to_float()
+
+  // `tokens` leaves the "m30" of "2m30cm" as one word.
+  unit_end = second.bytes.find_where(byte => byte.is_digit()) else second.size
+  (digits, unit_at) = if unit_end < second.size {
+    (second[unit_end..], 2)
+  } else {
+    ((try words.get(2))[..], 3)
+  }
+
+  centimetres = try digits.to_float()
+  is_sum = metre_units.words().has(second[..unit_end])
+    and centimetre_units.words().has(try words.get(unit_at))
+    and not is_per_second(words[unit_at + 1..])
+  if is_sum { (metres + centimetres / 100.0, words[unit_at + 1..]) } else { none }
+}
+
+// Writes "2 m 30 cm" as "2.3 m".
+fn with_sums_joined(written: [Text]) -> List<Text> {
+  var words = List<Text>(), rest = written
+  while not rest.is_empty() {
+    if leading_sum(rest) is some((metres, after)) {
+      words += ["{metres}", "m"]
+      rest = after
+    } else {
+      words.push(rest[0])
+      rest = rest[1..]
+    }
+  }
+
+  words
+}
+
 // A mark keeps "calm" from "wind" in "calm / wind", but "~1.6 m" and "1–2 m" are plain figures.
 fn words_to_read(description: Str) -> List<Text> {
-  written = tokens(with_marks_apart(description))
+  written = with_sums_joined(tokens(with_marks_apart(description))).filter(word => word != hyphen)
   var words = List<Text>()
   for at, word in written {
     last: Text = words.last() else ""
@@ -247,16 +291,19 @@ fn seed_of(words: [Text]) -> u64 {
   fnv.hash_64(plain.join(" ").replace("à", "a"))
 }
 
+fn is_per_second(after_unit: [Text]) -> Bool {
+  after_unit is ["/", per, ..] and is_one_of(per, "s sec second seconde")
+}
+
 // Reads a forecast's figure, such as 2 m or 14 s, if the words begin with one. 10 m/s isn't one.
 fn measurement(words: [Text]) -> Meaning? {
   [number, unit, ..] = words else return none
-  if words is [_, _, "/", per, ..] and is_one_of(per, "s sec second seconde") { return none }
+  if is_per_second(words[2..]) { return none }
 
   amount = try number.to_float()
   match unit {
-    "m" | "metre" | "metres" | "meter" | "meters" => :figure(level_of(amount))
-    "cm" | "centimetre" | "centimetres" | "centimeter" | "centimeters" =>
-      :figure(level_of(amount / 100.0))
+    _ if metre_units.words().has(unit) => :figure(level_of(amount))
+    _ if centimetre_units.words().has(unit) => :figure(level_of(amount / 100.0))
     "ft" | "foot" | "feet" => :figure(level_of(amount * 0.3048))
     "s" | "sec" | "second" | "seconds" | "secondes" =>
       :rhythm(if amount < 8.0 { :short } else if amount < 12.0 { :steady } else { :long })
