@@ -226,3 +226,9 @@ test "a fleet's lesson ends by saying which shore stands in front, and which tak
   expect printed[..start] == printout.read_page(to_svg(any_kit()))[..start]
   for at, row in rows { expect printed[start + at].spells(row) }
 }
+
+test "a fleet's step for the sky opens by naming the shore that takes it" {
+  expect wrap(words(:sky, 3), column_width)
+    .join(" ")
+    .starts_with("Only shore 3, the farthest, takes the sky. Skip this step for the others.")
+}
