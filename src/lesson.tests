@@ -1,6 +1,8 @@
 // These tests tie the lesson's letters to the seams, and to what's printed on the pieces.
+import ./fleet
 import ./piece { Piece, Seam }
 import ./printout { Ink }
+import ./roster { Boat }
 import ./sea { Sea }
 import ./strength
 
@@ -231,4 +233,34 @@ test "a fleet's step for the sky opens by naming the shore that takes it" {
   expect wrap(words(:sky, 3), column_width)
     .join(" ")
     .starts_with("Only shore 3, the farthest, takes the sky. Skip this step for the others.")
+}
+
+// The numbers that follow the word "shore".
+fn shores_named(sentence: Str) -> List<Int> {
+  said = sentence.lower_ascii().split_in(ascii_set(" \n,")).list()
+  List
+    .filled_by(said.size - 1, at => at)
+    .filter(at => said[at] == "shore")
+    .filter_map(at => said[at + 1].to_int())
+}
+
+test "a step that glues a piece which some shores lack opens by saying which shore has it" {
+  shores = each(2..=12)
+  boat = Boat { line_number: 1, name: "Ndar", sea: Sea {}, variation: 0 }
+  pieces = fleet.kits(List.filled(shores, boat))
+    .map(kit => kit.sheets().flat_map(sheet => sheet.pieces()).map(card => card.name))
+  printed = printout.read_page(to_svg(any_kit(), shores))
+  for glued in joints {
+    places = List
+      .filled_by(shores, at => at + 1)
+      .filter(place => pieces[place - 1].has(glued.first) and pieces[place - 1].has(glued.second))
+    if places.size == shores { continue }
+
+    sentences = words(glued.step, shores).split('.').list()
+    expect (glued.seams, shores_named(sentences[0])) == (glued.seams, places)
+    expect places == [shores] and sentences[1].contains("Skip this step")
+    for row in wrap(words(glued.step, shores), column_width) {
+      expect printed.any(ink => ink.spells(row))
+    }
+  }
 }
