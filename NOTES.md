@@ -16,12 +16,13 @@ None.
 6. I can't see the slot from the front.
 7. Every piece is whole on its sheet, at true size, and clear of the others.
 8. Once I've named the sea and given its height, no other phrase changes that height, unless it names the sea too or gives a figure. A figure that the rules below give to the wind, the tide or the weather never does.
-9. The same name, words, variation and crew give the same sheets each time that they're run. Fleets change nothing that a single run saves or prints. Without `--crew`, a single run and a fleet save and print what they did before there was such an option, and `--crew 5` saves the same.
+9. The same name, words, variation and crew give the same sheets each time that they're run. Fleets change nothing that a single run saves or prints. Nor does the option `--crew`, to a single run or a fleet that leaves it out, and `--crew 5` saves the same.
 10. In a fleet, whatever the seas and their order, looking from the front and from 20° above or more, no wave of a shore in front hides any of the band that a boat's name is painted on, anywhere in her haul. It needn't show while someone tips her by hand, so the slotted waves aren't cut lower (settled by the owner).
 11. Every shore of a fleet keeps all of these rules, and its boat rides just as she would alone. Its pieces are those of a single run, except that a shore with another behind it has no sky and a lower far wave.
 12. I get exactly as many haulers as I asked for, from 3 to 10, each with both hands on the rope.
 13. The size of the crew changes nothing about the boat's painting or her ride, nor the lesson or sheets 2 to 5.
 14. Calling waves of a measured height "high" or "tall", straight after the figure, never changes that height.
+15. Following a fleet's lesson in order, I put the sky on the farthest shore and no other.
 
 ## Other rules
 - Shores join along their long sides (settled by the owner), so that sea meets sea, sand meets sand, and the boats come in abreast. Only the farthest shore keeps its sky.

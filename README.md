@@ -34,7 +34,7 @@ A boat with no sea has that of the boat before. One with no variation takes the 
 | File | What it is |
 |-|-|
 | `01-1-boat.svg` to `01-4-beach.svg`, and so on | Each shore's pieces, with its place and its boat's name at the foot of the sheet. All but the farthest have a lower far wave, so that the name behind shows from 20° above. |
-| `5-sky.svg` | The one sky. **Hang it on the farthest shore,** and skip the lesson's step 7 for the others. |
+| `5-sky.svg` | The one sky. **Hang it on the farthest shore.** The lesson's step 7 names that shore, and is skipped for the others. |
 | `lesson.svg` | The lesson, drawn with the front boat. |
 | `preview.svg` | The whole fleet, each crew hauling in its own time. It takes about 2 MB for each boat. |
 
@@ -105,6 +105,7 @@ That doesn't prove that you get the sea that you meant. Where a phrase ends, wha
 - A choppy sea has at least three ripples, each of which lifts a 5 mm tab by 0.8 mm or more, and a smooth sea has none.
 - All 38 glued edges meet their partners when the pieces are folded up in three dimensions, as do the 35 of a shore with no sky.
 - The lesson names every seam in the right step, and each seam's letter is printed beside it on one piece or both. A, for the bow and the stern, is in the waste card beside each of the hull's four tips, 1 mm clear of all else.
+- A fleet's lesson is a single run's, except that step 7 opens by naming the one shore that has a sky, and step 9 gives the shores' order.
 - The hull colour that a fleet compares is the one printed on her bottom.
 - The painting agrees across the hull's folds and at its ends, and the name is the right way round on both sides. On the written sheets, it also agrees across the sky's join, the rope's splice, both edges of each rail, and where the girdles cross the deck. The tide lines run on from shore to shore.
 - No two accents on one letter are brushed over each other. A name that would need that, such as Nguyễn, is set in the viewer's own font.
@@ -114,6 +115,6 @@ That doesn't prove that you get the sea that you meant. Where a phrase ends, wha
 - The preview holds the whole shore or fleet and the crews, even where they pass the end of the sand, and takes its size from the window. In a fleet's, neighbours are never in step, and no wave hides the name's band on the shore behind.
 - From the front and 20° above, no wave of the shore in front hides the band of a boat's name, with her tabs on the slot's centre line. The same goes for a sample of the tallest seas with her tabs on its lower edge, and for the far wave however they sit.
 - A fleet's shore has a single run's pieces, apart from its far wave and its sky. Its sheets' labels keep within the margins, and clear of all else.
-- Two sample single runs save and print, byte for byte, what they did before there were fleets, and a sample fleet what it did before there was `--crew`. `--crew 5` saves the same files as leaving it out.
+- Two sample single runs save and print, byte for byte, what they did before there were fleets, and a sample fleet what it did before there was `--crew`, apart from its lesson. `--crew 5` saves the same files as leaving it out.
 
 Nobody has yet built one from real card.

@@ -59,6 +59,10 @@ fn words(step: Step, shores: Int = 1) -> Text {
       pale hem right under. Glue only the hems to the sand (L), so that the free lips lie over the
       sled.
       """
+    :sky if shores > 1 => """
+      Only shore {shores}, the farthest, takes the sky. Skip this step for the others.
+      {words(:sky)}
+      """
     :sky => """
       Join the two halves (M1), so that the bridge meets. Glue them behind the far wave and the
       beach, with the top of the pale band level with the sand.

@@ -222,11 +222,21 @@ test "a fleet's lesson ends by saying which shore stands in front, and which tak
   expect rows.join(" ").contains("Shore 1 stands in front")
   expect rows.join(" ").contains("Only shore {shores} takes the sky")
 
-  // All that comes before those words is a single shore's lesson.
   printed = printout.read_page(to_svg(any_kit(), shores))
   start = printed.size - rows.size
-  expect printed[..start] == printout.read_page(to_svg(any_kit()))[..start]
   for at, row in rows { expect printed[start + at].spells(row) }
+}
+
+// All that's printed, but for the words of the two steps that say whose the sky is.
+fn shared_part(shores: Int) -> List<Ink> {
+  rows = [Step.sky, Step.fleet].flat_map(step => wrap(words(step, shores), column_width))
+  printout.read_page(to_svg(any_kit(), shores)).filter(ink => not rows.any(row => ink.spells(row)))
+}
+
+test "a fleet's lesson is a single shore's, but for saying whose the sky is" {
+  shores = each(2, 12)
+  expect shared_part(shores) == shared_part(1)
+  expect words(:sky, shores).ends_with(words(:sky))
 }
 
 test "a fleet's step for the sky opens by naming the shore that takes it" {

@@ -79,12 +79,14 @@ fn run_fleet(list: [u8], folder: Str = "out") -> CommandResult {
   run_command("--fleet boats.txt {folder}")
 }
 
-// This digest was taken from the last version in which every crew was five.
+// This digest was taken from the last version in which every crew was five. It leaves out the
+// lesson, which lesson.tests compares with a single run's.
 test "a fleet saves and prints what it always did" with scenarios {
   with_tool(() => {
     said = run_fleet("Ndar | calm sea\nTeranga | storm\n").stdout
-    saved = said.lines()[3..].filter_map(name => read_file("out/{name.trim()}"))
-    expect fnv.hash_64(said + saved.join("")).hex(16) == "9391fc10f37c992c"
+    names = said.lines()[3..].map(line => line.trim()).filter(name => name != "lesson.svg")
+    saved = names.filter_map(name => read_file("out/{name}"))
+    expect fnv.hash_64(said + saved.join("")).hex(16) == "55a9de1ee3c97fe4"
   })
 }
 
