@@ -713,3 +713,33 @@ test "metres and centimetres count as their sum does, whoever they belong to" (
   end = each("", "high", "swell", "long swell", "– 4 m tide", later.written())
   expect reading("{start} {split} {end}") == reading("{start} {sum} {end}")
 }
+
+test "a height that I say the sea is beats later remarks about other things" {
+  expect reading("The sea at Saint-Louis is calm, and the gulls fly high")
+    == "a calm swell, steady, smooth, in sunshine"
+  expect reading("The waves are long and huge, and the boats look small")
+    == "a towering swell, long and slow, smooth, in sunshine"
+  expect reading("La mer à Guet Ndar est grosse, et les pirogues semblent petites")
+    == "a heavy swell, steady, smooth, in sunshine"
+
+  // The height that counts comes after the verb, and the wind may come after the height.
+  expect height("The sea in the big bay is grey and calm, with a huge crowd") == "calm"
+  expect height("The sea at Ndar is calm despite the wind, and the gulls fly high") == "calm"
+
+  // The sea's name or a figure for it still wins, and so does an earlier phrase that outranks it.
+  for other in ["heavy surf", "3 m"] {
+    expect height(each("The sea at Ndar is calm, {other}", "{other}, the sea at Ndar is calm"))
+      == "heavy"
+  }
+
+  // With no verb, or with a comma, a full stop or the wind in the way, the later height wins.
+  expect reading("waves at first light, huge") == "a towering swell, steady, smooth, in sunshine"
+  start = each(
+    "It is the sea at Ndar looking",
+    "The sea, at Ndar, is",
+    "The sea is grey. It looks",
+    "The sea is grey with wind and",
+    "The sea at high water and the bay are",
+  )
+  expect height("{start} calm, and the gulls fly high") == "heavy"
+}
