@@ -88,6 +88,7 @@ const weather_nouns = "wind breeze gust tide current cloud rain chop vent brise 
 const other_nouns = "morning outlook a là"
 const stops = ", ; . ! ? and but with et mais avec"
 const prepositions = "at in under after before à au par sous après avant"
+const verbs = "is are est sont"
 
 const adjectives: List<Text> = ["calm", "douce", "moderate", "forte", "huge"]
 const figures: List<Text> = [".2 m", "0,8 m", "5 ft", "3m", "4.5 metres"]
@@ -100,10 +101,12 @@ fn pick(choices: Str, choice: u8) -> Text {
 
 type About = sea | weather | other
 type Gives = nothing | adjective(Level) | figure(Level)
-data Clause { about: About, noun: u8, gives: Gives, opening: u8, opens_with_stop: Bool }
+data Clause { about: About, noun: u8, gives: Gives, opening: u8, opens_with_stop: Bool, verb: u8? }
 
 fn Clause.written(self) -> Text {
-  opening = pick(if @opens_with_stop { stops } else { prepositions }, @opening)
+  var opening = pick(if @opens_with_stop { stops } else { prepositions }, @opening)
+  if @verb is some(verb) { opening.add(" Ndar {pick(verbs, verb)}") }
+
   noun = match @about {
     :sea => pick(sea_nouns, @noun)
     :weather => pick(weather_nouns, @noun)
@@ -117,6 +120,8 @@ fn Clause.written(self) -> Text {
   }
 }
 
+fn Clause.opens_with_mark(self) -> Bool { @opens_with_stop and pick(stops, @opening).size == 1 }
+
 table expected_rank(about: About, gives: Gives, last_named: About) -> Int {
   :sea     | _          | _        => 3
   :weather | _          | _        => 1
@@ -127,10 +132,7 @@ table expected_rank(about: About, gives: Gives, last_named: About) -> Int {
 
 // The last thing named since the last comma, semicolon or end of a sentence.
 fn last_named_in(clauses: [Clause]) -> About {
-  last = clauses.last_where(clause => {
-    clause.about is not :other or (clause.opens_with_stop and pick(stops, clause.opening).size == 1)
-  })
-
+  last = clauses.last_where(clause => clause.about is not :other or clause.opens_with_mark())
   last?.about else :other
 }
 
@@ -140,14 +142,30 @@ fn topic_of(clauses: [Clause]) -> About {
   last?.about else :other
 }
 
-test "the last of the highest-ranking phrases sets the height" (clauses: List<Clause>) {
-  var expected = 2, best = 0, sea_has_height = false
+// Whether the sea's name and then a verb lead to the last clause's height, with no comma,
+// semicolon, end of a sentence or name of the weather on the way. An adjective is written before
+// its own noun.
+fn ends_statement(clauses: [Clause]) -> Bool {
+  last = clauses.size - 1
+  any name in 0..last {
+    clauses[name].about is :sea
+      and clauses[name + 1..].any(clause => clause.verb is not none)
+      and not clauses[name + 1..].any(clause => clause.opens_with_mark())
+      and not clauses[name + 1..last].any(clause => clause.about is :weather)
+      and (clauses[last].about is not :weather or clauses[last].gives is :adjective(_))
+  }
+}
+
+fn expect_ranked(clauses: [Clause]) {
+  var expected = 2, best = 0, sea_has_height = false, is_stated = false
   for at, clause in clauses {
     :adjective(level) | :figure(level) = clause.gives else continue
     topic = topic_of(clauses[..=at])
     if topic is :sea { sea_has_height = true }
-    if topic is :weather and sea_has_height { continue }
     rank = expected_rank(clause.about, clause.gives, last_named_in(clauses[..=at]))
+    if is_stated and rank < 3 { continue }
+    if ends_statement(clauses[..=at]) { is_stated = true }
+    if topic is :weather and sea_has_height { continue }
     if rank >= best {
       best = rank
       expected = level
@@ -155,6 +173,13 @@ test "the last of the highest-ranking phrases sets the height" (clauses: List<Cl
   }
 
   expect from_words(clauses.map(clause => clause.written()).join("")).height == expected
+}
+
+test "the last of the highest-ranking phrases sets the height" (clauses: List<Clause>) {
+  expect_ranked(clauses)
+
+  // A long description nearly always has a phrase of the first rank, which hides the lower ones.
+  for few in clauses.chunks(4) { expect_ranked(few) }
 }
 
 test "a figure for the wind, the tide or the weather ranks the same with at or à as without" (
@@ -742,4 +767,27 @@ test "a height that I say the sea is beats later remarks about other things" {
     "The sea at high water and the bay are",
   )
   expect height("{start} calm, and the gulls fly high") == "heavy"
+}
+
+test "no remark changes the height that I say the sea is, whatever stands around the verb" (
+  earlier: List<Clause>,
+  noun: u8,
+  verb: u8,
+  level: Level,
+  later: List<(u8, Remark)>,
+) {
+  links = "and but with et mais avec ( — : {prepositions}"
+  place = each("", "{pick(links, noun / 8)} Ndar", "{pick(links, noun / 8)} the big bay")
+  look = each("", "grey {pick(links, verb / 4)}")
+  given = each(adjectives[level], figures[level])
+  statement = "{pick(sea_nouns, noun)} {place} {pick(verbs, verb)} {look} {given} today"
+  remarks = later.map(((ending, remark)) => {
+    " {pick("{stops} {prepositions}", ending)} {remark.written()}"
+  })
+
+  start = earlier.map(clause => clause.written()).join("")
+  expect height("{start}. {statement}{remarks.join("")}") == height("{start}. {statement}")
+  if not place.contains("big") {
+    expect from_words("{statement}{remarks.join("")}").height == level
+  }
 }
