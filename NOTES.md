@@ -15,7 +15,7 @@ None.
 5. No cut leaves a piece too frail to use. The narrowest neck is 4 mm (settled by the owner), on card of about 200 g/m² (0.3 mm thick at most). The long band over the slot is held only at its ends, so it's at least 7 mm wide, and 10 mm as far as the beach.
 6. I can't see the slot from the front.
 7. Every piece is whole on its sheet, at true size, and clear of the others.
-8. Once I've named the sea and given its height, no other phrase changes that height, unless it names the sea too or gives a figure. A figure that the rules below give to the wind, the tide or the weather never does.
+8. Once I've named the sea and given its height, no other phrase changes that height, unless it names the sea too or gives a figure. A figure that the rules below give to the wind, the tide or the weather never does. This is about phrases as the rules below divide and rank them, since reading free words stays a guess (settled by the owner).
 9. The same name, words, variation and crew give the same sheets each time that they're run. Fleets change nothing that a single run saves or prints. Nor does the option `--crew`, to a single run or a fleet that leaves it out, and `--crew 5` saves the same.
 10. In a fleet, whatever the seas and their order, looking from the front and from 20° above or more, no wave of a shore in front hides any of the band that a boat's name is painted on, anywhere in her haul. It needn't show while someone tips her by hand, so the slotted waves aren't cut lower (settled by the owner).
 11. Every shore of a fleet keeps all of these rules, and its boat rides just as she would alone. Its pieces are those of a single run, except that a shore with another behind it has no sky and a lower far wave.
@@ -34,6 +34,7 @@ None.
   - Any other ranks between those, or with the first if it gives a height as a figure.
   - A figure, or a range such as "1-2 m", straight after a name that ranks last and "at" or "à" is last even in a phrase that names the sea, as in "tide at 1.6 m long swell".
   - To keep rule 8, a height that's parted from the sea's name only by a line break, a bracket or a dash beats later phrases of its own rank, unless that's the first. So "Sea - calm" with "Wind - strong" on the next line is calm. The same goes for a figure after the sea's name and "at" or "à", as in "swell at 0.8 m tide 1.6 m".
+  - Where the sea's name is followed by "is", "are", "est" or "sont", the first phrase to give a height after that verb beats every later phrase that neither names the sea nor gives a figure for it. No comma, semicolon, end of a sentence or name that ranks last may stand between the name, the verb and the height. Against earlier phrases it keeps its own rank. So "3 m, the sea at Ndar is calm" is heavy, and "the sea at dawn is calm, but the sea at noon is rough" is calm, since "at noon is rough" names nothing.
   - A phrase that names nothing, and follows a preposition, is still about any wind, tide or weather before it, and is ignored once the sea has been named and given a height.
 - Even within one phrase, once the sea has been named and given a height, a figure after the name of the wind, the tide or the weather is ignored, as in "calm sea / tide 1.6 m". One that's straight before the sea's name, as in "light wind 3 m swell", is the sea's.
 - "High water", "low water", "pleine mer" and "basse mer" name the tide, and not the sea. Like "strong wind", "high tide", "vent fort" and "marée haute", they give no height at all.

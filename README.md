@@ -56,6 +56,7 @@ Reading free words is a guess, so **check the line that's printed, and reword if
 - **What ends a phrase:** a comma, a semicolon, the end of a sentence, a line break, a bracket, an en or em dash, a hyphen with a space on each side, or a small word such as "and", "at" or "après". The dash in a range, such as "1 – 2 m", doesn't. A line that's wrapped in the middle of "strong wind" may be misread.
 - **Whose a figure is:** it belongs to what its phrase names. If that names nothing, it belongs to the last thing named since the last comma, semicolon or end of a sentence, or else to the sea. So both figures in "tide between 1 m and 2 m" are the tide's, but the second in "tide 1.6 m, rising to 2 m" is the sea's. Keep the sea and the tide in separate phrases.
 - **Which height wins:** one whose phrase names the sea, or a figure for the sea. One for the wind, the tide or the weather comes last, and among equals the later usually wins. So "calm after the storm" is towering, and "calm sea after the storm" is calm.
+- **Saying what the sea is:** after the sea's name and "is", "are", "est" or "sont", the first phrase with a height beats every later one that has no name or figure for the sea. So "The sea at Saint-Louis is calm, and the gulls fly high" is calm. Keep commas, full stops, the wind, the tide and the weather out from between the name and the height.
 
 ## What's proved, and what isn't
 The proofs are about the shapes that the program works out. Making pieces of those shapes, and writing the SVG, is only tested.
@@ -78,9 +79,10 @@ A real tab can sit higher or lower in the slot than that. That the boat never ja
 
 **Proved** of the choice among phrases that give a height:
 - Once a phrase has named the sea and given its height, a later one can change it only by naming the sea too, or by giving a figure that isn't for the wind, the tide or the weather.
-- The height is always one that a phrase gave. It comes from a phrase that names the wind, the tide or the weather, or from a figure for those, only if every phrase with a height is about those.
+- The height is always one that a phrase gave. Once a phrase has said what the sea is, it never comes from a later one that has no name or figure for the sea.
+- It comes from a phrase that names the wind, the tide or the weather, or from a figure for those, only if every phrase with a height is about those, or is such a later one.
 
-That doesn't prove that you get the sea that you meant. Where a phrase ends, what it's about and what height it gives are only tested, and can be wrong: "light sea breeze" is read as naming the sea. Keeping a height that's in the phrase after the sea's name, as in "Sea - calm", is only tested too.
+That doesn't prove that you get the sea that you meant. Where a phrase ends, what it's about, what height it gives and whether it says what the sea is are only tested, and can be wrong: "light sea breeze" is read as naming the sea. Keeping a height that's in the phrase after the sea's name, as in "Sea - calm", is only tested too.
 
 **Proved** of a fleet:
 - A list is only accepted with 2 to 12 boats. The rest of how it's read is only tested.

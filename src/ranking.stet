@@ -13,6 +13,9 @@ pub data Report {
   topic: Subject,
   // It gives a height for the sea that was named just before it, as the last in "Sea - calm" does.
   follows_sea: Bool,
+  // Its height comes after the sea's name and a verb, as the last in "The sea at Ndar is calm"
+  // does.
+  follows_verb: Bool,
 }
 
 // There are three ranks. In the lower two, a height that follows the sea's name beats its equals.
@@ -24,6 +27,12 @@ table rank(names: Subject, has_figure: Bool, topic: Subject, follows_sea: Bool) 
   :other   | false | _        | false => 20
   :weather | _     | _        | true  => 11
   :weather | _     | _        | false => 10
+}
+
+// Whether it names the sea, or gives a figure for it.
+fn Report.speaks_for_sea(self) -> Bool {
+  @names is :sea
+    or (@has_figure and (@follows_sea or (@names is :other and @topic is not :weather)))
 }
 
 spec fn is_about_weather(report: Report) -> Bool {
@@ -45,6 +54,17 @@ spec fn named_height(reports: [Report]) -> Level? {
   if is_for_the_sea { last.height } else { earlier }
 }
 
+// A remark that comes after I've said what the sea is, with no name or figure for the sea.
+spec fn is_overruled(reports: [Report], at: Int) -> Bool {
+  require 0 <= at < reports.size
+
+  report = reports[at]
+  has_seas_figure = report.has_figure and (report.follows_sea or not is_about_weather(report))
+  report.names is not :sea
+    and not has_seas_figure
+    and any before in 0..at { reports[before].follows_verb }
+}
+
 // Among equals, the later wins.
 pub fn height(reports: [Report]) -> Level? {
   claim (result is none) == reports.is_empty()
@@ -52,16 +72,21 @@ pub fn height(reports: [Report]) -> Level? {
   // Once I've named the sea and given its height, only the sea or a figure for it can change that.
   claim if named_height(reports) is some(given) { result == given }
 
-  // The height is one that I gave, and the weather's only if I gave no other.
+  // The height is one that I gave, and never that of a remark after I've said what the sea is.
   claim if result is some(level) {
-    any report in reports { report.height == level }
+    any at in 0..reports.size {
+      reports[at].height == level and not is_overruled(reports, at)
+    }
   }
 
-  claim if any report in reports { not is_about_weather(report) } {
+  // It's the weather's only if I gave no other, apart from such remarks.
+  claim if any at in 0..reports.size {
+    not is_about_weather(reports[at]) and not is_overruled(reports, at)
+  } {
     any report in reports { not is_weathers_height(report) and result == report.height }
   }
 
-  var found: Level? = none, best = 0, sea_has_height = false
+  var found: Level? = none, best = 0, sea_has_height = false, is_stated = false
   for done, report in reports {
     invariant (found is none) == (done == 0)
     invariant if named_height(reports[..done]) is some(given) {
@@ -69,14 +94,26 @@ pub fn height(reports: [Report]) -> Level? {
     }
 
     invariant best <= 30
-    invariant if any at in 0..done { not is_about_weather(reports[at]) } { best >= 20 }
+    invariant is_stated == any at in 0..done { reports[at].follows_verb }
+    invariant if any at in 0..done {
+      not is_about_weather(reports[at]) and not is_overruled(reports, at)
+    } {
+      best >= 20
+    }
+
     invariant if found is some(level) {
       any at in 0..done {
-        reports[at].height == level and (best < 20 or not is_weathers_height(reports[at]))
+        reports[at].height == level
+          and not is_overruled(reports, at)
+          and (best < 20 or not is_weathers_height(reports[at]))
       }
     }
 
     if report.topic is :sea { sea_has_height = true }
+
+    // A higher rank would do for later phrases, but would also beat earlier ones.
+    if is_stated and not report.speaks_for_sea() { continue }
+    if report.follows_verb { is_stated = true }
 
     // By its rank alone, the wind in "sea in a lively mood, wind in a wild one" would overrule it.
     if report.topic is :weather and sea_has_height { continue }

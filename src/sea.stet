@@ -131,6 +131,8 @@ const centimetre_units = "cm centimetre centimetres centimeter centimeters"
 const stop_words = ", {gap} and but with et mais avec"
 const preposition_words = "at in under after before à au par sous apres avant"
 
+const verb_words = "is are est sont"
+
 // Plurals count too.
 fn is_one_of(word: Str, singulars: Str) -> Bool {
   stem = word.trim_suffix(if word.ends_with("aux") { "x" } else { "s" })
@@ -337,6 +339,9 @@ data Word {
   last_named: Subject,
   is_weather_figure: Bool,
   is_denied: Bool,
+  // The sea's name and then a verb come before it, as in "the sea at Ndar is calm". No comma,
+  // semicolon, end of a sentence or name of the weather has come since that name.
+  follows_verb: Bool,
 }
 
 fn named_by(word: Str) -> Subject {
@@ -375,6 +380,7 @@ fn means_all_waves(words: [Text], at: Int) -> Bool {
 // Each phrase begins with the word that ended the one before it.
 fn phrases(words: [Text]) -> List<List<Word>> {
   var ended = List<List<Word>>(), phrase = List<Word>(), last_named = Subject.other
+  var follows_verb = false
   for at, text in words {
     var found = if is_punctuation(text) { [Meaning.conjunction] } else { meanings(text) }
     if is_measuring_word(words, at) { found.clear() }
@@ -386,6 +392,7 @@ fn phrases(words: [Text]) -> List<List<Word>> {
     }
 
     if text == "," or named_by(text) is not :other { last_named = named_by(text) }
+    follows_verb = last_named is :sea and (follows_verb or verb_words.words().has(text))
 
     lead = lead_in(words[..at])
     is_weather_figure = found.any(meaning => meaning is :figure(_))
@@ -393,7 +400,14 @@ fn phrases(words: [Text]) -> List<List<Word>> {
       and is_one_of(name, weather_names)
     is_denied =
       lead is [.., "no" | "not" | "pas"] or (lead is [verb, "t"] and meanings(verb).has(:negation))
-    phrase.push(Word { text, meanings: found, last_named, is_weather_figure, is_denied })
+    phrase.push(Word {
+      text,
+      meanings: found,
+      last_named,
+      is_weather_figure,
+      is_denied,
+      follows_verb,
+    })
   }
 
   if not phrase.is_empty() { ended.push(phrase) }
@@ -474,9 +488,12 @@ fn measures_sea(from_figure: [Word]) -> Bool {
   is_one_of(next?.text else "", sea_names)
 }
 
+// A phrase's height, and where in the phrase the word that gives it is.
+data Given { height: Level, at: Int }
+
 // Within a phrase, the later height wins, but the tide's figure in "calm sea / tide 1.6 m" doesn't.
-fn height_in(phrase: [Word], carried: Qualifiers, follows_sea: Bool) -> Level? {
-  var given: Level? = none, qualifiers = carried, has_named_sea = follows_sea, has_left_sea = false
+fn height_in(phrase: [Word], carried: Qualifiers, follows_sea: Bool) -> Given? {
+  var given: Given? = none, qualifiers = carried, has_named_sea = follows_sea, has_left_sea = false
   var is_firm = false, is_measuring_other = false
   names_sea = subject_of(phrase) is :sea
   for at, word in phrase {
@@ -491,7 +508,7 @@ fn height_in(phrase: [Word], carried: Qualifiers, follows_sea: Bool) -> Level? {
     }
 
     if word.meanings.has(:all_waves) and qualifiers.on(word).is_negated {
-      (given, is_firm) = (0, true)
+      (given, is_firm) = (Given { height: 0, at }, true)
     }
 
     yields = yielding_words.words().has(word.text)
@@ -502,7 +519,7 @@ fn height_in(phrase: [Word], carried: Qualifiers, follows_sea: Bool) -> Level? {
 
       if meaning is :height(level) | :figure(level) and is_about_waves(phrase, at, given is none) {
         Qualifiers { is_negated, is_stressed, .. } = qualifiers.on(word)
-        given = qualified(level, is_negated, is_stressed)
+        given = Given { height: qualified(level, is_negated, is_stressed), at }
         is_firm = not yields and not (is_measuring_other and meaning is :figure(_))
       }
     }
@@ -548,7 +565,7 @@ pub fn from_words(description: Str) -> Sea {
     // The "not" of "not in the least rough" carries over. The "no" of "no boats in heavy surf"
     // can't.
     carried = if names is :sea { Qualifiers {} } else { qualifiers }
-    if height_in(phrase, carried, follows_sea) is some(height) {
+    if height_in(phrase, carried, follows_sea) is some(Given { height, at }) {
       has_figure = phrase.any(word => word.meanings.any(meaning => meaning is :figure(_)))
       is_weathers = names is :other and has_figure and phrase[0].last_named is :weather
       reports.push(Report {
@@ -557,6 +574,7 @@ pub fn from_words(description: Str) -> Sea {
         names,
         topic: if is_weathers { :weather } else { topic },
         follows_sea,
+        follows_verb: phrase[at].follows_verb,
       })
     }
 
