@@ -63,3 +63,36 @@ test "fifty boats get fifty different sets of colours and patterns" {
 
   expect liveries.all(livery => liveries.count(other => other == livery) == 1)
 }
+
+// The lowest and highest paint in a row of the name or its shadow, at each place along it.
+data Span { x: F64, low: F64, high: F64 }
+
+fn spans(mark: Mark) -> List<Span> {
+  :placed(frame, [letters]) = mark else panic("a row has a place")
+  unit: List<Span> = match letters {
+    :stroke(lines, pen) => lines.flat_map(line => line.map(point => {
+      Span { x: point.x, low: point.y - pen.width / 2.0, high: point.y + pen.width / 2.0 }
+    }))
+    else => panic("a row is brushed")
+  }
+
+  unit.map(span => {
+    (low, high) = (frame.place(xy(span.x, span.low)), frame.place(xy(span.x, span.high)))
+    Span { x: low.x, low: low.y, high: high.y }
+  })
+}
+
+// The clear height between the two rows of a name.
+fn gap_between(plate: [Mark]) -> F64 {
+  expect plate.size == 4
+  foot = plate[..2].flat_map(spans).min_by(span => span.low) else panic("a row has paint")
+  head = plate[2..].flat_map(spans).max_by(span => span.high) else panic("a row has paint")
+  foot.low - head.high
+}
+
+test "the accents of a name's lower row stand clear of the upper row" {
+  var rng = random.new(1)
+  name = each("Mame Coumba Bang et Ndèye Aïda", "Serigne Babacar Sy Ndèye Aïda Sène")
+  paint = Livery.invent(edit rng).hull_paint(Hull.invent(edit rng), name)
+  expect paint.last() is some(:placed(_, plate)) and gap_between(plate) > 0.3
+}
