@@ -1,4 +1,5 @@
 import ./geometry { Frame }
+import ./printout
 import ./strength
 
 fn Frame.undo(self, point: Point) -> Point {
@@ -73,7 +74,11 @@ fn spans(mark: Mark) -> List<Span> {
     :stroke(lines, pen) => lines.flat_map(line => line.map(point => {
       Span { x: point.x, low: point.y - pen.width / 2.0, high: point.y + pen.width / 2.0 }
     }))
-    else => panic("a row is brushed")
+    :clipped([box], [:text(_, width, _)]) => {
+      (low, high) = printout.box_around(box)
+      [0.0, width / 2.0, width].map(x => Span { x, low: low.y, high: high.y })
+    }
+    else => panic("a row is brushed, or else clipped, since the viewer's font may reach any height")
   }
 
   unit.map(span => {
@@ -95,4 +100,57 @@ test "the accents of a name's lower row stand clear of the upper row" {
   name = each("Mame Coumba Bang et Ndèye Aïda", "Serigne Babacar Sy Ndèye Aïda Sène")
   paint = Livery.invent(edit rng).hull_paint(Hull.invent(edit rng), name)
   expect paint.last() is some(:placed(_, plate)) and gap_between(plate) > 0.3
+}
+
+// Between them, these have every accent, and each character that reaches above or below a capital.
+// From "Ễ" on, they put their row in the viewer's font.
+const endings = "E È É Ê Ñ Ï Ç Ḉ Ŋ Ŋ̧ Q , ; ( ) / .\u{0327} Ễ Œ Ș ي أَ Ệ̣̣̃̃̃"
+
+fn expect_rows_fit(shape: Hull, name: Str) {
+  var rng = random.new(1)
+  paint = Livery.invent(edit rng).hull_paint(shape, name)
+  for side, mark in paint.last_items(2) {
+    :placed(frame, plate) = mark else panic("a name has a place")
+    expect (name, gap_between(plate) > 0.1 * plate_size(plate)) == (name, true)
+
+    // The band bends up with the gunwale, and ends at the girdles.
+    for span in plate.flat_map(spans) {
+      for y in [span.low, span.high] {
+        point = Side.all[side].frame().undo(frame.place(xy(span.x, y)))
+        is_inside =
+          point.x.abs() < 28.0 and field_bottom < point.y - shape.sheer(point.x) < field_top
+        expect (name, is_inside) == (name, true)
+      }
+    }
+  }
+}
+
+fn plate_size(plate: [Mark]) -> F64 {
+  [.., :placed(frame, _)] = plate else panic("a row has a place")
+  frame.up.y
+}
+
+// Each row begins and ends with its own ending.
+fn two_rows(upper: Str, lower: Str, length: Int) -> Text {
+  [upper, lower].map(ending => "{ending}{"M".repeat(length)}{ending}").join(" ")
+}
+
+test "any two rows stand apart, and inside the band of the hull that bends it most" {
+  end = hull.End { reach: 72.0, lift: 15.0, has_spur: true }
+  shape = Hull { bow: end, stern: hull.End { ..end, reach: 66.0, lift: 11.5 }, sweep: 1.9 }
+  for upper in endings.words() {
+    for lower in endings.words() { expect_rows_fit(shape, two_rows(upper, lower, 19)) }
+  }
+}
+
+test "two rows of any length stand apart, and inside the band of any hull" (
+  seed: u64,
+  upper: u8,
+  lower: u8,
+  length: u8,
+) {
+  var rng = random.new(seed)
+  all = endings.words().list()
+  name = two_rows(all[Int(upper) % all.size], all[Int(lower) % all.size], 19 + Int(length))
+  expect_rows_fit(Hull.invent(edit rng), name)
 }
