@@ -23,6 +23,7 @@ None.
 13. The size of the crew changes nothing about the boat's painting or her ride, nor the lesson or sheets 2 to 5.
 14. Calling waves of a measured height "high" or "tall", straight after the figure, never changes that height.
 15. Following a fleet's lesson in order, I put the sky on the farthest shore and no other.
+16. No stroke or shadow of one row of a name touches the other row, whatever accents or cedillas they have, and both rows stay inside the name's band.
 
 ## Other rules
 - Shores join along their long sides (settled by the owner), so that sea meets sea, sand meets sand, and the boats come in abreast. Only the farthest shore keeps its sky.
@@ -53,6 +54,7 @@ None.
 - Even a calm sea has a wave of about 5 mm, so that there's always a ride.
 - Names are painted in capitals. One with a character outside the built-in alphabet, as an Arabic name has, or with stacked accents, as Nguyễn has, is set in the viewer's own font.
 - A long name is narrowed, then split in two rows or shrunk. Under 1.5 mm high it's still painted, with a warning.
+- Two rows are parted by as much as their accents and tails need, and shrunk to fit the band, though that never takes them under 1.5 mm. A row in the viewer's font gets room for stacked accents or Arabic vowels, and anything that reaches farther is cut off.
 - A blank name, or one with control characters other than tabs and line breaks, which count as spaces, is refused with exit code 2. A failure to save gives 1, prints only the error, and may leave new sheets beside old ones, since the folder gets no hidden files (settled by the owner).
 - A lowered far wave is nowhere higher than the sand, whichever sea is behind it. Its crests still grow with its own sea's height.
 - A fleet's list may begin with a byte-order mark. One that isn't UTF-8 can't be read, and gives 1. A line with three bars has a fourth part, even if that's empty. `--variation` can't be given with `--fleet`.

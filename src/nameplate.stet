@@ -1,8 +1,8 @@
 // Fits a boat's name into its place on the hull, or in a sheet's margin.
 import unicode
 import ./drawing { Colour, Drawing, Mark, Pen }
-import ./geometry { Frame, xy }
-import ./lettering
+import ./geometry { Frame, rectangle, xy }
+import ./lettering { Lettering }
 
 pub type Name = Text where is_paintable(it), "needs something to paint, and no control characters"
 
@@ -45,24 +45,88 @@ fn layout(name: Str) -> Layout {
 // Letters under 1.5 mm high blur on an ordinary printer.
 pub fn is_legible(name: Str) -> Bool { layout(name).size >= 1.5 }
 
-// The name in shadowed capitals, centred on the origin.
-pub fn paint(name: Str, colour: Colour, shadow: Colour) -> Drawing {
-  Layout { rows, size } = layout(name)
+// These are in units of a capital's height.
+const brush_width = 0.17
+const shadow_offset = xy(0.07, -0.07)
+const plain_row_spacing = 1.4
+
+// How far a row may reach above its capitals and below their feet, apart from the brush's width.
+data Overhang { above: F64, below: F64 }
+
+data Row { text: Text, brushed: Lettering? }
+
+// The viewer's font can't be measured, so it's given room for stacked accents and Arabic tails, and
+// more for marks that are no part of a letter, such as Arabic vowels.
+fn Row.overhang(self) -> Overhang {
+  if @brushed is some(letters) {
+    var above = 0.0, below = 0.0
+    for stroke in letters.strokes {
+      for point in stroke {
+        (above, below) = (max(above, point.y - 1.0), max(below, -point.y))
+      }
+    }
+
+    return Overhang { above, below }
+  }
+
+  has_loose_marks = unicode.nfc(@text).chars.any(c => unicode.category(c) is :nonspacing_mark)
+  if has_loose_marks {
+    Overhang { above: 0.5, below: 0.55 }
+  } else {
+    Overhang { above: 0.25, below: 0.4 }
+  }
+}
+
+// The heights between which two rows have to stay.
+pub data Band { bottom: F64, top: F64 }
+
+// Returns the letters' size and the height of each row's middle. Two rows are parted by as much as
+// they overhang, and then shrunk and moved just enough to stay in the band.
+fn arrange(rows: [Row], largest: F64, band: Band) -> (F64, List<F64>) {
+  [upper, lower] = rows.map(row => row.overhang()) else return (largest, [0.0])
+  half_spacing = (plain_row_spacing + upper.below + lower.above) / 2.0
+  plain_reach = half_spacing + 0.5 + brush_width / 2.0
+  head = plain_reach + upper.above
+  foot = plain_reach + lower.below - shadow_offset.y
+  size = min(largest, (band.top - band.bottom) / (head + foot))
+  middle = min(max(0.0, band.bottom + foot * size), band.top - head * size)
+  (size, [middle + half_spacing * size, middle - half_spacing * size])
+}
+
+// `is_hemmed_in` keeps the viewer's font to the height that it was given.
+fn Row.painted(self, colour: Colour, is_hemmed_in: Bool) -> Mark {
+  if @brushed is some(letters) {
+    return :stroke(letters.strokes, Pen { colour, width: brush_width })
+  }
+
+  natural = natural_width(@text)
+  set = Mark.text(@text, natural, colour)
+  if not is_hemmed_in { return set }
+
+  Overhang { above, below } = @overhang()
+  edge = brush_width / 2.0
+  :clipped([rectangle(-natural, -below - edge, 2.0 * natural, 1.0 + above + edge)], [set])
+}
+
+// The name in shadowed capitals, about the origin.
+pub fn paint(name: Str, band: Band, colour: Colour, shadow: Colour) -> Drawing {
+  plan = layout(name)
+
+  // Specks aren't worth brush strokes, which would swell the files by hundreds of megabytes.
+  rows = plan.rows.map(text => Row {
+    text,
+    brushed: if plan.size > 0.5 { lettering.spell(text) } else { none },
+  })
+
+  (size, middles) = arrange(rows, plan.size, band)
   var marks: Drawing = []
   for at, row in rows {
-    natural = natural_width(row)
+    natural = natural_width(row.text)
     stretch = min(size * 1.25, width / natural)
-    middle = (F64(rows.size - 1) / 2.0 - F64(at)) * size * 1.4
-    corner = xy(-natural * stretch / 2.0, middle - size / 2.0)
-    for (offset, tint) in [(xy(0.07, -0.07) * size, shadow), (xy(0.0, 0.0), colour)] {
-      letters: Mark = match lettering.spell(row) {
-        // Specks aren't worth brush strokes, which would swell the files by hundreds of megabytes.
-        some(spelled) if size > 0.5 => :stroke(spelled.strokes, Pen { colour: tint, width: 0.17 })
-        else => :text(row, natural, tint)
-      }
-
+    corner = xy(-natural * stretch / 2.0, middles[at] - size / 2.0)
+    for (offset, tint) in [(shadow_offset * size, shadow), (xy(0.0, 0.0), colour)] {
       frame = Frame { origin: corner + offset, across: xy(stretch, 0.0), up: xy(0.0, size) }
-      marks.push(:placed(frame, [letters]))
+      marks.push(:placed(frame, [row.painted(tint, is_hemmed_in: rows.size > 1)]))
     }
   }
 
@@ -111,7 +175,7 @@ test "a long name takes two rows" {
 }
 
 test "any name stays in its place" (name: Text) {
-  for mark in paint(name, 0, 0) {
+  for mark in paint(name, Band { bottom: -3.6, top: 4.0 }, 0, 0) {
     expect mark is :placed(frame, _) and frame.origin.x > -26.6 and frame.origin.y.abs() < 3.5
   }
 }

@@ -3,7 +3,7 @@ import random { Rng }
 import ./drawing { Colour, Drawing, Mark }
 import ./geometry { Line, Point, circle, curve, distance, rectangle, steps_in, xy }
 import ./hull { Hull, Side }
-import ./nameplate
+import ./nameplate { Band }
 
 const pale_colours: List<Colour> = [0xffd21f, 0xffa526, 0x5fd4e8, 0xa6dc45, 0xff9db4]
 const deep_colours: List<Colour> = [0xdc2626, 0x0b8a45, 0x1450b8, 0x14204f, 0xa3155f, 0x007f8c]
@@ -177,6 +177,17 @@ fn Patch.on_side(self, shape: Hull) -> Mark {
   :fill([bent], @colour)
 }
 
+// The heights, from `middle`, that are just inside the field for the whole width of a name and its
+// shadow. The field bends up with the gunwale, so its bottom is highest at one of the name's ends.
+// Its top needs a wider margin, or a whole row of capitals would seem to hang from it.
+fn name_band(shape: Hull, middle: F64) -> Band {
+  end = nameplate.width / 2.0 + 0.5
+  Band {
+    bottom: max(shape.sheer(-end), shape.sheer(end)) + field_bottom + 0.02 - middle,
+    top: hull.side_height + field_top - 0.3 - middle,
+  }
+}
+
 // Both sides are one painting and its mirror image, so their bands meet at the bow and the stern.
 // The girdles run straight across the sheet, from one gunwale around the bottom to the other.
 pub fn Livery.hull_paint(self, shape: Hull, name: Str) -> Drawing {
@@ -199,7 +210,7 @@ pub fn Livery.hull_paint(self, shape: Hull, name: Str) -> Drawing {
   }
 
   middle = hull.side_height + (field_top + field_bottom) / 2.0 + 0.1
-  plate = nameplate.paint(name, letters, shadow)
+  plate = nameplate.paint(name, name_band(shape, middle), letters, shadow)
   for side in Side.all {
     // The far name is turned half around, and not mirrored, so that it reads from its own side.
     marks.push(

@@ -112,6 +112,7 @@ fn expect_rows_fit(shape: Hull, name: Str) {
   for side, mark in paint.last_items(2) {
     :placed(frame, plate) = mark else panic("a name has a place")
     expect (name, gap_between(plate) > 0.1 * plate_size(plate)) == (name, true)
+    expect nameplate.is_legible(name) == (plate_size(plate) >= 1.5)
 
     // The band bends up with the gunwale, and ends at the girdles.
     for span in plate.flat_map(spans) {
