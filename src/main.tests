@@ -414,3 +414,27 @@ test "the saved keeper takes both tabs, and can't slip through the slot" with sc
     }
   })
 }
+
+// The words of each text element in a file, and whether a viewer would run them from right to left.
+fn texts_in(svg: Str) -> List<(Text, Bool)> {
+  var found = List<(Text, Bool)>(), groups: List<Bool> = [false]
+  for tag in svg.split('<') {
+    (opening, words) = tag.cut('>')
+    is_reversed = groups.last() == true or opening.contains("direction='rtl'")
+    match opening.words().first() else "" {
+      "g" => groups.push(is_reversed)
+      "/g" => _ = groups.pop()
+      "text" => found.push((words else "", is_reversed))
+      else => {}
+    }
+  }
+
+  found
+}
+
+test "an Arabic name's closing mark is at its left, on both sides of the hull" with scenarios {
+  with_tool(() => {
+    expect run_command("'الحمد لله!' calm out").exit_code == 0
+    expect texts_in(read_file("out/1-boat.svg") else "") == List.filled(4, ("الحمد لله!", true))
+  })
+}
