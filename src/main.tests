@@ -1,6 +1,8 @@
 // These tests run the real main on a simulated machine.
 import fnv
+import unicode
 import server/scenarios { CommandResult, read_file, run_command, start_command, write_file }
+import ./drawing
 import ./geometry { Line, Point, distance, rectangle, turned, xy }
 import ./printout { box_around }
 import ./strength
@@ -437,4 +439,43 @@ test "an Arabic name's closing mark is at its left, on both sides of the hull" w
     expect run_command("'الحمد لله!' calm out").exit_code == 0
     expect texts_in(read_file("out/1-boat.svg") else "") == List.filled(4, ("الحمد لله!", true))
   })
+}
+
+test "every row of a name runs the way of its first letter, wherever it's painted" {
+  // In the longer names, the second row would run the other way if it stood alone.
+  (name, is_reversed, rows_set) = each(
+    ("2027 (שלום)!", true, 1),
+    ("{"الحمد لله ".repeat(2)}{"Ndar 2027! ".repeat(4)}", true, 2),
+    ("{"الحمد لله! ".repeat(30)}", true, 2),
+    ("Ndar الحمد لله!", false, 1),
+    ("{"Ndar ".repeat(8)}{"الحمد لله!".repeat(2)}", false, 1),
+  )
+  for (file, svg) in files([Kit { ..Kit(name, sea.Sea {}), place: 1 }]) {
+    texts = texts_in(svg)
+    expect (file, texts.all(text => text.1 == is_reversed)) == (file, true)
+
+    // Brushed letters only run from left to right, so no row of a reversed name may be brushed. The
+    // hull has each row and its shadow on both sides, and the sheet has a label.
+    if file == "01-1-boat.svg" { expect texts.size == 4 * rows_set + 1 }
+    if file != "5-sky.svg" { expect not texts.is_empty() }
+  }
+}
+
+// By their codes in ISO 15924.
+const reversed_scripts = """
+  Adlm Arab Armi Avst Chrs Cprt Elym Gara Hatr Hebr Hung Khar Lydi Mand Mani Mend Merc Mero Narb
+  Nbat Nkoo Orkh Ougr Palm Phli Phlp Phnx Prti Rohg Samr Sarb Sidt Sogd Sogo Syrc Thaa Yezi
+  """
+
+test "a name runs from right to left just when its first letter is of such a script" {
+  set_time_limit(120s)
+  for code in 0..0x20000 {
+    c = Char.of(u32(code)) else continue
+    if not unicode.is_letter(c) { continue }
+
+    // The tatweel is shared by several of those scripts.
+    is_reversed = c == 'ـ' or reversed_scripts.words().has(unicode.script(c).label)
+    svg = drawing.to_svg("", xy(1.0, 1.0), [nameplate.caption("«1 {c} Aل»", 99.0, 0)])
+    expect (c, texts_in(svg).map(text => text.1)) == (c, [is_reversed])
+  }
 }
