@@ -53,6 +53,7 @@ None.
 - A choppy sea's three to five ripples lie before its first wave. Only the rear tab rides the first three, so they rock the stern as the haul begins.
 - Even a calm sea has a wave of about 5 mm, so that there's always a ride.
 - Names are painted in capitals. One with a character outside the built-in alphabet, as an Arabic name has, or with stacked accents, as Nguyễn has, is set in the viewer's own font.
+- A name whose first letter is of a right-to-left script runs from right to left, marks included, wherever it's painted. Both of its rows are set in the viewer's own font, even one of digits or Latin letters. Any other name runs from left to right.
 - A long name is narrowed, then split in two rows or shrunk. Under 1.5 mm high it's still painted, with a warning.
 - Two rows are parted by as much as their accents and tails need, and shrunk to fit the band, though that never takes them under 1.5 mm. A row in the viewer's font gets room for stacked accents or Arabic vowels, and anything that reaches farther is cut off.
 - A blank name, or one with control characters other than tabs and line breaks, which count as spaces, is refused with exit code 2. A failure to save gives 1, prints only the error, and may leave new sheets beside old ones, since the folder gets no hidden files (settled by the owner).

@@ -112,6 +112,7 @@ That doesn't prove that you get the sea that you meant. Where a phrase ends, wha
 - The painting agrees across the hull's folds and at its ends, and the name is the right way round on both sides. On the written sheets, it also agrees across the sky's join, the rope's splice, both edges of each rail, and where the girdles cross the deck. The tide lines run on from shore to shore.
 - No two accents on one letter are brushed over each other. A name that would need that, such as Nguyễn, is set in the viewer's own font.
 - The two rows of a long name stand clear of each other and inside the name's band, shadows and accents included. A row in the viewer's font is clipped to its own height, since that font can't be measured.
+- A name whose first letter is of a right-to-left script is marked to run that way, in each row and on every sheet. The viewer then puts its letters and marks in order.
 - The slot is hidden from the front, from up to 30° above.
 - Thirty descriptions, which cover every kind of swell and every sky, give byte for byte the same files when they're run again.
 - The shore's glued edges are where earlier versions put them, and four sample boats have the hulls and painting that they had.

@@ -6,10 +6,13 @@ pub type Colour = u32  // 0xRRGGBB
 
 pub data Pen { colour: Colour, width: F64, opacity: F64 = 1.0, dashes: List<F64> = [] }
 
+pub type Direction = left_to_right | right_to_left
+
 pub type Mark =
   | fill(outlines: List<Line>, colour: Colour)  // An outline inside another makes a hole.
   | stroke(lines: List<Line>, pen: Pen)
-  | text(words: Text, width: F64, colour: Colour)  // In the viewer's font, with capitals 1 high.
+  // In the viewer's font, with capitals 1 high. Either way, it lies between 0 and `width`.
+  | text(words: Text, width: F64, colour: Colour, direction: Direction)
   | placed(frame: Frame, marks: List<Mark>)
   | clipped(outlines: List<Line>, marks: List<Mark>)
   | moving(frames: List<Frame>, marks: List<Mark>)  // It slides and turns through these, in a loop.
@@ -55,11 +58,17 @@ fn element(mark: Mark, edit clip_count: Int) -> Html {
           d='{path_data(lines, "")}'/>\n
         """
     }
-    :text(words, width, colour) => """
-      <text transform='scale(1 -1)' font-family='sans-serif' font-weight='bold' font-size='1.25'
-        fill='{hex(colour)}' textLength='{number(width)}'
-        lengthAdjust='spacingAndGlyphs'>{words}</text>\n
-      """
+    :text(words, width, colour, direction) => {
+      text: Html = """
+        <text transform='scale(1 -1)' font-family='sans-serif' font-weight='bold' font-size='1.25'
+          fill='{hex(colour)}' textLength='{number(width)}'
+          lengthAdjust='spacingAndGlyphs'>{words}</text>\n
+        """
+      match direction {
+        :left_to_right => text
+        :right_to_left => "<g direction='rtl' text-anchor='end'>{text}</g>"
+      }
+    }
     :placed(frame, marks) =>
       "<g transform='{matrix(frame)}'>\n{elements(marks, edit clip_count)}</g>\n"
     :moving(frames, marks) => animation(frames, elements(marks, edit clip_count))

@@ -8,7 +8,7 @@ test "a picture is sized in millimetres" {
 }
 
 test "words can't become markup" {
-  svg = to_svg("</title><a>", xy(1.0, 1.0), [:text("<b>&\u{1}", 1.0, 0)])
+  svg = to_svg("</title><a>", xy(1.0, 1.0), [:text("<b>&\u{1}", 1.0, 0, :left_to_right)])
   expect not svg.contains("<a>") and svg.contains("&lt;b&gt;&amp;\u{fffd}")
 }
 
@@ -18,4 +18,9 @@ test "each clip has its own name" {
   for id in 1..=3 {
     expect svg.count("id='clip{id}'") == 1 and svg.count("#clip{id})") == 1
   }
+}
+
+test "text that runs from right to left ends at its origin, so that it covers the same ground" {
+  svg = to_svg("t", xy(1.0, 1.0), [:text("لا!", 2.0, 0, :right_to_left)])
+  expect svg.contains("<g direction='rtl' text-anchor='end'><text ")
 }

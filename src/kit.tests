@@ -237,8 +237,14 @@ test "the boat runs between its two waves, and the keeper doesn't pinch the slot
   expect keel < wall < keeper and 1.2 <= keeper - keel <= 2.0
 }
 
-// The digests below were taken from the version that people have already built shores from.
-fn digest(marks: [Mark]) -> Text { fnv.hash_64(drawing.to_svg("", sheet.page, marks)).hex(16) }
+// The digests below were taken from the version that people have already built shores from. It gave
+// its text no direction, so that's left out.
+fn digest(marks: [Mark]) -> Text {
+  svg = drawing.to_svg("", sheet.page, marks)
+    .replace("<g direction='rtl' text-anchor='end'>", "")
+    .replace("</text>\n</g><", "</text>\n<")
+  fnv.hash_64(svg).hex(16)
+}
 
 test "a name, its words and a variation keep their hull and its painting" {
   digests = [

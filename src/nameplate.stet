@@ -1,6 +1,6 @@
 // Fits a boat's name into its place on the hull, or in a sheet's margin.
 import unicode
-import ./drawing { Colour, Drawing, Mark, Pen }
+import ./drawing { Colour, Direction, Drawing, Mark, Pen }
 import ./geometry { Frame, rectangle, xy }
 import ./lettering { Lettering }
 
@@ -23,6 +23,26 @@ fn natural_width(row: Str) -> F64 {
 }
 
 fn capitals(name: Str) -> Text { unicode.words(unicode.upper(name)).join(" ") }
+
+// These are the blocks that Unicode keeps for scripts such as Hebrew, Arabic, N'Ko and Adlam.
+table letter_direction(letter: Char) -> Direction {
+  '\u{590}'..='\u{8ff}'     => :right_to_left
+  '\u{fb1d}'..='\u{fdff}'   => :right_to_left
+  '\u{fe70}'..='\u{feff}'   => :right_to_left
+  '\u{10800}'..='\u{10fff}' => :right_to_left
+  '\u{1e800}'..='\u{1efff}' => :right_to_left
+  else                      => :left_to_right
+}
+
+fn direction_of(name: Str) -> Direction {
+  first = name.chars.first_where(unicode.is_letter) else return :left_to_right
+  letter_direction(first)
+}
+
+// The brush only runs from left to right, so any other row is left to the viewer's font.
+fn spelled(row: Str, direction: Direction) -> Lettering? {
+  if direction is :left_to_right { lettering.spell(row) } else { none }
+}
 
 data Layout { rows: List<Text>, size: F64 }
 
@@ -53,7 +73,7 @@ const plain_row_spacing = 1.4
 // How far a row may reach above its capitals and below their feet, apart from the brush's width.
 data Overhang { above: F64, below: F64 }
 
-data Row { text: Text, brushed: Lettering? }
+data Row { text: Text, direction: Direction, brushed: Lettering? }
 
 // The viewer's font can't be measured, so it's given room for stacked accents and Arabic tails, and
 // more for marks that are no part of a letter, such as Arabic vowels.
@@ -100,7 +120,7 @@ fn Row.painted(self, colour: Colour, is_hemmed_in: Bool) -> Mark {
   }
 
   natural = natural_width(@text)
-  set = Mark.text(@text, natural, colour)
+  set = Mark.text(@text, natural, colour, @direction)
   if not is_hemmed_in { return set }
 
   Overhang { above, below } = @overhang()
@@ -111,11 +131,13 @@ fn Row.painted(self, colour: Colour, is_hemmed_in: Bool) -> Mark {
 // The name in shadowed capitals, about the origin.
 pub fn paint(name: Str, band: Band, colour: Colour, shadow: Colour) -> Drawing {
   plan = layout(name)
+  direction = direction_of(name)
 
   // Specks aren't worth brush strokes, which would swell the files by hundreds of megabytes.
   rows = plan.rows.map(text => Row {
     text,
-    brushed: if plan.size > 0.5 { lettering.spell(text) } else { none },
+    direction,
+    brushed: if plan.size > 0.5 { spelled(text, direction) } else { none },
   })
 
   (size, middles) = arrange(rows, plan.size, band)
@@ -155,8 +177,9 @@ fn shortened(row: Str, room: F64) -> Text {
 // The name in one row of plain capitals 1 high, which starts at the origin and fits in `room`.
 pub fn caption(name: Str, room: F64, colour: Colour) -> Mark {
   row = shortened(capitals(name), room)
-  spelled = lettering.spell(row) else return :text(row, natural_width(row), colour)
-  :stroke(spelled.strokes, Pen { colour, width: 0.11 })
+  direction = direction_of(name)
+  letters = spelled(row, direction) else return :text(row, natural_width(row), colour, direction)
+  :stroke(letters.strokes, Pen { colour, width: 0.11 })
 }
 
 test "a name is shortened only if it won't fit, and never inside a character" {

@@ -74,7 +74,7 @@ fn spans(mark: Mark) -> List<Span> {
     :stroke(lines, pen) => lines.flat_map(line => line.map(point => {
       Span { x: point.x, low: point.y - pen.width / 2.0, high: point.y + pen.width / 2.0 }
     }))
-    :clipped([box], [:text(_, width, _)]) => {
+    :clipped([box], [:text(_, width, _, _)]) => {
       (low, high) = printout.box_around(box)
       [0.0, width / 2.0, width].map(x => Span { x, low: low.y, high: high.y })
     }

@@ -129,7 +129,7 @@ pub fn inks(marks: [Mark], frame: Frame = Frame {}, clips: [List<Line>] = []) ->
         up = frame.across * within.up.x + frame.up * within.up.y
         found += inks(inner, Frame { origin, across, up }, clips)
       }
-      :text(_, _, _) | :moving(_, _) => {}
+      :text(_, _, _, _) | :moving(_, _) => {}
     }
   }
 

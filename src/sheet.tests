@@ -107,7 +107,7 @@ test "any name keeps within the margins of A4 and US Letter" (name: Text) {
   label = Label { place: 12, name: "{each("", "W", "Ç ", "ل", "漢").repeat(200)}N{name}" }
   :clipped(_, [_, :placed(frame, [letters])]) = label.printed() else panic("a label has a name")
   right = match letters {
-    :text(_, width, _) => width
+    :text(_, width, _, _) => width
     :stroke(lines, _) => box_around(lines.flat_map(line => line)).1.x
     else => panic("a name is set or brushed")
   }
