@@ -13,10 +13,10 @@ None.
 3. Edges that meet match, within my shore and between any two shores, even if one was built from an earlier version.
 4. The painting lines up across folds, and the name reads properly on both sides.
 5. No cut leaves a piece too frail to use. The narrowest neck is 4 mm (settled by the owner), on card of about 200 g/m² (0.3 mm thick at most). The long band over the slot is held only at its ends, so it's at least 7 mm wide, and 10 mm as far as the beach.
-6. I can't see the slot from the front.
+6. I can't see the slot from the front, square on, from up to 30° above. It needn't be hidden from anywhere else (settled by the owner).
 7. Every piece is whole on its sheet, at true size, and clear of the others.
 8. Once I've named the sea and given its height, no other phrase changes that height, unless it names the sea too or gives a figure. A figure that the rules below give to the wind, the tide or the weather never does. This is about phrases as the rules below divide and rank them, since reading free words stays a guess (settled by the owner).
-9. The same name, words, variation and crew give the same sheets each time that they're run. Fleets change nothing that a single run saves or prints. Nor does the option `--crew`, to a single run or a fleet that leaves it out, and `--crew 5` saves the same.
+9. The same name, words, variation and crew give the same sheets each time that they're run. Fleets change nothing that a single run saves or prints. The option `--crew` changes nothing for a single run or a fleet that leaves it out, and `--crew 5` saves the same.
 10. In a fleet, whatever the seas and their order, looking from the front and from 20° above or more, no wave of a shore in front hides any of the band that a boat's name is painted on, anywhere in her haul. It needn't show while someone tips her by hand, so the slotted waves aren't cut lower (settled by the owner).
 11. Every shore of a fleet keeps all of these rules, and its boat rides just as she would alone. Its pieces are those of a single run, except that a shore with another behind it has no sky and a lower far wave.
 12. I get exactly as many haulers as I asked for, from 3 to 10, each with both hands on the rope.
@@ -56,7 +56,7 @@ None.
 - A name whose first letter is of a right-to-left script runs from right to left, marks included, wherever it's painted. Both of its rows are set in the viewer's own font, even one of digits or Latin letters. Any other name runs from left to right.
 - A long name is narrowed, then split in two rows or shrunk. Under 1.5 mm high it's still painted, with a warning.
 - Two rows are parted by as much as their accents and tails need, and shrunk to fit the band, though that never takes them under 1.5 mm. A row in the viewer's font gets room for stacked accents or Arabic vowels, and anything that reaches farther is cut off.
-- A blank name, or one with control characters other than tabs and line breaks, which count as spaces, is refused with exit code 2. A failure to save gives 1, prints only the error, and may leave new sheets beside old ones, since the folder gets no hidden files (settled by the owner).
+- A blank name, or one with control characters other than tabs and line breaks, which count as spaces, is refused with exit code 2. A failure to save gives 1, prints only the error, and may leave new sheets beside old ones. Only a run that's stopped may leave a hidden file, since running it again removes that (settled by the owner).
 - A lowered far wave is nowhere higher than the sand, whichever sea is behind it. Its crests still grow with its own sea's height.
 - A fleet's list may begin with a byte-order mark. One that isn't UTF-8 can't be read, and gives 1. A line with three bars has a fourth part, even if that's empty. `--variation` can't be given with `--fleet`.
 - A fleet's names are printed as the list gives them, with a space for any tab. The warnings for long names come only if the whole list is good.

@@ -14,7 +14,9 @@ Each run saves these in the folder that you name, replacing any that are there:
 | `lesson.svg` | The assembly lesson, in nine chalked steps. You'll need scissors, a knife and glue. |
 | `preview.svg` | The finished shore, scaled to fit the window. In a browser, the crew haul the boat home. |
 
-If a run fails or is stopped while it saves, old sheets may be left beside new ones, so run it again before printing.
+If a run fails or is stopped while it saves, old sheets may be left beside new ones, so run it again before printing. A stopped run may also leave a hidden file, which running it again removes.
+
+A name with an invisible direction mark is refused, as one with any other control character is. Arabic that's copied from elsewhere often has one, so type it afresh.
 
 The same name, words, variation and crew give the same sheets each time. `--variation N` invents another hull and painting for the same sea.
 
@@ -29,7 +31,7 @@ The list is UTF-8 text with 2 to 12 boats, one to a line, front shore first. A l
     Teranga
     Ndèye Aïda | long heavy rollers at dawn | 2
 
-A boat with no sea has that of the boat before. One with no variation takes the lowest whose hull colour differs from that of the boat in front, and from that of the boat behind if that one's variation is given. The variations are printed.
+A boat with no sea has that of the boat before. One with no variation takes the lowest whose hull colour differs from that of the boat in front, and from that of the boat behind if that one's variation is given. The variations are printed. The second part is always a sea, even if it's a bare number, so write `Teranga | | 2` for a variation alone.
 
 | File | What it is |
 |-|-|
@@ -38,7 +40,7 @@ A boat with no sea has that of the boat before. One with no variation takes the 
 | `lesson.svg` | The lesson, drawn with the front boat. |
 | `preview.svg` | The whole fleet, each crew hauling in its own time. It takes about 2 MB for each boat. |
 
-Other files in the folder are left alone, including any sheets of an earlier, larger fleet. A bad list saves nothing and exits with 2, naming its first bad line if it has one. A list that can't be read exits with 1.
+Other files in the folder are left alone, including any sheets of an earlier, larger fleet, and there's no warning of those. A bad list saves nothing and exits with 2, naming its first bad line if it has one. A list that can't be read exits with 1.
 
 ## Describing the sea
 Write freely, in English or French.
@@ -57,6 +59,24 @@ Reading free words is a guess, so **check the line that's printed, and reword if
 - **Whose a figure is:** it belongs to what its phrase names. If that names nothing, it belongs to the last thing named since the last comma, semicolon or end of a sentence, or else to the sea. So both figures in "tide between 1 m and 2 m" are the tide's, but the second in "tide 1.6 m, rising to 2 m" is the sea's. Keep the sea and the tide in separate phrases.
 - **Which height wins:** one whose phrase names the sea, or a figure for the sea. One for the wind, the tide or the weather comes last, and among equals the later usually wins. So "calm after the storm" is towering, and "calm sea after the storm" is calm.
 - **Saying what the sea is:** after the sea's name and "is", "are", "est" or "sont", the first phrase with a height beats every later one that has no name or figure for the sea. So "The sea at Saint-Louis is calm, and the gulls fly high" is calm. Keep commas, full stops, the wind, the tide and the weather out from between the name and the height.
+
+These kinds of wording are known to be misread:
+
+| The limit | This | Is read as | So write |
+|-|-|-|-|
+| "No" or "very" reaches past words that aren't known | no boats on heavy surf | gentle | no boats, heavy surf |
+| An abbreviation's full stop ends a sentence | calm sea, tide approx. 1.6 m | moderate | calm sea, tide about 1.6 m |
+| A comma ends the tide's figures | heavy surf, tide: high 1.6 m, low 0.4 m | calm | heavy surf, high tide 1.6 m, low tide 0.4 m |
+| The wind or the tide can take the word before it | waves huge tide 0.3 m | calm | waves huge, tide 0.3 m |
+| It can also give the height of the sea's own phrase | huge waves light chop | gentle | huge waves, light chop |
+| A dash between two figures makes a range | swell 3 m – 0.4 m low tide | calm | swell 3 m, 0.4 m low tide |
+| Any mention of the sea or the water names it | huge waves, light sea breeze | gentle | huge waves, light breeze |
+| Any length is a height | calm sea, boats 200 m offshore | towering | calm sea, boats far offshore |
+| Any "s" after a number is seconds | swell at 6 s, temperatures in the 30s | long and slow | swell at 6 s, hot |
+| For the length, the chop and the sky, the later word wins | choppy sea, no wind | smooth | no wind, choppy sea |
+| Some ways to write a figure aren't known | houle de 3m50 | moderate | houle de 3,50 m |
+| Nor are some ways to say "not" | the sea doesn't look rough | heavy | the sea isn't rough |
+| Nor are some words for the sky | calm sea under a low sun | in sunshine | calm sea at sunset |
 
 ## What's proved, and what isn't
 The proofs are about the shapes that the program works out. Making pieces of those shapes, and writing the SVG, is only tested.
@@ -113,7 +133,7 @@ That doesn't prove that you get the sea that you meant. Where a phrase ends, wha
 - No two accents on one letter are brushed over each other. A name that would need that, such as Nguyễn, is set in the viewer's own font.
 - The two rows of a long name stand clear of each other and inside the name's band, shadows and accents included. A row in the viewer's font is clipped to its own height, since that font can't be measured.
 - A name whose first letter is of a right-to-left script is marked to run that way, in each row and on every sheet. The viewer then puts its letters and marks in order.
-- The slot is hidden from the front, from up to 30° above.
+- The slot is hidden from the front, square on, from up to 30° above. It may show from higher up, or from one side, as from where the hauler sits.
 - Thirty descriptions, which cover every kind of swell and every sky, give byte for byte the same files when they're run again.
 - The shore's glued edges are where earlier versions put them, and four sample boats have the hulls and painting that they had.
 - The preview holds the whole shore or fleet and the crews, even where they pass the end of the sand, and takes its size from the window. In a fleet's, neighbours are never in step, and no wave hides the name's band on the shore behind.

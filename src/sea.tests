@@ -791,3 +791,22 @@ test "no remark changes the height that I say the sea is, whatever stands around
     expect from_words("{statement}{remarks.join("")}").height == level
   }
 }
+
+test "each wording that README.md offers in place of a misread one works" {
+  (wording, meant) = each(
+    ("no boats, heavy surf", "heavy"),
+    ("calm sea, tide about 1.6 m", "calm"),
+    ("heavy surf, high tide 1.6 m, low tide 0.4 m", "heavy"),
+    ("waves huge, tide 0.3 m", "towering"),
+    ("huge waves, light chop", "towering"),
+    ("swell 3 m, 0.4 m low tide", "heavy"),
+    ("huge waves, light breeze", "towering"),
+    ("calm sea, boats far offshore", "calm"),
+    ("swell at 6 s, hot", "short and quick"),
+    ("no wind, choppy sea", "choppy"),
+    ("houle de 3,50 m", "towering"),
+    ("the sea isn't rough", "gentle"),
+    ("calm sea at sunset", "under a low sun"),
+  )
+  expect reading(wording).contains(meant)
+}
