@@ -15,8 +15,8 @@ None.
 5. No cut leaves a piece too frail to use. The narrowest neck is 4 mm (settled by the owner), on card of about 200 g/m² (0.3 mm thick at most). The long band over the slot is held only at its ends, so it's at least 7 mm wide, and 10 mm as far as the beach.
 6. I can't see the slot from the front, square on, from up to 30° above. It needn't be hidden from anywhere else (settled by the owner).
 7. Every piece is whole on its sheet, at true size, and clear of the others.
-8. Once I've named the sea and given its height, no other phrase changes that height, unless it names the sea too or gives a figure. A figure that the rules below give to the wind, the tide or the weather never does. This is about phrases as the rules below divide and rank them, since reading free words stays a guess (settled by the owner).
-9. The same name, words, variation and crew give the same sheets each time that they're run. Fleets change nothing that a single run saves or prints. The option `--crew` changes nothing for a single run or a fleet that leaves it out, and `--crew 5` saves the same.
+8. Once I've named the sea and given its height, no other phrase changes that height, unless it names the sea too or gives a figure. A figure that belongs to the wind, the tide or the weather never does. This is about phrases as README.md and the rules below divide and rank them, since reading free words stays a guess (settled by the owner).
+9. The same name, words, variation and crew give the same sheets each time that they're run.
 10. In a fleet, whatever the seas and their order, looking from the front and from 20° above or more, no wave of a shore in front hides any of the band that a boat's name is painted on, anywhere in her haul. It needn't show while someone tips her by hand, so the slotted waves aren't cut lower (settled by the owner).
 11. Every shore of a fleet keeps all of these rules, and its boat rides just as she would alone. Its pieces are those of a single run, except that a shore with another behind it has no sky and a lower far wave.
 12. I get exactly as many haulers as I asked for, from 3 to 10, each with both hands on the rope.
@@ -26,43 +26,43 @@ None.
 16. No stroke or shadow of one row of a name touches the other row, whatever accents or cedillas they have, and both rows stay inside the name's band.
 
 ## Other rules
-- Shores join along their long sides (settled by the owner), so that sea meets sea, sand meets sand, and the boats come in abreast. Only the farthest shore keeps its sky.
-- A phrase ends at a comma, semicolon, full stop, ! or ? (not inside a number), and at and, but, with, at, in, under, after, before, et, mais, avec, à, au, par, sous, après or avant. An ellipsis ends one too. So does a line break, a bracket of any of ( ) [ ] { }, an en or em dash, or a hyphen with a space on each side, just as "and" does. A colon, the English "a" and a dash inside a range, such as "1 – 2 m" or "1 m - 2 m", end nothing.
-- Any space, mark or symbol parts two words, so "«mer calme»", "~3 m" and "3m/14s" are understood. A speed, such as "10 m/s", is no height.
-- Of the phrases that give a height, the highest in rank sets it. Plurals of these names count.
-  - First is one that names the sea: sea, swell, wave, surf, roller, water, ocean, groundswell, mer, houle, vague or rouleau.
-  - Last is one that doesn't, and names wind, breeze, gust, tide, current, cloud, rain, chop, harmattan, visibility, vent, brise, marée, courant, nuage, pluie, clapot, alizé or visibilité. So is one that names nothing and gives a figure, if one of those was the last thing named since the last comma, semicolon or end of a sentence.
-  - Any other ranks between those, or with the first if it gives a height as a figure.
-  - A figure, or a range such as "1-2 m", straight after a name that ranks last and "at" or "à" is last even in a phrase that names the sea, as in "tide at 1.6 m long swell".
+These add to what SPEC.md and README.md say.
+
+### Reading a description
+- **Words.** Any space, mark or symbol parts two words, so "«mer calme»", "~3 m" and "3m/14s" are understood. Names count in the plural too, and so do French words for the waves' height or length. "Gros" and "petit" count as "grosse" and "petite" do, and "rouleaux" as "rollers". With no words that it knows, the sea is moderate, steady and smooth. It needs no more words (settled by the owner), so "océan déchaîné" is moderate.
+- **Phrases.** The small words that end one are and, but, with, et, mais and avec, and the prepositions at, in, under, after, before, à, au, par, sous, après and avant. An ellipsis ends a sentence, and a line break, any of ( ) [ ] { } or a dash ends a phrase just as "and" does. A colon, the English "a" and a point or a comma inside a number end nothing.
+- **Names.** The sea's are sea, swell, wave, surf, roller, water, ocean, groundswell, mer, houle, vague and rouleau. The weather's, which take in the wind and the tide, are wind, breeze, gust, tide, current, cloud, rain, chop, harmattan, visibility, vent, brise, marée, courant, nuage, pluie, clapot, alizé and visibilité. "High water", "low water", "pleine mer" and "basse mer" name the tide, and not the sea. Like "strong wind", "high tide", "vent fort" and "marée haute", they give no height at all.
+- **Figures.** Metres followed directly by centimetres, as in "2 m 30 cm" or "2m30cm", are one figure, their sum, whoever it belongs to. With a hyphen or a dash between them, they're a range. A speed, such as "10 m/s", is no height. "High" or "tall" straight after a measured height gives none of its own (rule 14), though "high tide" and "high water" still name the tide there.
+- **Denials.** A "no" or a "very" in an earlier phrase doesn't change the height in one that names the sea, so "no boats in heavy surf" is heavy. A denial carries on to a word that's joined to the denied one by "or" or "ou", as in "no wind or rain", "pas de vent ou de pluie" and "no big waves or rain", and no further. A figure stands as it's written unless "no", "not", "n't" or "pas" is straight before it, so "no more than 0.3 m" is calm and "à peu près 3 m" is heavy. "Peu" denies, so "mer peu agitée" is gentle, but "un peu" doesn't, so "un peu de clapot" is choppy.
+- **No waves.** "No waves", "pas de vagues" and "no wind or waves" count as "calm sea" does, in the singular too. With an adjective of their own after them, as in "pas de vagues hautes", they deny only that. "No swell" gives no height.
+- **The height that a phrase gives** is that of its later word, with two exceptions.
+  - Once the sea has been named and given a height, a figure after the weather's name is ignored, as in "calm sea / tide 1.6 m". One that's straight before the sea's name, as in "light wind 3 m swell", is the sea's.
+  - "Glassy" and "still" give way to any other height, so "big glassy waves" is heavy and smooth. Otherwise they mean calm. To keep rule 8, "tide 1.6 m glassy sea" is calm too, as it is with a figure for the cloud or the visibility.
+- **What a phrase is about.** A figure, or a range such as "1-2 m", straight after the weather's name and "at" or "à" is the weather's even in a phrase that names the sea, as in "tide at 1.6 m long swell". A phrase that names nothing, and follows a preposition, is still about any weather before it. One that's about the weather is ignored once the sea has been named and given a height.
+- **Ranks.** Of the phrases that give a height, the highest in rank sets it, and among equals the later. First is one that names the sea, or gives a figure for it. Last is any other that names the weather, or gives a figure for that. The rest, which are remarks, rank between.
   - To keep rule 8, a height that's parted from the sea's name only by a line break, a bracket or a dash beats later phrases of its own rank, unless that's the first. So "Sea - calm" with "Wind - strong" on the next line is calm. The same goes for a figure after the sea's name and "at" or "à", as in "swell at 0.8 m tide 1.6 m".
-  - Where the sea's name is followed by "is", "are", "est" or "sont", the first phrase to give a height after that verb beats every later phrase that neither names the sea nor gives a figure for it. No comma, semicolon, end of a sentence or name that ranks last may stand between the name, the verb and the height. Against earlier phrases it keeps its own rank. So "3 m, the sea at Ndar is calm" is heavy, and "the sea at dawn is calm, but the sea at noon is rough" is calm, since "at noon is rough" names nothing.
-  - A phrase that names nothing, and follows a preposition, is still about any wind, tide or weather before it, and is ignored once the sea has been named and given a height.
-- Even within one phrase, once the sea has been named and given a height, a figure after the name of the wind, the tide or the weather is ignored, as in "calm sea / tide 1.6 m". One that's straight before the sea's name, as in "light wind 3 m swell", is the sea's.
-- "High water", "low water", "pleine mer" and "basse mer" name the tide, and not the sea. Like "strong wind", "high tide", "vent fort" and "marée haute", they give no height at all.
-- "Glassy" and "still" give way to any other height in their own phrase, so "big glassy waves" is heavy and smooth. Otherwise they mean calm. To keep rule 8, "tide 1.6 m glassy sea" is calm too, as it is with a figure for the cloud or the visibility.
-- French words for the waves' height or length count in the plural too. "Gros" and "petit" count as "grosse" and "petite" do, and "rouleaux" as "rollers".
-- A "no" or a "very" in an earlier phrase doesn't change the height in one that names the sea, so "no boats in heavy surf" is heavy.
-- "No waves" and "pas de vagues" count as "calm sea" does, in the singular too, and so does "no wind or waves". With an adjective of their own after them, as in "pas de vagues hautes", they deny only that. "No swell" gives no height.
-- A denial carries on to a word that's joined to the denied one by "or" or "ou", as in "no wind or rain", "pas de vent ou de pluie" and "no big waves or rain". It goes no further, and never to a figure.
-- "Un peu" denies nothing, so "un peu de clapot" is choppy. "Peu" alone does, so "mer peu agitée" is gentle.
-- A figure in cm counts as one in metres does, with 100 cm to the metre. Metres followed directly by centimetres, as in "2 m 30 cm" or "2m30cm", are one figure, their sum, whoever it belongs to. With a hyphen or a dash between them, they're a range.
-- "High" or "tall" straight after a measured height gives no height of its own, so "waves 30 cm high" is calm. "High tide" and "high water" still name the tide there.
-- A figure stands as it's written, so "no more than 0.3 m" is calm and "à peu près 3 m" is heavy. Only a "no", "not", "n't" or "pas" straight before it denies it.
-- Among phrases of equal rank, within a phrase, and for the length, the chop and the sky, the later word wins. With no words that it knows, the sea is moderate, steady and smooth. It needs no more words (settled by the owner), so "océan déchaîné" is moderate.
-- The big wave comes last, just before the lull, with up to two lesser ones before it if there's room. A long, heavy or towering sea is one wave, and so is a steady moderate one.
+  - A phrase that says what the sea is keeps its own rank against earlier ones. So "3 m, the sea at Ndar is calm" is heavy. "The sea at dawn is calm, but the sea at noon is rough" is calm, since "at noon is rough" names nothing.
+
+### The ride and the crew
+- The big wave comes last, just before the lull, with up to two lesser ones before it if there's room. A long, heavy or towering sea is one wave, and so is a steady moderate one. Even a calm sea has a wave of about 5 mm, so that there's always a ride.
 - A choppy sea's three to five ripples lie before its first wave. Only the rear tab rides the first three, so they rock the stern as the haul begins.
-- Even a calm sea has a wave of about 5 mm, so that there's always a ride.
-- Names are painted in capitals. One with a character outside the built-in alphabet, as an Arabic name has, or with stacked accents, as Nguyễn has, is set in the viewer's own font.
-- A name whose first letter is of a right-to-left script runs from right to left, marks included, wherever it's painted. Both of its rows are set in the viewer's own font, even one of digits or Latin letters. Any other name runs from left to right.
-- A long name is narrowed, then split in two rows or shrunk. Under 1.5 mm high it's still painted, with a warning.
-- Two rows are parted by as much as their accents and tails need, and shrunk to fit the band, though that never takes them under 1.5 mm. A row in the viewer's font gets room for stacked accents or Arabic vowels, and anything that reaches farther is cut off.
-- A blank name, or one with control characters other than tabs and line breaks, which count as spaces, is refused with exit code 2. A failure to save gives 1, prints only the error, and may leave new sheets beside old ones. Only a run that's stopped may leave a hidden file, since running it again removes that (settled by the owner).
-- A lowered far wave is nowhere higher than the sand, whichever sea is behind it. Its crests still grow with its own sea's height.
-- A fleet's list may begin with a byte-order mark. One that isn't UTF-8 can't be read, and gives 1. A line with three bars has a fourth part, even if that's empty. `--variation` can't be given with `--fleet`.
-- A fleet's names are printed as the list gives them, with a space for any tab. The warnings for long names come only if the whole list is good.
-- A fleet's sheets are labelled at the foot, as in "Shore 2: TERANGA". A name that's too long for the sheet's width ends in "...". The sky's sheet has no label.
-- A fleet's preview is seen from the same angle as a single shore's. As there, a boat's own hiding wave may lap at her name as she crosses a crest, and a boat in front may pass before it.
-- Haulers stand in one row, 11.6 mm apart, and every second one wears a robe. The first is always as far from the boat. The rest are added or dropped at the landward end, where the crew piece and the sled grow or shrink by 11.6 mm for each, and the rope's slack falls behind the last.
-- The tail of a crew of more than five passes the end of the sand as she lands (settled by the owner). The preview is wider by as much.
-- To keep rule 7, the rope of a crew of 8 or more is spliced farther from the boat, so its towline is longer and the whole rope is as long as ever. A crew of 9 or 10 changes places with the deck on sheet 1.
-- Whenever `--crew` is given, even as 5, a line such as "Crew: 7 haulers." is printed straight before the list of files. Any value but a whole number from 3 to 10 is refused with exit code 2, before anything is saved or printed.
+- Haulers stand in one row, and the first is always as far from the boat. The rest are added or dropped at the landward end, where the crew piece and the sled grow or shrink by 11.6 mm for each, and the rope's slack falls behind the last. A crew of more than five may pass the end of the sand (settled by the owner), and the preview is wider by as much.
+- To keep rule 7, the rope of a crew of 8 or more is spliced farther from the boat, so its towline is longer and the whole rope is as long as any other. A crew of 9 or 10 changes places with the deck on sheet 1.
+
+### A boat's name
+- A name is painted in capitals. One with a character outside the built-in alphabet, as an Arabic name has, is set in the viewer's own font.
+- A name whose first letter is of a right-to-left script has both of its rows set in the viewer's own font, even one of digits or Latin letters. Any other name runs from left to right.
+- A long name is narrowed, then split in two rows or shrunk. Under 1.5 mm high it's still painted, with a warning. Two rows are parted by as much as their accents and tails need, and shrunk to fit the band, though that never takes them under 1.5 mm. One of them that's in the viewer's font gets room for stacked accents or Arabic vowels, and anything that reaches farther is cut off.
+
+### A fleet
+- Shores join along their long sides (settled by the owner), so that sea meets sea, sand meets sand, and the boats come in abreast.
+- A lowered far wave's crests grow with its own sea's height, whichever sea is behind it.
+- A list may begin with a byte-order mark. One that isn't UTF-8 can't be read. A line with three bars has a fourth part, even if that's empty. `--variation` can't be given with `--fleet`.
+- The names are printed as the list gives them, with a space for any tab. The warnings for long names come only if the whole list is good.
+- A sheet's label reads as "Shore 2: TERANGA" does. A name that's too long for the sheet's width ends in "...". The sky's sheet has no label.
+- The preview is seen from the same angle as a single shore's. As there, a boat's own hiding wave may lap at her name as she crosses a crest, and a boat in front may pass before it.
+
+### The command
+- A blank name, or one with control characters other than tabs and line breaks, which count as spaces, is refused with exit code 2. So is any `--crew` but a whole number from 3 to 10, before anything is saved or printed.
+- Whenever `--crew` is given, even as 5, a line such as "Crew: 7 haulers." is printed straight before the list of files.
+- A failure to save gives exit code 1, and prints only the error. Only a run that's stopped may leave a hidden file (settled by the owner).
