@@ -20,6 +20,33 @@ test "it says how it read the sea, and saves the sheets" with scenarios {
   })
 }
 
+const usual_files = ["1-boat", "2-waves", "3-floor", "4-beach", "5-sky", "lesson", "preview"]
+
+test "it prints how it read a forecast, and then lists the files" with scenarios {
+  (words, reading) = each(
+    ("Sea - calm\nWind - strong\nSky - haze", "a calm swell, steady, choppy, in haze"),
+    ("tide 1.6 m glassy sea, no rain or fog", "a calm swell, steady, smooth, in sunshine"),
+    ("mer peu agitée, vent à 10 m/s, pluie", "a gentle swell, steady, choppy, in rain"),
+    (
+      "no boats in very rough surf, Hs=6ft T=7s",
+      "a moderate swell, short and quick, smooth, in sunshine",
+    ),
+  )
+  listing = usual_files.map(name => "  {name}.svg\n").join("")
+  with_tool(() => {
+    expect run_command("Ndar '{words}' out")
+      == CommandResult { stdout: "She comes home on {reading}.\n{listing}" }
+  })
+}
+
+test "a blank name is refused, and nothing is saved" with scenarios {
+  with_tool(() => {
+    run = run_command("' ' 'calm sea' out")
+    expect run.exit_code == 2 and run.stdout == "" and run.stderr.contains("paint")
+    expect read_file("out/1-boat.svg") is none
+  })
+}
+
 test "a folder that can't be made is reported" with scenarios {
   with_tool(() => {
     run = run_command("Ndar calm taken")
@@ -93,7 +120,7 @@ test "a fleet saves and prints what it always did" with scenarios {
 }
 
 // `summary` has a line for each boat, and one for the sky.
-fn expect_fleet(list: Str, summary: [Text]) {
+fn expect_fleet(list: Str, summary: [Text], warnings: Str = "") {
   var names = List<Text>()
   for place in 1..summary.size {
     names += ["1-boat", "2-waves", "3-floor", "4-beach"].map(
@@ -104,7 +131,7 @@ fn expect_fleet(list: Str, summary: [Text]) {
   names += ["5-sky.svg", "lesson.svg", "preview.svg"]
   lines = summary + names.map(name => "  {name}")
   with_tool(() => {
-    expect run_fleet(list) == CommandResult { stdout: "{lines.join("\n")}\n" }
+    expect run_fleet(list) == CommandResult { stdout: "{lines.join("\n")}\n", stderr: warnings }
     expect names.all(name => read_file("out/{name}") is some(svg) and svg.starts_with("<svg"))
   })
 }
@@ -211,6 +238,32 @@ test "a fleet's warning for a long name gives its line, and a tab is printed as 
   })
 }
 
+test "a list may have a byte-order mark, a blank line and the largest variation" with scenarios {
+  long = "W".repeat(60)
+  expect_fleet(
+    "\u{feff}Mame\tCoumba | not calm | 3\n\n{long} | no more than 0.3 m, la nuit | 4294967295\n",
+    [
+      "1. Mame Coumba (variation 3) comes home on a moderate swell, steady, smooth.",
+      "2. {long} (variation 4294967295) comes home on a calm swell, steady, smooth.",
+      "The fleet comes home by moonlight.",
+    ],
+    warnings: "pirogue: line 3: the name is so long that its letters will be too small to read\n",
+  )
+}
+
+test "a fleet with a variation, or with a missing list, says why and saves nothing" with scenarios {
+  (arguments, exit_code, complaint) = each(
+    ("--fleet boats.txt out --variation 1", 2, "--fleet"),
+    ("--fleet missing.txt out", 1, "missing.txt"),
+  )
+  with_tool(() => {
+    write_file("boats.txt", "Ndar | calm sea\nTeranga\n")
+    run = run_command(arguments)
+    expect run.exit_code == exit_code and run.stdout == "" and run.stderr.contains(complaint)
+    expect read_file("out/01-1-boat.svg") is none
+  })
+}
+
 test "a command line is for one shore or for a fleet" with scenarios {
   (arguments, complaint) = each(
     ("Ndar calm", "too few arguments for NAME SEA FOLDER: expected 3"),
@@ -226,8 +279,6 @@ test "a command line is for one shore or for a fleet" with scenarios {
       == CommandResult { exit_code: 2, stderr: "pirogue: {complaint} (see --help)\n" }
   })
 }
-
-const usual_files = ["1-boat", "2-waves", "3-floor", "4-beach", "5-sky", "lesson", "preview"]
 
 test "a crew whose size is given is announced before the files" with scenarios {
   (arguments, sea_line, crew_line) = each(
