@@ -3,6 +3,7 @@ import vectors { Vec3, vec3 }
 import ./geometry { Point, xy }
 import ./piece { Fold }
 import ./strength
+import ./reader/reader
 
 // A shore by itself, and the same one with another behind it.
 fn either_shore(sea: Sea) -> Kit { Kit { ..Kit("Ndar", sea), is_farthest: each(true, false) } }
@@ -248,10 +249,10 @@ fn digest(marks: [Mark]) -> Text {
 
 test "a name, its words and a variation keep their hull and its painting" {
   digests = [
-    Kit("Ndar", sea.from_words("calm sea, short and smooth, at noon")),
-    Kit("Mame Coumba Bang", sea.from_words("huge choppy waves"), 1),
-    Kit("Ndèye Aïda", sea.from_words("petites vagues à marée haute"), 2),
-    Kit("الحمد لله", sea.from_words("0.8 m at 14 s, high tide at 1.6 m"), 3),
+    Kit("Ndar", reader.read_sea("calm sea, short and smooth, at noon")),
+    Kit("Mame Coumba Bang", reader.read_sea("huge choppy waves"), 1),
+    Kit("Ndèye Aïda", reader.read_sea("petites vagues à marée haute"), 2),
+    Kit("الحمد لله", reader.read_sea("0.8 m at 14 s, high tide at 1.6 m"), 3),
   ].map(kit => digest(kit.shell().face() + kit.deck().face()))
   expect digests == ["7a11b8a980ab78cc", "177daf27c0d8ba9e", "5cb0b20010fe5de5", "fc408b7c5d0565dc"]
 }

@@ -7,7 +7,7 @@ import ./lesson
 import ./nameplate { Name }
 import ./preview
 import ./roster
-import ./sea
+import ./reader/reader
 
 // Makes a paper model of a pirogue coming home to Saint-Louis, as SVG sheets to cut, fold and glue.
 // Give either NAME SEA FOLDER, or --fleet LIST FOLDER.
@@ -85,7 +85,7 @@ fn make(options: Options) {
   (some(name), some(words), some(folder)) =
     (options.name, options.sea, options.folder) else fail wrong_count("few")
   make_shore(
-    Kit(name, sea.from_words(words), options.variation else 0),
+    Kit(name, reader.read_sea(words), options.variation else 0),
     folder.path(),
     options.crew,
   )

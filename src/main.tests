@@ -7,6 +7,7 @@ import ./geometry { Line, Point, distance, rectangle, turned, xy }
 import ./printout { box_around }
 import ./strength
 import ./swell
+import ./sea
 
 fn with_tool(scene: fn()) {
   scenarios.run(main, autostart: false, files: [("taken", "")], scene)
@@ -197,7 +198,7 @@ test "a fleet has the farthest sky and the front boat's lesson, and leaves other
     write_file("out/5-sky.svg", "spoiled")
     expect run_fleet("Ndar | calm | 5\nAwa | storm").exit_code == 0
     expect read_file("out/1-boat.svg") == boat and read_file("out/5-sky.svg") == sky
-    expect read_file("out/lesson.svg") == lesson.to_svg(Kit("Ndar", sea.from_words("calm"), 5), 2)
+    expect read_file("out/lesson.svg") == lesson.to_svg(Kit("Ndar", reader.read_sea("calm"), 5), 2)
   })
 }
 
@@ -420,7 +421,7 @@ test "the saved slot is the day's swell, 228 mm long and 5.2 mm high" with scena
     (low, high) = box_around(cut)
     expect is_about(low.x, 14.0) and is_about(high.x, 242.0)
 
-    track = swell.slot_for(sea.from_words(words))
+    track = swell.slot_for(reader.read_sea(words))
     for x in 14_500..242_000 by 500 {
       (lower, upper) = edges_at(cut, F64(x) / 1000.0)
       expect is_about(upper - lower, 5.2)

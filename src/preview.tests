@@ -2,7 +2,9 @@
 import ./fleet
 import ./geometry { Line }
 import ./printout
+import ./reader/reader
 import ./roster { Boat }
+import ./sea { Sea }
 import ./sight
 import ./strength
 
@@ -88,5 +90,39 @@ test "the picture shows the whole of the chosen crew, and nothing covers them as
     points = body.lines.flat_map(line => line)
     expect points.all(point => body.clips.all(clip => strength.encloses(clip[0], point)))
     expect printout.colours_at(covers, points) == printout.colours_at([], points)
+  }
+}
+
+test "the picture shows the whole haul, and starts with the bow lifted" (sea: Sea) {
+  poses = hauls([Kit("Ndar", sea)])[0]
+  expect poses[0].across.y > 0.0
+  expect poses.any(pose => pose.origin.x == 38.0) and poses.any(pose => pose.origin.x > 218.0)
+}
+
+test "the picture takes its width from the window" {
+  svg = to_svg([Kit("Ndèye Aïda", reader.read_sea("1 m at 6 s, choppy"), 2)])
+  root = svg.cut('>').0
+  expect root.contains("width='100%'") and root.contains("viewBox='0 0 580 165'")
+}
+
+test "the shore and the crew stay inside the picture for the whole haul" (
+  sea: Sea,
+  haulers: Haulers,
+) {
+  var points = rectangle(0.0, 0.0, 2.0 * half_length, sand_height)
+  points += points.map(point => point + recede * depth)
+  for pose in haul(Kit("Ndar", sea)) {
+    tail = crew.sled_position(pose) + crew.sled_length(haulers)
+    points.push(xy(tail, sand_height) + recede * depth)
+  }
+
+  points += standing(0.0, depth).place_all(sky.halves(sea).1.outline)
+  for shores in 1..=12 {
+    size = picture_size(shores, haulers)
+    for at in 0..shores {
+      expect on_table(at)
+        .place_all(points)
+        .all(point => 0.0 < point.x < size.x and 0.0 < point.y < size.y)
+    }
   }
 }

@@ -1,6 +1,7 @@
 // Reads a fleet's list, which has a boat on each line: NAME, NAME | SEA or NAME | SEA | VARIATION.
 import unicode
 import ./nameplate { Name }
+import ./reader/reader
 import ./sea { Sea }
 
 pub data Boat { line_number: Int, name: Text, sea: Sea, variation: u32? }
@@ -37,7 +38,11 @@ fn parse_boat(line: Str, line_number: Int, sea_before: Sea?) -> Boat {
   Boat {
     line_number,
     name: Name.of(name) else fail Mistake.bad_name,
-    sea: if words.is_empty() { sea_before else fail Mistake.no_sea } else { sea.from_words(words) },
+    sea: if words.is_empty() {
+      sea_before else fail Mistake.no_sea
+    } else {
+      reader.read_sea(words)
+    },
     variation: parse_variation(variation),
   }
 }

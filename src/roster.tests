@@ -1,7 +1,7 @@
 import cli
 
 test "blank lines, spaces, a byte-order mark and Windows line endings are ignored" {
-  calm = sea.from_words("calm sea")
+  calm = reader.read_sea("calm sea")
   expect parse(
     "\u{feff}  Teranga|calm sea|\r\n \t\u{a0}\r\nNdar | | 0\r\nAwa\u{a0}\r\nNdèye Aïda | 1 m at 6 s | 7"
   )
@@ -9,12 +9,12 @@ test "blank lines, spaces, a byte-order mark and Windows line endings are ignore
       Boat { line_number: 1, name: "Teranga", sea: calm, variation: none },
       Boat { line_number: 3, name: "Ndar", sea: calm, variation: 0 },
       Boat { line_number: 4, name: "Awa", sea: calm, variation: none },
-      Boat { line_number: 5, name: "Ndèye Aïda", sea: sea.from_words("1 m at 6 s"), variation: 7 },
+      Boat { line_number: 5, name: "Ndèye Aïda", sea: reader.read_sea("1 m at 6 s"), variation: 7 },
     ]
 }
 
 test "a missing sea is that of the boat just before" {
-  expect parse("A | calm\nB | storm\nC")[2].sea == sea.from_words("storm")
+  expect parse("A | calm\nB | storm\nC")[2].sea == reader.read_sea("storm")
 }
 
 data Single { variation: u32 }

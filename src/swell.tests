@@ -1,4 +1,5 @@
 import ./sea { Level }
+import ./reader/reader
 
 // The front tab's height and the boat's pitch in degrees, at each millimetre of the haul.
 data Step { height: F64, pitch: F64 }
@@ -118,7 +119,7 @@ test "a choppy sea has three ripples that a tab can follow, and a smooth one has
 }
 
 fn crest_count(description: Str) -> Int {
-  crests_in(slot_for(sea.from_words(description)).heights[..200].map(height => Int(height))).size
+  crests_in(slot_for(reader.read_sea(description)).heights[..200].map(height => Int(height))).size
 }
 
 test "a short sea has more crests than a long one, and chop adds ripples" {
@@ -167,5 +168,5 @@ test "a big sea's length and chop can be felt" {
     ("heavy short swell", "heavy steady swell"),
     ("huge choppy waves", "huge waves"),
   )
-  expect apart(slot_for(sea.from_words(one)), slot_for(sea.from_words(other))) >= 1.0
+  expect apart(slot_for(reader.read_sea(one)), slot_for(reader.read_sea(other))) >= 1.0
 }

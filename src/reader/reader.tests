@@ -1,4 +1,4 @@
-fn reading(description: Str) -> Text { from_words(description).summary() }
+fn reading(description: Str) -> Text { read_sea(description).summary() }
 
 expect reading("Long heavy rollers at dawn")
   == "a heavy swell, long and slow, smooth, under a low sun"
@@ -10,7 +10,7 @@ expect reading("the colour of pewter") == "a moderate swell, steady, smooth, in 
 test "a forecast's figures are read" {
   expect reading("2,5m at 14 s") == "a heavy swell, long and slow, smooth, in sunshine"
   expect reading("3 ft, 6 seconds") == "a gentle swell, short and quick, smooth, in sunshine"
-  expect from_words("calm, wind 9 m/s").height == 0
+  expect read_sea("calm, wind 9 m/s").height == 0
 }
 
 test "a towering sea is announced with its length and its chop" {
@@ -22,20 +22,20 @@ test "a towering sea is announced with its length and its chop" {
 test "a negation reaches only the next word that means something" {
   expect reading("no wind, big waves") == "a heavy swell, steady, smooth, in sunshine"
   expect reading("not very rough but choppy") == "a gentle swell, steady, choppy, in sunshine"
-  expect from_words("no fish. Huge surf").height == 4
+  expect read_sea("no fish. Huge surf").height == 4
 }
 
 test "words about the air or the tide don't set the waves' height" {
-  expect from_words("huge surf, light wind, low tide").height == 4
-  expect from_words("calm under heavy rain").height == 0
+  expect read_sea("huge surf, light wind, low tide").height == 4
+  expect read_sea("calm under heavy rain").height == 0
 }
 
 test "the words set the seed, and case and punctuation don't" {
-  expect from_words("Calm,  grey!") == from_words("calm grey")
-  expect from_words("calm grey").seed != from_words("calm green").seed
+  expect read_sea("Calm,  grey!") == read_sea("calm grey")
+  expect read_sea("calm grey").seed != read_sea("calm green").seed
 }
 
-test "any text can be read" (description: Text) { _ = from_words(description) }
+test "any text can be read" (description: Text) { _ = read_sea(description) }
 
 // The hull and its painting depend on the words only through the seed, so a later version gives the
 // same boat for as long as these hold.
@@ -46,7 +46,7 @@ test "the seed comes from the same plain words in every version" {
     ("Mer d’huile, après (les) gros rouleaux", "mer d huile apres les gros rouleaux"),
     ("«Mer calme»… ~1m/14s — gris", "«mer calme»… ~1 m/14 s — gris"),
   ] {
-    expect from_words(description).seed == fnv.hash_64(words)
+    expect read_sea(description).seed == fnv.hash_64(words)
   }
 }
 
@@ -56,7 +56,9 @@ test "a negation of the length, the chop or the sky reaches past in, after or au
   expect reading("no fish: rain") == "a moderate swell, steady, smooth, in rain"
 }
 
-fn height(description: Str) -> Text { height_phrases[from_words(description).height] }
+const heights: List<Text> = ["calm", "gentle", "moderate", "heavy", "towering"]
+
+fn height(description: Str) -> Text { heights[read_sea(description).height] }
 
 test "words about the wind, the tide or the light don't overrule the sea" {
   expect reading("mer calme, vent fort") == "a calm swell, steady, choppy, in sunshine"
@@ -172,7 +174,7 @@ fn expect_ranked(clauses: [Clause]) {
     }
   }
 
-  expect from_words(clauses.map(clause => clause.written()).join("")).height == expected
+  expect read_sea(clauses.map(clause => clause.written()).join("")).height == expected
 }
 
 test "the last of the highest-ranking phrases sets the height" (clauses: List<Clause>) {
@@ -208,7 +210,7 @@ test "such a figure never overrules a height that I gave, even with no comma bes
     "{mine}, {theirs} long swell",
     "{theirs} {mine} swell",
   )
-  expect from_words(description).height == given
+  expect read_sea(description).height == given
 }
 
 test "the weather's figures never overrule my height, however many phrases they run on for" (
@@ -222,7 +224,7 @@ test "the weather's figures never overrule my height, however many phrases they 
     theirs.add(" {pick("and but with et mais avec {prepositions}", link)} about {figures[level]}")
   }
 
-  expect from_words(each("{mine}, {theirs}", "{mine} and {theirs}", "{theirs}; {mine}")).height
+  expect read_sea(each("{mine}, {theirs}", "{mine} and {theirs}", "{theirs}; {mine}")).height
     == given
 }
 
@@ -254,7 +256,7 @@ test "a sea that I've named keeps the height that I gave it" (
     description.add(" {pick(endings, ending)} {remark.written()}")
   }
 
-  expect from_words(description).height == level
+  expect read_sea(description).height == level
 }
 
 test "no figure for the wind or the tide changes a named sea's height, whatever parts the two" (
@@ -271,7 +273,7 @@ test "no figure for the wind or the tide changes a named sea's height, whatever 
     description.add(" {pick("- : of about at à", link)} {figures[figure]}")
   }
 
-  expect from_words(description).height == level
+  expect read_sea(description).height == level
 }
 
 test "a figure after at or à doesn't overrule a named sea, if it's for the wind or the tide" {
@@ -416,7 +418,7 @@ test "a forecast of labels and values keeps the sea's height, however it's laid 
     description.add("{if parting < 128 { label } else { ": " }}{theirs[given]}")
   }
 
-  expect from_words(description).height == level
+  expect read_sea(description).height == level
 }
 
 test "glassy and still give way to another height in their phrase" {
@@ -788,7 +790,7 @@ test "no remark changes the height that I say the sea is, whatever stands around
   start = earlier.map(clause => clause.written()).join("")
   expect height("{start}. {statement}{remarks.join("")}") == height("{start}. {statement}")
   if not place.contains("big") {
-    expect from_words("{statement}{remarks.join("")}").height == level
+    expect read_sea("{statement}{remarks.join("")}").height == level
   }
 }
 

@@ -1,5 +1,5 @@
 // Decides which phrase of a description sets the waves' height, when several give one.
-import ./sea { Level }
+import ../sea { Level }
 
 // The weather takes in the tide and the current.
 pub type Subject = sea | weather | other
