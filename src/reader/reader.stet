@@ -1,8 +1,8 @@
 // Reads a description of the day's sea, in plain English or French.
-import fnv
 import unicode
 import ../sea { Level, Rhythm, Sea, Weather }
 import ./ranking { Report, Subject }
+import ./seed
 
 type Meaning =
   | height(Level)
@@ -113,7 +113,6 @@ fn meanings(word: Str) -> List<Meaning> {
 
 // Splits text into lower-case words, numbers, colons, and a "," for each other break in a sentence.
 // "1,5m" becomes "1.5" and "m". Accents are dropped, except from "à", which isn't the English "a".
-// The seed is made from these, so a change to the reading alone belongs in `words_to_read`.
 fn tokens(description: Str) -> List<Text> {
   chars = unicode.nfd(unicode.lower(description)).char_list()
   var spaced = ""
@@ -252,12 +251,6 @@ fn words_to_read(description: Str) -> List<Text> {
   }
 
   words
-}
-
-// A change here would change the hull and painting of boats that people have already built.
-fn seed_of(words: [Text]) -> u64 {
-  plain = words.filter(word => not is_punctuation(word)).map(word => word.trim_prefix("."))
-  fnv.hash_64(plain.join(" ").replace("à", "a"))
 }
 
 fn is_per_second(after_unit: [Text]) -> Bool {
@@ -519,7 +512,7 @@ fn note(edit sea: Sea, meaning: Meaning, is_negated: Bool) {
 }
 
 pub fn read_sea(description: Str) -> Sea {
-  var sea = Sea { seed: seed_of(tokens(description)) }
+  var sea = Sea { seed: seed.of(description) }
   var reports = List<Report>(), topic = Subject.other, qualifiers = Qualifiers {}
   var is_beside_sea = false
   for phrase in phrases(words_to_read(description)) {
