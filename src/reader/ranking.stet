@@ -1,8 +1,6 @@
 // Decides which phrase of a description sets the waves' height, when several give one.
 import ../sea { Level }
-
-// The weather takes in the tide and the current.
-pub type Subject = sea | weather | other
+import ./nouns { Subject }
 
 // What one phrase says of the height.
 pub data Report {

@@ -1,87 +1,13 @@
 // Reads a description of the day's sea, in plain English or French.
 import unicode
-import ../sea { Level, Rhythm, Sea, Weather }
-import ./ranking { Report, Subject }
+import ../sea { Level, Sea }
+import ./nouns { Subject, named_by }
+import ./ranking { Report }
 import ./seed
-
-type Meaning =
-  | height(Level)
-  | figure(Level)
-  | all_waves  // The sea is calm if these are denied.
-  | rhythm(Rhythm)
-  | choppy(Bool)
-  | weather(Weather)
-  | negation
-  | emphasis
-  | conjunction
-
-// A word may have several meanings, as "storm" does.
-const vocabulary: List<(Meaning, Text)> = [
-  (:height(0), "calm flat glassy still mirror tiny asleep"),
-  (:height(1), "gentle small low light soft slight quiet mild lazy"),
-  (:height(2), "moderate medium lively"),
-  (:height(3), "heavy big high large rough strong steep tall gros"),
-  (:height(4), "huge towering wild enormous giant raging furious storm stormy gale tempest"),
-  (:rhythm(:short), "short quick fast close restless"),
-  (:rhythm(:steady), "steady regular"),
-  (:rhythm(:long), "slow rolling rollers lazy groundswell rouleaux"),
-  (:choppy(true), "chop choppy ripples rippled whitecaps confused messy windy gusty breezy clapot"),
-  (:choppy(true), "storm stormy gale squall tempest hachee"),
-  (:choppy(false), "smooth glassy clean oily lisse"),
-  (:choppy(true), "wind winds breeze gusts harmattan vent brise alize alizes"),
-  (:weather(:sun), "sun sunny sunshine noon soleil midi"),
-  (:weather(:low_sun), "dawn sunrise dusk sunset evening aube soir crepuscule"),
-  (:weather(:moon), "night midnight moon moonlit moonlight stars nuit lune"),
-  (:weather(:haze), "haze hazy mist misty fog foggy dust harmattan brume brouillard"),
-  (:weather(:rain), "rain rainy squall storm stormy tempest pluie orage"),
-  (:negation, "no not without never neither nor hardly barely isn wasn aren weren"),
-  (:negation, "pas sans ni peu aucun aucune"),
-  (:emphasis, "very really extremely tres"),
-  (:conjunction, "{gap} and but with just only under at et mais avec sous"),
-]
-
-// French words for height or length, which count in the plural too. "Long" and "massive" are also
-// English, but other English words can't go here: harbour lights aren't light.
-const vocabulary_with_plurals: List<(Meaning, Text)> = [
-  (:height(0), "calme plate huile"),
-  (:height(1), "douce petite petit legere leger belle"),
-  (:height(2), "moyenne moderee"),
-  (:height(3), "grosse forte fort haute agitee"),
-  (:height(4), "enorme massive dechainee tempete"),
-  (:rhythm(:short), "courte rapide"),
-  (:rhythm(:steady), "reguliere"),
-  (:rhythm(:long), "longue long lente"),
-  (:choppy(true), "tempete"),
-  (:choppy(false), "huile"),
-  (:weather(:rain), "tempete"),
-]
+import ./vocabulary { Meaning, is_one_of, meanings }
 
 // These mean calm only if their phrase gives no other height, as "big glassy waves" does.
 const yielding_words = "glassy still"
-
-// Unlike the wind, these are measured in metres, so "tide 1.6 m glassy sea" has no other height.
-const measured_names = "tide cloud visibility maree nuage visibilite"
-
-// In "strong wind" or "low tide", the first word isn't about the waves.
-const other_subjects =
-  "wind breeze gusts air rain fog mist haze sun tide vent brise pluie brume maree"
-
-// Nor is the second in "vent fort". It has to agree with the noun, as "forte" doesn't in "sans vent
-// forte houle".
-const trailing_adjectives: List<(Text, Text)> = [
-  ("vent", "fort leger calme"),
-  ("brise pluie brume maree", "forte haute legere douce calme moyenne moderee"),
-]
-
-const french_sea_names = "mer houle vague rouleau"
-const sea_names = "sea swell wave surf roller water ocean groundswell {french_sea_names}"
-const weather_names = """
-  wind breeze gust tide current cloud rain chop harmattan visibility
-  vent brise maree courant nuage pluie clapot alize visibilite
-  """
-
-// After one of these adjectives, the noun names the tide.
-const tide_table_names: List<(Text, Text)> = [("high low", "water"), ("pleine basse", "mer")]
 
 // Every dash is written as `dash`, and every line break, bracket or dash that ends a phrase as
 // `gap`.
@@ -99,17 +25,6 @@ const stop_words = ", {gap} and but with et mais avec"
 const preposition_words = "at in under after before à au par sous apres avant"
 
 const verb_words = "is are est sont"
-
-// Plurals count too.
-fn is_one_of(word: Str, singulars: Str) -> Bool {
-  stem = word.trim_suffix(if word.ends_with("aux") { "x" } else { "s" })
-  singulars.words().any(singular => singular == word or singular == stem)
-}
-
-fn meanings(word: Str) -> List<Meaning> {
-  vocabulary.filter(entry => entry.1.words().has(word)).map(entry => entry.0)
-    + vocabulary_with_plurals.filter(entry => is_one_of(word, entry.1)).map(entry => entry.0)
-}
 
 // Splits text into lower-case words, numbers, colons, and a "," for each other break in a sentence.
 // "1,5m" becomes "1.5" and "m". Accents are dropped, except from "à", which isn't the English "a".
@@ -177,12 +92,6 @@ fn is_mark(word: Str) -> Bool {
     and word.chars.any(unicode.is_punctuation_or_symbol)
 }
 
-fn is_tide_table_name(first: Str, second: Str) -> Bool {
-  tide_table_names.any(
-    ((adjectives, noun)) => is_one_of(first, adjectives) and is_one_of(second, noun)
-  )
-}
-
 // Whether these are the two sides of a range, such as "1 – 2 m", "9 kt – 12 kt" or "2 ft – 1 m".
 fn is_range(before: [Text], after: [Text]) -> Bool {
   if after is not [high, ..] or not is_number(high) { return false }
@@ -241,7 +150,7 @@ fn words_to_read(description: Str) -> List<Text> {
 
     if word == dash and not is_range(words, written[at + 1..]) {
       words.push(gap)
-    } else if is_tide_table_name(last, word) {
+    } else if nouns.is_tide_table_name(last, word) {
       words.push("tide")
     } else if last == "un" and word == "peu" {
       _ = words.pop()  // It denies nothing, so "vent un peu fort" is read as "vent fort" is.
@@ -304,11 +213,6 @@ data Word {
   follows_verb: Bool,
 }
 
-fn named_by(word: Str) -> Subject {
-  if is_one_of(word, sea_names) { return :sea }
-  if is_one_of(word, weather_names) { :weather } else { :other }
-}
-
 // The two words before a figure, or before the whole of a range such as "1-2 m" or "1 to 2 m".
 fn lead_in(words: [Text]) -> [Text] {
   range_start = match words.last_items(2) {
@@ -326,8 +230,7 @@ fn narrows_waves(after: [Text]) -> Bool {
     else return false
   noun = after.get(at + 1) else ""
   meanings(after[at]).any(meaning => meaning is :height(2..=4) | :rhythm(_))
-    and named_by(noun) is :other
-    and not is_one_of(noun, other_subjects)
+    and not nouns.is_known(noun)
 }
 
 // These are the waves of "no waves", "pas de vagues" and "no wind or waves".
@@ -357,7 +260,7 @@ fn phrases(words: [Text]) -> List<List<Word>> {
     lead = lead_in(words[..at])
     is_weather_figure = found.any(meaning => meaning is :figure(_))
       and lead is [name, "at" | "à"]
-      and is_one_of(name, weather_names)
+      and named_by(name) is :weather
     is_denied =
       lead is [.., "no" | "not" | "pas"] or (lead is [verb, "t"] and meanings(verb).has(:negation))
     phrase.push(Word {
@@ -433,19 +336,16 @@ fn is_about_waves(phrase: [Word], at: Int, is_first_height: Bool) -> Bool {
 
   // In "mer calme vent fort", the sea takes its adjective before the wind can.
   is_state_of_tide = phrase[at].text is "high" | "low" and next == "tide"
-  if is_first_height and is_one_of(previous, french_sea_names) { return not is_state_of_tide }
+  if is_first_height and nouns.is_french_for_sea(previous) { return not is_state_of_tide }
 
-  trails_weather = trailing_adjectives.any(((nouns, fitting)) => {
-    is_one_of(previous, nouns) and is_one_of(phrase[at].text, fitting)
-  })
-
-  not trails_weather and not is_one_of(next, other_subjects)
+  not nouns.takes_adjective_after(previous, phrase[at].text)
+    and not nouns.takes_adjective_before(next)
 }
 
 // In "light wind 3 m swell" or "light wind 3 m high swell", the figure goes with the name after it.
 fn measures_sea(from_figure: [Word]) -> Bool {
   next = from_figure[2..].first_where(word => not measuring_words.words().has(word.text))
-  is_one_of(next?.text else "", sea_names)
+  named_by(next?.text else "") is :sea
 }
 
 // A phrase's height, and where in the phrase the word that gives it is.
@@ -458,7 +358,7 @@ fn height_in(phrase: [Word], carried: Qualifiers, follows_sea: Bool) -> Given? {
   names_sea = subject_of(phrase) is :sea
   for at, word in phrase {
     if named_by(word.text) is not :other {
-      is_measuring_other = names_sea and is_one_of(word.text, measured_names)
+      is_measuring_other = names_sea and nouns.is_measured_in_metres(word.text)
     }
 
     match subject_of(phrase[at..=at]) {

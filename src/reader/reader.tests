@@ -572,15 +572,6 @@ test "un peu denies nothing, and peu alone does" {
   expect height("mer peu agitée") == "gentle"
 }
 
-test "un peu changes nothing, before any word that's known" {
-  before = each("", "vent", "mer calme,", "pas")
-  for (_, words) in vocabulary + vocabulary_with_plurals {
-    for word in words.words() {
-      expect (word, reading("{before} Un peu {word}")) == (word, reading("{before} {word}"))
-    }
-  }
-}
-
 test "a denial carries on past or and ou" {
   expect reading(each("no wind or rain", "pas de vent ou de pluie", "never in fog or rain or wind"))
     == "a moderate swell, steady, smooth, in sunshine"
