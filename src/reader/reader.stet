@@ -1,196 +1,21 @@
 // Reads a description of the day's sea, in plain English or French.
-import unicode
 import ../sea { Level, Sea }
+import ./figures
 import ./nouns { Subject, named_by }
 import ./ranking { Report }
 import ./seed
-import ./vocabulary { Meaning, is_one_of, meanings }
+import ./tokens { Token }
+import ./vocabulary { Meaning }
+import ./words
 
 // These mean calm only if their phrase gives no other height, as "big glassy waves" does.
 const yielding_words = "glassy still"
 
-// Every dash is written as `dash`, and every line break, bracket or dash that ends a phrase as
-// `gap`.
-const dash = "–"
-const gap = "["
-
-// A hyphen before a digit is written as this, so that "0.5 m-80 cm" isn't taken for a sum.
-const hyphen = "\u{2010}"
-
-const metre_units = "m metre metres meter meters"
-const centimetre_units = "cm centimetre centimetres centimeter centimeters"
-
 // Each of these starts a new phrase. After a preposition, the topic may still be the same.
-const stop_words = ", {gap} and but with et mais avec"
+const stop_words = "and but with et mais avec"
 const preposition_words = "at in under after before à au par sous apres avant"
 
 const verb_words = "is are est sont"
-
-// Splits text into lower-case words, numbers, colons, and a "," for each other break in a sentence.
-// "1,5m" becomes "1.5" and "m". Accents are dropped, except from "à", which isn't the English "a".
-fn tokens(description: Str) -> List<Text> {
-  chars = unicode.nfd(unicode.lower(description)).char_list()
-  var spaced = ""
-  for at, c in chars {
-    follows_digit = at > 0 and chars[at - 1].is_digit()
-    precedes_digit = chars.get(at + 1) is some(next) and next.is_digit()
-    begins_word = at == 0 or chars[at - 1].is_space() or chars[at - 1] is ':' | '('
-    if precedes_digit and ((c is '.' | ',' and follows_digit) or (c == '.' and begins_word)) {
-      spaced.add(".")
-    } else if c is '.' | ',' | ';' | '!' | '?' {
-      spaced.add(" , ")
-    } else if c is ':' {
-      spaced.add(" : ")
-    } else if c is '\u{300}' {
-      spaced.push_char(c)
-    } else if c is '-' | '\'' | '’' | '"' | '(' | ')' | '\u{a0}' {
-      spaced.add(" ")
-    } else if c is not '\u{300}'..='\u{36f}' {
-      if follows_digit and not c.is_digit() { spaced.add(" ") }
-      spaced.push_char(c)
-    }
-  }
-
-  spaced.words()
-    .map(word => if word == "a\u{300}" { "à" } else { word.replace("\u{300}", "") })
-    .filter(word => not word.is_empty())
-}
-
-fn is_punctuation(token: Str) -> Bool { token is "," | ":" }
-
-// Gives every other mark or symbol a word of its own, so that it hides none that it touches.
-fn with_marks_apart(description: Str) -> Text {
-  chars = description.char_list()
-  var spaced = ""
-  for at, c in chars {
-    stands_alone = 0 < at < chars.size - 1 and chars[at - 1].is_space() and chars[at + 1].is_space()
-    precedes_digit = chars.get(at + 1) is some(next) and next.is_digit()
-    match c {
-      '.' | ',' => spaced.push_char(c)
-      '…' => spaced.add(" ; ")
-      '\n'..='\r' | '\u{85}' | '\u{2028}' | '\u{2029}' => spaced.add(" {gap} ")
-      '(' | ')' | '[' | ']' | '{' | '}' => spaced.add(" {gap} ")
-      '–' | '—' => spaced.add(" {dash} ")
-      '-' | '\u{2010}' | '\u{2011}' if stands_alone => spaced.add(" {dash} ")
-      '-' | '\u{2010}' | '\u{2011}' if precedes_digit => spaced.add(" {hyphen} ")
-      '“' | '”' | '‘' | '«' | '»' | '\u{2010}' | '\u{2011}' => spaced.add(" ")
-      _ if c.is_space() => spaced.add(" ")
-      _ if unicode.is_punctuation_or_symbol(c) => spaced.add(" {c} ")
-      _ => if not unicode.is_default_ignorable(c) { spaced.push_char(c) }
-    }
-  }
-
-  spaced
-}
-
-fn is_number(word: Str) -> Bool { word.to_float() is not none }
-
-fn is_mark(word: Str) -> Bool {
-  not is_punctuation(word)
-    and word != gap
-    and not is_number(word)
-    and word.chars.any(unicode.is_punctuation_or_symbol)
-}
-
-// Whether these are the two sides of a range, such as "1 – 2 m", "9 kt – 12 kt" or "2 ft – 1 m".
-fn is_range(before: [Text], after: [Text]) -> Bool {
-  if after is not [high, ..] or not is_number(high) { return false }
-  match before {
-    [.., low] if is_number(low) => true
-    [.., low, unit] if is_number(low) => after.get(1) == unit
-      or (measurement(before.last_items(2)) is some(:figure(_))
-        and measurement(after) is some(:figure(_)))
-    else => false
-  }
-}
-
-// If the words begin with metres and then centimetres, returns their sum and the words after them.
-fn leading_sum(words: [Text]) -> (F64, [Text])? {
-  [number, second, ..] = words else return none
-  metres = try number.to_float()
-
-  // `tokens` leaves the "m30" of "2m30cm" as one word.
-  unit_end = second.bytes.find_where(byte => byte.is_digit()) else second.size
-  (digits, unit_at) = if unit_end < second.size {
-    (second[unit_end..], 2)
-  } else {
-    ((try words.get(2))[..], 3)
-  }
-
-  centimetres = try digits.to_float()
-  is_sum = metre_units.words().has(second[..unit_end])
-    and centimetre_units.words().has(try words.get(unit_at))
-    and not is_per_second(words[unit_at + 1..])
-  if is_sum { (metres + centimetres / 100.0, words[unit_at + 1..]) } else { none }
-}
-
-// Writes "2 m 30 cm" as "2.3 m".
-fn with_sums_joined(written: [Text]) -> List<Text> {
-  var words = List<Text>(), rest = written
-  while not rest.is_empty() {
-    if leading_sum(rest) is some((metres, after)) {
-      words += ["{metres}", "m"]
-      rest = after
-    } else {
-      words.push(rest[0])
-      rest = rest[1..]
-    }
-  }
-
-  words
-}
-
-// A mark keeps "calm" from "wind" in "calm / wind", but "~1.6 m" and "1–2 m" are plain figures.
-fn words_to_read(description: Str) -> List<Text> {
-  written = with_sums_joined(tokens(with_marks_apart(description))).filter(word => word != hyphen)
-  var words = List<Text>()
-  for at, word in written {
-    last: Text = words.last() else ""
-    if is_number(word) and is_mark(last) { _ = words.pop() }
-
-    if word == dash and not is_range(words, written[at + 1..]) {
-      words.push(gap)
-    } else if nouns.is_tide_table_name(last, word) {
-      words.push("tide")
-    } else if last == "un" and word == "peu" {
-      _ = words.pop()  // It denies nothing, so "vent un peu fort" is read as "vent fort" is.
-    } else {
-      words.push(word)
-    }
-  }
-
-  words
-}
-
-fn is_per_second(after_unit: [Text]) -> Bool {
-  after_unit is ["/", per, ..] and is_one_of(per, "s sec second seconde")
-}
-
-// Reads a forecast's figure, such as 2 m or 14 s, if the words begin with one. 10 m/s isn't one.
-fn measurement(words: [Text]) -> Meaning? {
-  [number, unit, ..] = words else return none
-  if is_per_second(words[2..]) { return none }
-
-  amount = try number.to_float()
-  match unit {
-    _ if metre_units.words().has(unit) => :figure(level_of(amount))
-    _ if centimetre_units.words().has(unit) => :figure(level_of(amount / 100.0))
-    "ft" | "foot" | "feet" => :figure(level_of(amount * 0.3048))
-    "s" | "sec" | "second" | "seconds" | "secondes" =>
-      :rhythm(if amount < 8.0 { :short } else if amount < 12.0 { :steady } else { :long })
-    else => none
-  }
-}
-
-// In "waves 30 cm high", the last word only says what the figure measures.
-const measuring_words = "high tall"
-
-fn is_measuring_word(words: [Text], at: Int) -> Bool {
-  measuring_words.words().has(words[at])
-    and measurement(words[..at].last_items(2)) is some(:figure(_))
-}
-
-fn level_of(metres: F64) -> Level { [0.5, 1.25, 2.0, 3.5].count(step => metres >= step) }
 
 // "Not rough" is gentle and "very rough" is towering.
 table qualified(height: Level, is_negated: Bool, is_stressed: Bool) -> Level {
@@ -202,6 +27,7 @@ table qualified(height: Level, is_negated: Bool, is_stressed: Bool) -> Level {
 }
 
 data Word {
+  token: Token,
   text: Text,
   meanings: List<Meaning>,
   // The last thing named up to here, since the last comma, semicolon or end of a sentence.
@@ -213,62 +39,33 @@ data Word {
   follows_verb: Bool,
 }
 
-// The two words before a figure, or before the whole of a range such as "1-2 m" or "1 to 2 m".
-fn lead_in(words: [Text]) -> [Text] {
-  range_start = match words.last_items(2) {
-    [low, "to"] if is_number(low) => 2
-    [.., low] if is_number(low) => 1
-    else => 0
-  }
-
-  words[..words.size - range_start].last_items(2)
-}
-
-// Whether the words begin with an adjective for the waves before them, as in "no waves big enough".
-fn narrows_waves(after: [Text]) -> Bool {
-  at = after.find_where(word => word is not "too" | "trop" and not meanings(word).has(:emphasis))
-    else return false
-  noun = after.get(at + 1) else ""
-  meanings(after[at]).any(meaning => meaning is :height(2..=4) | :rhythm(_))
-    and not nouns.is_known(noun)
-}
-
-// These are the waves of "no waves", "pas de vagues" and "no wind or waves".
-fn means_all_waves(words: [Text], at: Int) -> Bool {
-  is_one_of(words[at], "wave vague")
-    and words[..at] is [.., "no" | "or" | "ou"] | [.., "pas" | "ou", "de"]
-    and not narrows_waves(words[at + 1..])
-}
-
 // Each phrase begins with the word that ended the one before it.
-fn phrases(words: [Text]) -> List<List<Word>> {
+fn phrases(read_words: [words.Word]) -> List<List<Word>> {
   var ended = List<List<Word>>(), phrase = List<Word>(), last_named = Subject.other
   var follows_verb = false
-  for at, text in words {
-    var found = if is_punctuation(text) { [Meaning.conjunction] } else { meanings(text) }
-    if is_measuring_word(words, at) { found.clear() }
-    if measurement(words[at..]) is some(meaning) { found.push(meaning) }
-    if means_all_waves(words, at) { found.push(:all_waves) }
-
-    if at > 0 and (stop_words.words().has(text) or preposition_words.words().has(text)) {
+  tokens = read_words.map(word => word.token)
+  for at, word in read_words {
+    text = word.spelling()
+    if at > 0
+        and (word.token is :stop | :gap
+          or stop_words.words().has(text)
+          or preposition_words.words().has(text)) {
       ended.push(replace(edit phrase, []))
     }
 
-    if text == "," or named_by(text) is not :other { last_named = named_by(text) }
+    if word.token is :stop or named_by(text) is not :other { last_named = named_by(text) }
     follows_verb = last_named is :sea and (follows_verb or verb_words.words().has(text))
 
-    lead = lead_in(words[..at])
-    is_weather_figure = found.any(meaning => meaning is :figure(_))
-      and lead is [name, "at" | "à"]
+    is_weather_figure = word.is_figure()
+      and figures.lead_in(tokens[..at]) is [.., :word(name), :word("at" | "à")]
       and named_by(name) is :weather
-    is_denied =
-      lead is [.., "no" | "not" | "pas"] or (lead is [verb, "t"] and meanings(verb).has(:negation))
     phrase.push(Word {
+      token: word.token,
       text,
-      meanings: found,
+      meanings: word.meanings,
       last_named,
       is_weather_figure,
-      is_denied,
+      is_denied: word.is_flatly_denied,
       follows_verb,
     })
   }
@@ -324,7 +121,7 @@ fn Qualifiers.move_past(edit self, word: Word) {
 
 // They don't change a figure, as in "no more than 3 m", unless it's flatly denied.
 fn Qualifiers.on(self, word: Word) -> Qualifiers {
-  if is_number(word.text) { return Qualifiers { is_negated: word.is_denied } }
+  if word.token is :number(_) { return Qualifiers { is_negated: word.is_denied } }
   Qualifiers { ..self, is_negated: @is_negated or @denial is :carried }
 }
 
@@ -344,7 +141,7 @@ fn is_about_waves(phrase: [Word], at: Int, is_first_height: Bool) -> Bool {
 
 // In "light wind 3 m swell" or "light wind 3 m high swell", the figure goes with the name after it.
 fn measures_sea(from_figure: [Word]) -> Bool {
-  next = from_figure[2..].first_where(word => not measuring_words.words().has(word.text))
+  next = from_figure[2..].first_where(word => not figures.is_measuring_word(word.token))
   named_by(next?.text else "") is :sea
 }
 
@@ -394,9 +191,9 @@ fn height_in(phrase: [Word], carried: Qualifiers, follows_sea: Bool) -> Given? {
 // or "swell at 0.8 m tide 1.6 m".
 fn completes_sea(phrase: [Word]) -> Bool {
   meant = phrase.filter(word => word.last_named is :sea).flat_map(word => word.meanings)
-  match phrase[0].text {
-    reader.gap => meant.any(meaning => meaning is :height(_) | :figure(_))
-    "at" | "à" => meant.any(meaning => meaning is :figure(_))
+  match phrase[0].token {
+    :gap => meant.any(meaning => meaning is :height(_) | :figure(_))
+    :word("at" | "à") => meant.any(meaning => meaning is :figure(_))
     else => false
   }
 }
@@ -415,12 +212,12 @@ pub fn read_sea(description: Str) -> Sea {
   var sea = Sea { seed: seed.of(description) }
   var reports = List<Report>(), topic = Subject.other, qualifiers = Qualifiers {}
   var is_beside_sea = false
-  for phrase in phrases(words_to_read(description)) {
+  for phrase in phrases(words.of(description)) {
     names = subject_of(phrase)
     if names is not :other or not preposition_words.words().has(phrase[0].text) { topic = names }
 
     follows_sea = is_beside_sea and completes_sea(phrase)
-    if names is not :other or phrase[0].text != gap { is_beside_sea = names is :sea }
+    if names is not :other or phrase[0].token is not :gap { is_beside_sea = names is :sea }
 
     // The "not" of "not in the least rough" carries over. The "no" of "no boats in heavy surf"
     // can't.

@@ -1,3 +1,5 @@
+import unicode
+
 fn reading(description: Str) -> Text { read_sea(description).summary() }
 
 expect reading("Long heavy rollers at dawn")
@@ -75,7 +77,7 @@ const prepositions = "at in under after before à au par sous après avant"
 const verbs = "is are est sont"
 
 const adjectives: List<Text> = ["calm", "douce", "moderate", "forte", "huge"]
-const figures: List<Text> = [".2 m", "0,8 m", "5 ft", "3m", "4.5 metres"]
+const measures: List<Text> = [".2 m", "0,8 m", "5 ft", "3m", "4.5 metres"]
 const ranges: List<Text> = ["0.1-0.2 m", "0,5 - 0,8 m", "4 to 5 ft", "2-3m", "4 to 4.5 metres"]
 
 fn pick(choices: Str, choice: u8) -> Text {
@@ -100,7 +102,7 @@ fn Clause.written(self) -> Text {
   match @gives {
     :nothing => " {opening} grey {noun}"
     :adjective(level) => " {opening} {adjectives[level]} northerly {noun}"
-    :figure(level) => " {opening} {noun}: {figures[level]}"
+    :figure(level) => " {opening} {noun}: {measures[level]}"
   }
 }
 
@@ -174,7 +176,7 @@ test "a figure for the wind, the tide or the weather ranks the same with at or �
   (before, after) = each((other.written(), ""), ("", other.written()))
   name = pick("{weather_nouns} harmattan alizés", noun)
   start = "{before} {pick("{stops} {prepositions}", opening)} {name}"
-  end = "{each(figures + ranges)} {each("", "forte")} {after}"
+  end = "{each(measures + ranges)} {each("", "forte")} {after}"
   expect height("{start} {each("at", "à")} {end}") == height("{start} {end}")
 }
 
@@ -183,8 +185,8 @@ test "such a figure never overrules a height that I gave, even with no comma bes
   given: Level,
   level: Level,
 ) {
-  mine = each(adjectives[given], figures[given])
-  theirs = "{pick(weather_nouns, noun)} {each("at", "à")} {each(figures[level], ranges[level])}"
+  mine = each(adjectives[given], measures[given])
+  theirs = "{pick(weather_nouns, noun)} {each("at", "à")} {each(measures[level], ranges[level])}"
   description = each(
     "{mine}, {theirs}",
     "{theirs}, {mine}",
@@ -200,10 +202,10 @@ test "the weather's figures never overrule my height, however many phrases they 
   given: Level,
   later: List<(u8, Level)>,
 ) {
-  mine = each(adjectives[given], figures[given], "{adjectives[given]} sea")
+  mine = each(adjectives[given], measures[given], "{adjectives[given]} sea")
   var theirs = pick(weather_nouns, noun)
   for (link, level) in later {
-    theirs.add(" {pick("and but with et mais avec {prepositions}", link)} about {figures[level]}")
+    theirs.add(" {pick("and but with et mais avec {prepositions}", link)} about {measures[level]}")
   }
 
   expect read_sea(each("{mine}, {theirs}", "{mine} and {theirs}", "{theirs}; {mine}")).height
@@ -218,7 +220,7 @@ fn Remark.written(self) -> Text {
     :aside(level) => "{adjectives[level]} morning"
     :weather(noun, level) => "{pick(weather_nouns, noun)} {adjectives[level]}"
     :weather_figure(noun, level, link) =>
-      "{pick(weather_nouns, noun)} {pick("of : at à under", link)} {figures[level]}"
+      "{pick(weather_nouns, noun)} {pick("of : at à under", link)} {measures[level]}"
   }
 }
 
@@ -233,7 +235,7 @@ test "a sea that I've named keeps the height that I gave it" (
   var description = earlier.map(clause => clause.written()).join("")
   description.add(each("", " no boats", " very cold"))
   description.add(" {pick(endings, noun / 8)} {pick(sea_nouns, noun)} ")
-  description.add(if is_figure { figures[level] } else { adjectives[level] })
+  description.add(if is_figure { measures[level] } else { adjectives[level] })
   for (ending, remark) in later {
     description.add(" {pick(endings, ending)} {remark.written()}")
   }
@@ -248,11 +250,11 @@ test "no figure for the wind or the tide changes a named sea's height, whatever 
 ) {
   mine = pick(sea_nouns, noun)
   var description =
-    each("{adjectives[level]} {mine}", "{figures[level]} {mine}", "{mine}: {figures[level]}")
+    each("{adjectives[level]} {mine}", "{measures[level]} {mine}", "{mine}: {measures[level]}")
   partings = [" ", "\n", " - ", " — ", " (", ": ", " / ", ", ", " and ", " at "]
   for (parting, name, link, figure) in later {
     description.add("{partings[Int(parting) % partings.size]}{pick(weather_nouns, name)}")
-    description.add(" {pick("- : of about at à", link)} {figures[figure]}")
+    description.add(" {pick("- : of about at à", link)} {measures[figure]}")
   }
 
   expect read_sea(description).height == level
@@ -319,7 +321,7 @@ test "a tide table's name is read as high tide is, wherever it stands" (
 ) {
   name = each("High water", "low-water", "high waters", "pleine mer", "Basse mer", "basses mers")
   start = each("", earlier.written(), "{earlier.written()},", "sea calm")
-  figure = "{pick("of : at à and ,", link)} {figures[level]}"
+  figure = "{pick("of : at à and ,", link)} {measures[level]}"
   end = each("", later.written(), "{figure} {later.written()}", "{figure} long swell")
   expect reading("{start} {name} {end}") == reading("{start} high tide {end}")
 }
@@ -389,9 +391,9 @@ test "a forecast of labels and values keeps the sea's height, however it's laid 
   label = breaks[Int(link) % breaks.size]
   (mine, theirs, partings) = each(
     ("{label}{adjectives[level]}", adjectives, ["\n", ", ", " and "]),
-    ("{label}{adjectives[level]}", figures, ["\n", ", ", " | "]),
-    ("{label}{figures[level]}", figures, ["\n", " ", " | "]),
-    (" at {figures[level]}", figures, ["\n", " ", " | "]),
+    ("{label}{adjectives[level]}", measures, ["\n", ", ", " | "]),
+    ("{label}{measures[level]}", measures, ["\n", " ", " | "]),
+    (" at {measures[level]}", measures, ["\n", " ", " | "]),
   )
 
   var description = "{pick(sea_nouns, noun)}{mine}"
@@ -413,7 +415,7 @@ test "glassy and still give way to another height in their phrase" {
 }
 
 test "wherever glassy or still stands in a phrase, any other height there is kept" {
-  given = each(adjectives + figures + ["not rough", "very big"])
+  given = each(adjectives + measures + ["not rough", "very big"])
   word = each("glassy", "still", "very still", "not glassy")
   phrase =
     each("{word} {given} waves", "{given} {word} waves", "{given} waves {word}", "{given} {word}")
@@ -421,7 +423,7 @@ test "wherever glassy or still stands in a phrase, any other height there is kep
 }
 
 test "a glassy sea doesn't give way to the tide's figure, on either side of it" {
-  theirs = "{each("tide", "high water", "marée haute", "visibility:")} {each(figures)}"
+  theirs = "{each("tide", "high water", "marée haute", "visibility:")} {each(measures)}"
   mine = each("glassy sea", "sea: still /")
   expect height(each("{theirs} {mine}", "{mine} {theirs}")) == "calm"
   expect height("light wind 3 m glassy swell") == "heavy"
@@ -466,7 +468,7 @@ test "a figure gives its own height or length, whatever qualifier stands off fro
   qualifier =
     each("no not without never hardly barely pas sans peu very really très".words().list())
   between = each("more than", "quite", "plus de", "près", "boats")
-  figure = each(figures + ranges + ["6 s", "14 secondes"])
+  figure = each(measures + ranges + ["6 s", "14 secondes"])
   expect reading("swell {qualifier} {between} {figure}") == reading("swell {figure}")
 }
 
@@ -657,7 +659,7 @@ test "a figure counts the same when it's called high or tall, wherever it stands
   later: Clause,
   level: Level,
 ) {
-  figure = each(figures[level], ranges[level], "{30 + 90 * level} cm")
+  figure = each(measures[level], ranges[level], "{30 + 90 * level} cm")
   start = each(
     "",
     "huge waves",
@@ -754,7 +756,7 @@ test "no remark changes the height that I say the sea is, whatever stands around
   links = "and but with et mais avec ( — : {prepositions}"
   place = each("", "{pick(links, noun / 8)} Ndar", "{pick(links, noun / 8)} the big bay")
   look = each("", "grey {pick(links, verb / 4)}")
-  given = each(adjectives[level], figures[level])
+  given = each(adjectives[level], measures[level])
   statement = "{pick(sea_nouns, noun)} {place} {pick(verbs, verb)} {look} {given} today"
   remarks = later.map(((ending, remark)) => {
     " {pick("{stops} {prepositions}", ending)} {remark.written()}"

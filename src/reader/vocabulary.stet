@@ -34,7 +34,7 @@ const vocabulary: List<(Meaning, Text)> = [
   (:negation, "no not without never neither nor hardly barely isn wasn aren weren"),
   (:negation, "pas sans ni peu aucun aucune"),
   (:emphasis, "very really extremely tres"),
-  (:conjunction, "[ and but with just only under at et mais avec sous"),
+  (:conjunction, "and but with just only under at et mais avec sous"),
 ]
 
 // French words for height or length, which count in the plural too. "Long" and "massive" are also
