@@ -1,4 +1,5 @@
 import unicode
+import ../sea { Level }
 
 fn reading(description: Str) -> Text { read_sea(description).summary() }
 

@@ -16,6 +16,10 @@ pub fn Word.spelling(self) -> Str { @token.spelling() }
 
 pub fn Word.is_figure(self) -> Bool { @meanings.any(meaning => meaning is :figure(_)) }
 
+pub fn Word.is_height_adjective(self) -> Bool { @meanings.any(meaning => meaning is :height(_)) }
+
+pub fn Word.is_qualifier(self) -> Bool { @meanings.has(:negation) or @meanings.has(:emphasis) }
+
 // A mark keeps "calm" from "wind" in "calm / wind", but "~1.6 m" and "1–2 m" are plain figures.
 fn is_dropped_before_number(token: Token) -> Bool {
   match token {
