@@ -1,4 +1,5 @@
-// Finds the height that one phrase gives.
+// Finds the height that one phrase gives. That's the last that it mentions, apart from those that
+// one of the three rules below passes over.
 import ../sea { Level }
 import ./figures
 import ./nouns
@@ -6,69 +7,115 @@ import ./phrases { Phrase }
 import ./qualifiers { Qualifiers, qualified }
 import ./words { Word }
 
-// These mean calm only if their phrase gives no other height, as "big glassy waves" does.
-const yielding_words = "glassy still"
+pub type Source = adjective | figure | no_waves
 
-fn is_about_waves(phrase: [Word], at: Int, is_first_height: Bool) -> Bool {
-  previous = phrase[..at].last_where(word => not word.is_qualifier())?.spelling() else ""
-  next = phrase.get(at + 1)?.spelling() else ""
-
-  // In "mer calme vent fort", the sea takes its adjective before the wind can.
-  is_state_of_tide = phrase[at].spelling() is "high" | "low" and next == "tide"
-  if is_first_height and nouns.is_french_for_sea(previous) { return not is_state_of_tide }
-
-  not nouns.takes_adjective_after(previous, phrase[at].spelling())
-    and not nouns.takes_adjective_before(next)
+// A height that's mentioned in a phrase. Positions count the phrase's words.
+pub data Mention {
+  height: Level,
+  source: Source,
+  at: Int,
+  last_name_at: Int?,  // the last name of the sea or the weather, up to here
 }
 
-// In "light wind 3 m swell" or "light wind 3 m high swell", the figure goes with the name after it.
-fn measures_sea(from_figure: [Word]) -> Bool {
-  next = from_figure[2..].first_where(word => not figures.is_measuring_word(word.token))
-  next?.names == :sea
+fn height_of(word: Word, qualifiers: Qualifiers) -> (Level, Source)? {
+  Qualifiers { is_negated, is_stressed, .. } = qualifiers.on(word)
+  for meaning in word.meanings {
+    match meaning {
+      :height(level) => return (qualified(level, is_negated, is_stressed), :adjective)
+      :figure(level) => return (qualified(level, is_negated, is_stressed), :figure)
+      :all_waves if is_negated => return (0, :no_waves)
+      else => {}
+    }
+  }
+
+  none
 }
 
-// A phrase's height, and where in the phrase the word that gives it is.
-pub data Given { height: Level, at: Int }
-
-// Within a phrase, the later height wins, but the tide's figure in "calm sea / tide 1.6 m" doesn't.
-pub fn given_by(whole: Phrase, carried: Qualifiers, follows_sea: Bool) -> Given? {
-  phrase = whole.words
-  names_sea = whole.names is :sea
-
+fn mentions_in(phrase: Phrase, carried: Qualifiers) -> List<Mention> {
   // The "not" of "not in the least rough" carries over. The "no" of "no boats in heavy surf" can't.
-  var qualifiers = if names_sea { Qualifiers {} } else { carried }
-  var given: Given? = none, has_named_sea = follows_sea, has_left_sea = false
-  var is_firm = false, is_measuring_other = false
-  for at, word in phrase {
-    if word.names is not :other {
-      is_measuring_other = names_sea and nouns.is_measured_in_metres(word.spelling())
-    }
-
-    match word.names {
-      :sea => (has_named_sea, has_left_sea) = (true, false)
-      :weather => has_left_sea = has_named_sea and given is not none
-      :other => {}
-    }
-
-    if word.meanings.has(:all_waves) and qualifiers.on(word).is_negated {
-      (given, is_firm) = (Given { height: 0, at }, true)
-    }
-
-    yields = yielding_words.words().has(word.spelling())
-    for meaning in word.meanings {
-      if yields and is_firm { continue }
-
-      if meaning is :figure(_) and has_left_sea and not measures_sea(phrase[at..]) { continue }
-
-      if meaning is :height(level) | :figure(level) and is_about_waves(phrase, at, given is none) {
-        Qualifiers { is_negated, is_stressed, .. } = qualifiers.on(word)
-        given = Given { height: qualified(level, is_negated, is_stressed), at }
-        is_firm = not yields and not (is_measuring_other and meaning is :figure(_))
-      }
+  var qualifiers = if phrase.names is :sea { Qualifiers {} } else { carried }
+  var mentions = List<Mention>(), last_name_at: Int? = none
+  for at, word in phrase.words {
+    if word.names is not :other { last_name_at = at }
+    if height_of(word, qualifiers) is some((height, source)) {
+      mentions.push(Mention { height, source, at, last_name_at })
     }
 
     qualifiers.move_past(word)
   }
 
-  given
+  mentions
+}
+
+// In each rule, `kept` has the phrase's earlier mentions that weren't passed over.
+
+// "Strong wind", "high tide" and "vent très fort" give no height.
+fn is_anothers_adjective(phrase: Phrase, mention: Mention, kept: [Mention]) -> Bool {
+  if mention.source is not :adjective { return false }
+
+  adjective = phrase.words[mention.at].spelling()
+  previous =
+    phrase.words[..mention.at].last_where(word => not word.is_qualifier())?.spelling() else ""
+  next = phrase.words.get(mention.at + 1)?.spelling() else ""
+
+  // In "mer calme vent fort", the sea takes its adjective before the wind can.
+  if kept.is_empty() and nouns.is_french_for_sea(previous) {
+    return adjective is "high" | "low" and next == "tide"
+  }
+
+  nouns.takes_adjective_after(previous, adjective) or nouns.takes_adjective_before(next)
+}
+
+// Once the sea has been named and given a height, a figure after the weather's name is ignored, as
+// in "calm sea / tide 1.6 m". One straight before the sea's name, as in "wind 3 m swell", isn't.
+fn is_weathers_figure(
+  phrase: Phrase,
+  mention: Mention,
+  kept: [Mention],
+  sea_named_at: Int?,
+) -> Bool {
+  if mention.source is not :figure { return false }
+  (some(name_at), some(sea_at), some(first)) =
+    (mention.last_name_at, sea_named_at, kept.first()) else return false
+
+  next =
+    phrase.words[mention.at + 2..].first_where(word => not figures.is_measuring_word(word.token))
+  phrase.words[name_at].names is :weather
+    and max(sea_at, first.at) < name_at
+    and next?.names != :sea
+}
+
+fn is_glassy(phrase: Phrase, mention: Mention) -> Bool {
+  phrase.words[mention.at].token is :word("glassy" | "still")
+}
+
+// "Glassy" and "still" give way to any other height, as in "big glassy waves". But in a phrase that
+// names the sea, the figure in "tide 1.6 m glassy sea" is no other height.
+fn gives_way(phrase: Phrase, mention: Mention, kept: [Mention]) -> Bool {
+  if not is_glassy(phrase, mention) { return false }
+
+  other = kept.last() else return false
+  measures_weather = other.source is :figure
+    and other.last_name_at is some(name_at)
+    and nouns.is_measured_in_metres(phrase.words[name_at].spelling())
+  not is_glassy(phrase, other) and not (phrase.names is :sea and measures_weather)
+}
+
+// `follows_sea` says that the sea was named just before the phrase, as in "Sea - calm".
+pub fn given_by(phrase: Phrase, carried: Qualifiers, follows_sea: Bool) -> Mention? {
+  sea_named_at: Int? = if follows_sea {
+    0
+  } else {
+    phrase.words.find_where(word => word.names is :sea)
+  }
+
+  var kept = List<Mention>()
+  for mention in mentions_in(phrase, carried) {
+    is_passed_over = is_anothers_adjective(phrase, mention, kept)
+      or is_weathers_figure(phrase, mention, kept, sea_named_at)
+      or gives_way(phrase, mention, kept)
+    if not is_passed_over { kept.push(mention) }
+  }
+
+  kept.last()
 }
