@@ -16,21 +16,37 @@ pub data Report {
   follows_verb: Bool,
 }
 
-// There are three ranks. In the lower two, a height that follows the sea's name beats its equals.
-table rank(names: Subject, has_figure: Bool, topic: Subject, follows_sea: Bool) -> Int {
-  :sea     | _     | _        | _     => 30
-  :other   | true  | :weather | _     => 10
-  :other   | true  | _        | _     => 30
-  :other   | false | _        | true  => 21
-  :other   | false | _        | false => 20
-  :weather | _     | _        | true  => 11
-  :weather | _     | _        | false => 10
-}
+// From the lowest to the highest. Below the top, a height that follows the sea's name beats its
+// equals.
+type Rank = ignored | weather | weather_after_sea | remark | remark_after_sea | sea
 
-// Whether it names the sea, or gives a figure for it.
-fn Report.speaks_for_sea(self) -> Bool {
-  @names is :sea
-    or (@has_figure and (@follows_sea or (@names is :other and @topic is not :weather)))
+fn Rank.is_at_least(self, other: Rank) -> Bool { Int(self) >= Int(other) }
+
+// The first four columns are the report's. The last two are about the reports before it: whether
+// one was about the sea, and whether one followed a verb.
+table rank(
+  names: Subject,
+  topic: Subject,
+  has_figure: Bool,
+  follows_sea: Bool,
+  sea_has_height: Bool,
+  is_stated: Bool,
+) -> Rank {
+  // Once the sea has a height, the wind's in "sea in a lively mood, wind in a wild one" is ignored.
+  _        | :weather       | _     | _     | true | _    => :ignored
+  // The sea's name, or a figure for it.
+  :sea     | _              | _     | _     | _    | _    => :sea
+  :other   | :sea or :other | true  | _     | _    | _    => :sea
+  // Once I've said what the sea is, nothing else counts, but for a figure that follows its name. A
+  // higher rank for what I said wouldn't do, since it would beat earlier phrases too.
+  _        | _              | false | _     | _    | true => :ignored
+  _        | _              | _     | false | _    | true => :ignored
+  // An adjective with no name.
+  :other   | _              | false | true  | _    | _    => :remark_after_sea
+  :other   | _              | false | false | _    | _    => :remark
+  // The weather's name, or a figure for it.
+  :weather | _              | _     | true  | _    | _    => :weather_after_sea
+  _        | _              | _     | _     | _    | _    => :weather
 }
 
 spec fn is_about_weather(report: Report) -> Bool {
@@ -84,43 +100,39 @@ pub fn height(reports: [Report]) -> Level? {
     any report in reports { not is_weathers_height(report) and result == report.height }
   }
 
-  var found: Level? = none, best = 0, sea_has_height = false, is_stated = false
+  var found: Level? = none, best = Rank.weather, sea_has_height = false, is_stated = false
   for done, report in reports {
     invariant (found is none) == (done == 0)
     invariant if named_height(reports[..done]) is some(given) {
-      found == given and best == 30 and sea_has_height
+      found == given and best is :sea and sea_has_height
     }
 
-    invariant best <= 30
+    invariant best is not :ignored
+    invariant if done == 0 { best is :weather and not sea_has_height }
     invariant is_stated == any at in 0..done { reports[at].follows_verb }
     invariant if any at in 0..done {
       not is_about_weather(reports[at]) and not is_overruled(reports, at)
     } {
-      best >= 20
+      best.is_at_least(:remark)
     }
 
     invariant if found is some(level) {
       any at in 0..done {
         reports[at].height == level
           and not is_overruled(reports, at)
-          and (best < 20 or not is_weathers_height(reports[at]))
+          and (not best.is_at_least(:remark) or not is_weathers_height(reports[at]))
       }
     }
 
-    if report.topic is :sea { sea_has_height = true }
-
-    // A higher rank would do for later phrases, but would also beat earlier ones.
-    if is_stated and not report.speaks_for_sea() { continue }
-    if report.follows_verb { is_stated = true }
-
-    // By its rank alone, the wind in "sea in a lively mood, wind in a wild one" would overrule it.
-    if report.topic is :weather and sea_has_height { continue }
-
-    ranked = rank(report.names, report.has_figure, report.topic, report.follows_sea)
-    if ranked >= best {
+    Report { names, topic, has_figure, follows_sea, .. } = report
+    ranked = rank(names, topic, has_figure, follows_sea, sea_has_height, is_stated)
+    if ranked.is_at_least(best) {
       best = ranked
       found = report.height
     }
+
+    if topic is :sea { sea_has_height = true }
+    if report.follows_verb { is_stated = true }
   }
 
   found
