@@ -1,7 +1,9 @@
 import unicode
 import ../sea { Level }
-
-fn reading(description: Str) -> Text { read_sea(description).summary() }
+import ./wordings {
+  Clause, Remark, adjectives, breaks, dashes, height_in, measures, pick, prepositions, ranges,
+  reading, sea_nouns, stops, verbs, weather_nouns,
+}
 
 expect reading("Long heavy rollers at dawn")
   == "a heavy swell, long and slow, smooth, under a low sun"
@@ -41,10 +43,6 @@ test "a negation of the length, the chop or the sky reaches past in, after or au
   expect reading("no fish: rain") == "a moderate swell, steady, smooth, in rain"
 }
 
-const heights: List<Text> = ["calm", "gentle", "moderate", "heavy", "towering"]
-
-fn height(description: Str) -> Text { heights[read_sea(description).height] }
-
 test "words about the wind, the tide or the light don't overrule the sea" {
   expect reading("mer calme, vent fort") == "a calm swell, steady, choppy, in sunshine"
   expect reading("huge waves at first light") == "a towering swell, steady, smooth, in sunshine"
@@ -54,119 +52,18 @@ test "words about the wind, the tide or the light don't overrule the sea" {
   expect reading("3 m at first light") == "a heavy swell, steady, smooth, in sunshine"
   expect reading("calm sea at dawn, huge waves at night, light chop")
     == "a towering swell, steady, choppy, by moonlight"
-  expect height("calm after the storm") == "towering"
-  expect height("calm sea after the storm") == "calm"
+  expect height_in("calm after the storm") == "towering"
+  expect height_in("calm sea after the storm") == "calm"
 }
 
 test "a strong wind or a high tide gives no height, in either language" {
-  expect height(each("strong wind", "high tide", "vent fort", "marée haute")) == "moderate"
-  expect height(each("vent très fort", "haute marée", "pluie forte", "high tides")) == "moderate"
+  expect height_in(each("strong wind", "high tide", "vent fort", "marée haute")) == "moderate"
+  expect height_in(each("vent très fort", "haute marée", "pluie forte", "high tides")) == "moderate"
 }
 
 test "a French adjective goes with its own noun, even with no comma" {
-  expect height(each("mer calme vent fort", "mer calme marée haute vagues courtes")) == "calm"
-  expect height(each("sans vent forte houle", "grosse houle petite brise")) == "heavy"
-}
-
-// The tests below write descriptions of every kind. Their lists are the owner's, and not the
-// code's.
-const sea_nouns = "sea swell wave surf roller water mer houle vague rouleau seas waves rouleaux"
-const weather_nouns = "wind breeze gust tide current cloud rain chop vent brise marée courant nuage pluie clapot gusts marées visibility visibilité"
-const other_nouns = "morning outlook a là"
-const stops = ", ; . ! ? and but with et mais avec"
-const prepositions = "at in under after before à au par sous après avant"
-const verbs = "is are est sont"
-
-const adjectives: List<Text> = ["calm", "douce", "moderate", "forte", "huge"]
-const measures: List<Text> = [".2 m", "0,8 m", "5 ft", "3m", "4.5 metres"]
-const ranges: List<Text> = ["0.1-0.2 m", "0,5 - 0,8 m", "4 to 5 ft", "2-3m", "4 to 4.5 metres"]
-
-fn pick(choices: Str, choice: u8) -> Text {
-  words = choices.words().list()
-  "{words[Int(choice) % words.size]}"
-}
-
-type About = sea | weather | other
-type Gives = nothing | adjective(Level) | figure(Level)
-data Clause { about: About, noun: u8, gives: Gives, opening: u8, opens_with_stop: Bool, verb: u8? }
-
-fn Clause.written(self) -> Text {
-  var opening = pick(if @opens_with_stop { stops } else { prepositions }, @opening)
-  if @verb is some(verb) { opening.add(" Ndar {pick(verbs, verb)}") }
-
-  noun = match @about {
-    :sea => pick(sea_nouns, @noun)
-    :weather => pick(weather_nouns, @noun)
-    :other => pick(other_nouns, @noun)
-  }
-
-  match @gives {
-    :nothing => " {opening} grey {noun}"
-    :adjective(level) => " {opening} {adjectives[level]} northerly {noun}"
-    :figure(level) => " {opening} {noun}: {measures[level]}"
-  }
-}
-
-fn Clause.opens_with_mark(self) -> Bool { @opens_with_stop and pick(stops, @opening).size == 1 }
-
-table expected_rank(about: About, gives: Gives, last_named: About) -> Int {
-  :sea     | _          | _        => 3
-  :weather | _          | _        => 1
-  :other   | :figure(_) | :weather => 1
-  :other   | :figure(_) | _        => 3
-  :other   | _          | _        => 2
-}
-
-// The last thing named since the last comma, semicolon or end of a sentence.
-fn last_named_in(clauses: [Clause]) -> About {
-  last = clauses.last_where(clause => clause.about is not :other or clause.opens_with_mark())
-  last?.about else :other
-}
-
-// What the last clause is about, where "tide at 1.6 m" is all about the tide.
-fn topic_of(clauses: [Clause]) -> About {
-  last = clauses.last_where(clause => clause.about is not :other or clause.opens_with_stop)
-  last?.about else :other
-}
-
-// Whether the sea's name and then a verb lead to the last clause's height, with no comma,
-// semicolon, end of a sentence or name of the weather on the way. An adjective is written before
-// its own noun.
-fn ends_statement(clauses: [Clause]) -> Bool {
-  last = clauses.size - 1
-  any name in 0..last {
-    clauses[name].about is :sea
-      and clauses[name + 1..].any(clause => clause.verb is not none)
-      and not clauses[name + 1..].any(clause => clause.opens_with_mark())
-      and not clauses[name + 1..last].any(clause => clause.about is :weather)
-      and (clauses[last].about is not :weather or clauses[last].gives is :adjective(_))
-  }
-}
-
-fn expect_ranked(clauses: [Clause]) {
-  var expected = 2, best = 0, sea_has_height = false, is_stated = false
-  for at, clause in clauses {
-    :adjective(level) | :figure(level) = clause.gives else continue
-    topic = topic_of(clauses[..=at])
-    if topic is :sea { sea_has_height = true }
-    rank = expected_rank(clause.about, clause.gives, last_named_in(clauses[..=at]))
-    if is_stated and rank < 3 { continue }
-    if ends_statement(clauses[..=at]) { is_stated = true }
-    if topic is :weather and sea_has_height { continue }
-    if rank >= best {
-      best = rank
-      expected = level
-    }
-  }
-
-  expect read_sea(clauses.map(clause => clause.written()).join("")).height == expected
-}
-
-test "the last of the highest-ranking phrases sets the height" (clauses: List<Clause>) {
-  expect_ranked(clauses)
-
-  // A long description nearly always has a phrase of the first rank, which hides the lower ones.
-  for few in clauses.chunks(4) { expect_ranked(few) }
+  expect height_in(each("mer calme vent fort", "mer calme marée haute vagues courtes")) == "calm"
+  expect height_in(each("sans vent forte houle", "grosse houle petite brise")) == "heavy"
 }
 
 test "a figure for the wind, the tide or the weather ranks the same with at or à as without" (
@@ -178,7 +75,7 @@ test "a figure for the wind, the tide or the weather ranks the same with at or �
   name = pick("{weather_nouns} harmattan alizés", noun)
   start = "{before} {pick("{stops} {prepositions}", opening)} {name}"
   end = "{each(measures + ranges)} {each("", "forte")} {after}"
-  expect height("{start} {each("at", "à")} {end}") == height("{start} {end}")
+  expect height_in("{start} {each("at", "à")} {end}") == height_in("{start} {end}")
 }
 
 test "such a figure never overrules a height that I gave, even with no comma beside the sea" (
@@ -211,18 +108,6 @@ test "the weather's figures never overrule my height, however many phrases they 
 
   expect read_sea(each("{mine}, {theirs}", "{mine} and {theirs}", "{theirs}; {mine}")).height
     == given
-}
-
-// A remark that neither names the sea nor gives a figure for it.
-type Remark = aside(Level) | weather(u8, Level) | weather_figure(u8, Level, link: u8)
-
-fn Remark.written(self) -> Text {
-  match self {
-    :aside(level) => "{adjectives[level]} morning"
-    :weather(noun, level) => "{pick(weather_nouns, noun)} {adjectives[level]}"
-    :weather_figure(noun, level, link) =>
-      "{pick(weather_nouns, noun)} {pick("of : at à under", link)} {measures[level]}"
-  }
 }
 
 test "a sea that I've named keeps the height that I gave it" (
@@ -262,22 +147,22 @@ test "no figure for the wind or the tide changes a named sea's height, whatever 
 }
 
 test "a figure after at or à doesn't overrule a named sea, if it's for the wind or the tide" {
-  expect height("calm sea, tide at 1.6 m") == "calm"
-  expect height("mer calme, vent à 10 mètres par seconde") == "calm"
-  expect height("swell at 0.8 m, tide coming in at 1.6 m") == "gentle"
-  expect height("calm sea at dawn, building at 3 m") == "heavy"
-  expect height("calm sea, light wind, 3 m") == "heavy"
+  expect height_in("calm sea, tide at 1.6 m") == "calm"
+  expect height_in("mer calme, vent à 10 mètres par seconde") == "calm"
+  expect height_in("swell at 0.8 m, tide coming in at 1.6 m") == "gentle"
+  expect height_in("calm sea at dawn, building at 3 m") == "heavy"
+  expect height_in("calm sea, light wind, 3 m") == "heavy"
 }
 
 test "the tide's figure doesn't overrule a named sea in the same phrase" {
-  expect height(each("calm sea (tide 1.6 m)", "mer calme - marée haute 1,6 m")) == "calm"
-  expect height(each("calm sea / tide 1.6 m", "mer calme marée haute 1,6 m")) == "calm"
-  expect height("Swell: 0.8 m\nTide: 1.6 m") == "gentle"
-  expect height("calm sea wind 10 metres per second") == "calm"
+  expect height_in(each("calm sea (tide 1.6 m)", "mer calme - marée haute 1,6 m")) == "calm"
+  expect height_in(each("calm sea / tide 1.6 m", "mer calme marée haute 1,6 m")) == "calm"
+  expect height_in("Swell: 0.8 m\nTide: 1.6 m") == "gentle"
+  expect height_in("calm sea wind 10 metres per second") == "calm"
 
   // These figures are the sea's.
-  expect height(each("small waves light wind 3 m swell", "small wind swell 3 m")) == "heavy"
-  expect height(each("calm sea (tide 1.6 m) surf 3 m", "waves no wind 3 m")) == "heavy"
+  expect height_in(each("small waves light wind 3 m swell", "small wind swell 3 m")) == "heavy"
+  expect height_in(each("calm sea (tide 1.6 m) surf 3 m", "waves no wind 3 m")) == "heavy"
 }
 
 test "a figure straight after tide at is the tide's, even if the sea hasn't been named" {
@@ -290,27 +175,29 @@ test "a figure straight after tide at is the tide's, even if the sea hasn't been
 }
 
 test "a range straight after tide at is the tide's too" {
-  expect height(each("calm, tide at 1-2 m", "calm, tide at 1 to 2 m")) == "calm"
-  expect height("calm, tide at 1-2 m long swell") == "calm"
-  expect height("tide at 1-2 m") == "heavy"
+  expect height_in(each("calm, tide at 1-2 m", "calm, tide at 1 to 2 m")) == "calm"
+  expect height_in("calm, tide at 1-2 m long swell") == "calm"
+  expect height_in("tide at 1-2 m") == "heavy"
 }
 
 test "a figure is the tide's when the tide was the last thing named" {
-  expect height(each("calm sea, tide between 1 m and 2 m", "calm, tide at about 1.6 m")) == "calm"
+  expect height_in(each("calm sea, tide between 1 m and 2 m", "calm, tide at about 1.6 m"))
+    == "calm"
   expect reading("0,8 m à 14 s, marée haute à 1,6 m")
     == "a gentle swell, long and slow, smooth, in sunshine"
 
   // A comma or the sea's name ends that.
-  expect height(each("calm sea, tide 1.6 m, rising to 2 m", "calm, wind swell at 3 m")) == "heavy"
+  expect height_in(each("calm sea, tide 1.6 m, rising to 2 m", "calm, wind swell at 3 m"))
+    == "heavy"
 }
 
 test "the words of a tide table aren't about the sea" {
-  expect height("heavy surf, low water 0.3 m, visibility 500 m") == "heavy"
-  expect height("mer calme, pleine mer 1,6 m, basse mer 0,8 m, visibilité 500 m") == "calm"
-  expect height(each("high water", "low water", "pleine mer", "basse mer")) == "moderate"
+  expect height_in("heavy surf, low water 0.3 m, visibility 500 m") == "heavy"
+  expect height_in("mer calme, pleine mer 1,6 m, basse mer 0,8 m, visibilité 500 m") == "calm"
+  expect height_in(each("high water", "low water", "pleine mer", "basse mer")) == "moderate"
 
   // Any other water is still the sea.
-  expect height(each("calm sea, rough water", "calm sea, water high", "calme, grosse mer"))
+  expect height_in(each("calm sea, rough water", "calm sea, water high", "calme, grosse mer"))
     == "heavy"
 }
 
@@ -328,20 +215,15 @@ test "a tide table's name is read as high tide is, wherever it stands" (
 }
 
 test "a pasted forecast's lines, brackets and dashes end its phrases" {
-  expect height(each("Sea: calm\nTide: 1.6 m", "calm sea, tide (1.6 m)")) == "calm"
+  expect height_in(each("Sea: calm\nTide: 1.6 m", "calm sea, tide (1.6 m)")) == "calm"
   expect reading("calm sea — strong northerly wind") == "a calm swell, steady, choppy, in sunshine"
-  expect height("swell at 0.8 m (tide 1.6 m)") == "gentle"
+  expect height_in("swell at 0.8 m (tide 1.6 m)") == "gentle"
   expect reading("no fish - rain") == "a moderate swell, steady, smooth, in rain"
 
   // These end nothing.
-  expect height(each("calm sea, 1 – 2 m tide", "calm sea, 1 m - 2 m tide")) == "calm"
-  expect height(each("strong-wind", "strong -wind", "strong- wind")) == "moderate"
+  expect height_in(each("calm sea, 1 – 2 m tide", "calm sea, 1 m - 2 m tide")) == "calm"
+  expect height_in(each("strong-wind", "strong -wind", "strong- wind")) == "moderate"
 }
-
-const dashes: List<Text> = ["–", "—", " – ", " — ", " - ", "\u{a0}-\u{a0}", " \u{2010} "]
-
-const breaks: List<Text> =
-  dashes + ["\n", "\r\n", "\r", "\u{2028}", "\n- ", "(", ")", " [", "] ", "\{", "}"]
 
 // Words that reach for their neighbours, and so are read differently if a phrase ends between.
 const scraps: List<Text> = [
@@ -375,12 +257,12 @@ test "a dash inside a range ends nothing" {
 }
 
 test "the sea keeps a height that a dash, a bracket or at parts from its name" {
-  expect height(each("swell at 0.8 m tide 1.6 m", "Swell — 0.8 m | Tide — 1.6 m")) == "gentle"
-  expect height(each("Sea - calm\nWind - strong", "sea (calm), big crowds")) == "calm"
+  expect height_in(each("swell at 0.8 m tide 1.6 m", "Swell — 0.8 m | Tide — 1.6 m")) == "gentle"
+  expect height_in(each("Sea - calm\nWind - strong", "sea (calm), big crowds")) == "calm"
 
   // Otherwise, such a phrase ranks as it does after "and".
-  expect height(each("3 m, sea (calm)", "big, waves — light northerly wind")) == "heavy"
-  expect height(each("waves (first light) huge", "waves at first light, huge")) == "towering"
+  expect height_in(each("3 m, sea (calm)", "big, waves — light northerly wind")) == "heavy"
+  expect height_in(each("waves (first light) huge", "waves at first light, huge")) == "towering"
 }
 
 test "a forecast of labels and values keeps the sea's height, however it's laid out" (
@@ -408,11 +290,11 @@ test "a forecast of labels and values keeps the sea's height, however it's laid 
 
 test "glassy and still give way to another height in their phrase" {
   expect reading("big glassy waves at dawn") == "a heavy swell, steady, smooth, under a low sun"
-  expect height(each("big waves still coming", "3 m glassy swell", "still big")) == "heavy"
+  expect height_in(each("big waves still coming", "3 m glassy swell", "still big")) == "heavy"
 
   // Otherwise they mean calm.
-  expect height(each("glassy", "still water", "big waves, glassy sea", "big, still")) == "calm"
-  expect height(each("glassy sea light wind", "still sea / tide 1.6 m")) == "calm"
+  expect height_in(each("glassy", "still water", "big waves, glassy sea", "big, still")) == "calm"
+  expect height_in(each("glassy sea light wind", "still sea / tide 1.6 m")) == "calm"
 }
 
 test "wherever glassy or still stands in a phrase, any other height there is kept" {
@@ -420,31 +302,31 @@ test "wherever glassy or still stands in a phrase, any other height there is kep
   word = each("glassy", "still", "very still", "not glassy")
   phrase =
     each("{word} {given} waves", "{given} {word} waves", "{given} waves {word}", "{given} {word}")
-  expect height(phrase) == height(given)
+  expect height_in(phrase) == height_in(given)
 }
 
 test "a glassy sea doesn't give way to the tide's figure, on either side of it" {
   theirs = "{each("tide", "high water", "marée haute", "visibility:")} {each(measures)}"
   mine = each("glassy sea", "sea: still /")
-  expect height(each("{theirs} {mine}", "{mine} {theirs}")) == "calm"
-  expect height("light wind 3 m glassy swell") == "heavy"
+  expect height_in(each("{theirs} {mine}", "{mine} {theirs}")) == "calm"
+  expect height_in("light wind 3 m glassy swell") == "heavy"
 }
 
 test "à ends a phrase, and a, a colon and a decimal point don't" {
-  expect height("grosse houle À la douce aube") == "heavy"
-  expect height("huge waves a little low") == "gentle"
-  expect height("calm sea, tide: 1.6 m") == "calm"
-  expect height("calm sea, tide 1,6 m") == "calm"
+  expect height_in("grosse houle À la douce aube") == "heavy"
+  expect height_in("huge waves a little low") == "gentle"
+  expect height_in("calm sea, tide: 1.6 m") == "calm"
+  expect height_in("calm sea, tide 1,6 m") == "calm"
 }
 
 test "another phrase's negation doesn't reach a named sea" {
-  expect height("no boats in heavy surf") == "heavy"
-  expect height("not in the least rough") == "gentle"
-  expect height("mer pas tout à fait calme") == "moderate"
+  expect height_in("no boats in heavy surf") == "heavy"
+  expect height_in("not in the least rough") == "gentle"
+  expect height_in("mer pas tout à fait calme") == "moderate"
 }
 
 test "aren't and ni say no" {
-  expect height("the waves aren't big") == "gentle"
+  expect height_in("the waves aren't big") == "gentle"
   expect reading("mer calme, sans vent ni pluie") == "a calm swell, steady, smooth, in sunshine"
 }
 
@@ -457,9 +339,9 @@ test "each plain way of saying not means the same, for the height, the chop and 
 }
 
 test "a hedge doesn't turn a figure into another height" {
-  expect height(each("houle d'à peu près 3 m", "not quite 3 m", "very nearly 3 m")) == "heavy"
-  expect height(each("swell no more than 0.3 m", "barely 0.3 m", "pas plus de 0,3 m")) == "calm"
-  expect height(each("no 3 m waves today", "it isn't 3 m", "sea not 2-3 m", "not 2-3 m"))
+  expect height_in(each("houle d'à peu près 3 m", "not quite 3 m", "very nearly 3 m")) == "heavy"
+  expect height_in(each("swell no more than 0.3 m", "barely 0.3 m", "pas plus de 0,3 m")) == "calm"
+  expect height_in(each("no 3 m waves today", "it isn't 3 m", "sea not 2-3 m", "not 2-3 m"))
     == "gentle"
 }
 
@@ -474,19 +356,19 @@ test "a figure gives its own height or length, whatever qualifier stands off fro
 }
 
 test "a figure may begin with its decimal point" {
-  expect height("calm sea, tide .5 m") == "calm"
-  expect height("swell .5 m") == "gentle"
-  expect height("calm.5 m") == "towering"
+  expect height_in("calm sea, tide .5 m") == "calm"
+  expect height_in("swell .5 m") == "gentle"
+  expect height_in("calm.5 m") == "towering"
 }
 
 test "a word counts when a quotation mark, a dash or a symbol touches it" {
-  expect height(each("«mer calme»", "‘calm’ sea", "~.3 m", "\".3 m\"")) == "calm"
-  expect height(each("“huge” waves", "huge… and grey", "3–4 m", "~4m", "huge🌊")) == "towering"
-  expect height("houle 3\u{202f}m") == "heavy"
+  expect height_in(each("«mer calme»", "‘calm’ sea", "~.3 m", "\".3 m\"")) == "calm"
+  expect height_in(each("“huge” waves", "huge… and grey", "3–4 m", "~4m", "huge🌊")) == "towering"
+  expect height_in("houle 3\u{202f}m") == "heavy"
   expect reading("3m/14s—choppy") == "a heavy swell, long and slow, choppy, in sunshine"
 
   // A mark still keeps a word from the one beyond it, and a speed is no height.
-  expect height(each("sea calm — wind 10 knots", "calm, 10 m/s", "calm, 30 ft/sec")) == "calm"
+  expect height_in(each("sea calm — wind 10 knots", "calm, 10 m/s", "calm, 30 ft/sec")) == "calm"
 }
 
 // Every space, punctuation mark and symbol in Unicode.
@@ -508,13 +390,13 @@ test "no space, mark or symbol hides the word or the figure that it touches" {
     expect (c, reading("{c}.8 m{c}14 s{c}"))
       == (c, "a gentle swell, long and slow, smooth, in sunshine")
     if c is ';' | '!' | '?' | '…' | ':' | '\u{37e}' { continue }
-    expect (c, height("calm, tide at {c}1{c}2 m")) == (c, "calm")
+    expect (c, height_in("calm, tide at {c}1{c}2 m")) == (c, "calm")
   }
 }
 
 test "a character that can't be seen hides no word" {
   c = each('\u{ad}', '\u{200b}', '\u{200e}', '\u{2060}', '\u{fe0f}', '\u{feff}')
-  expect height("{c}tow{c}ering{c} sea") == "towering"
+  expect height_in("{c}tow{c}ering{c} sea") == "towering"
 }
 
 test "French plurals are understood" {
@@ -548,7 +430,8 @@ test "every French word for height or length counts the same in each of its form
 }
 
 test "a wind or a tide gives no height in the plural either" {
-  expect height(each("vents forts", "marées hautes", "gros vents", "petites brises")) == "moderate"
+  expect height_in(each("vents forts", "marées hautes", "gros vents", "petites brises"))
+    == "moderate"
 }
 
 test "an English word means nothing more with an s" {
@@ -556,8 +439,8 @@ test "an English word means nothing more with an s" {
 }
 
 test "a figure may be in centimetres" {
-  expect height(each("houle de 80 cm", "80cm", "50 centimètres")) == "gentle"
-  expect height(each("calm sea, tide at 160 cm", "calm, 200 cm/s")) == "calm"
+  expect height_in(each("houle de 80 cm", "80cm", "50 centimètres")) == "gentle"
+  expect height_in(each("calm sea, tide at 160 cm", "calm, 200 cm/s")) == "calm"
 }
 
 test "each figure in centimetres is read as the same figure in metres is" {
@@ -571,8 +454,8 @@ test "each figure in centimetres is read as the same figure in metres is" {
 test "un peu denies nothing, and peu alone does" {
   expect reading("houle de 80 cm, un peu de clapot")
     == "a gentle swell, steady, choppy, in sunshine"
-  expect height("mer un peu agitée") == "heavy"
-  expect height("mer peu agitée") == "gentle"
+  expect height_in("mer un peu agitée") == "heavy"
+  expect height_in("mer peu agitée") == "gentle"
 }
 
 test "a denial carries on past or and ou" {
@@ -583,7 +466,7 @@ test "a denial carries on past or and ou" {
   // It goes no further than the word that's joined, and starts only from one that's denied.
   expect reading(each("no wind or cloud this evening", "no wind, fog or dusk", "no fish, or dusk"))
     == "a moderate swell, steady, smooth, under a low sun"
-  expect height(each("no boats in heavy surf or big waves", "no more than 2 or 3 m")) == "heavy"
+  expect height_in(each("no boats in heavy surf or big waves", "no more than 2 or 3 m")) == "heavy"
 }
 
 test "words that are joined by or are each denied, as if the denial were repeated" (
@@ -611,12 +494,12 @@ test "no waves is a calm sea" {
   ) == "a calm swell, steady, smooth, in sunshine"
 
   // These deny only one kind of wave.
-  expect height(each("no big waves", "no waves big enough to surf", "pas de vagues trop hautes"))
+  expect height_in(each("no big waves", "no waves big enough to surf", "pas de vagues trop hautes"))
     == "gentle"
   expect reading("pas de vagues longues") == reading("")
 
   // It needs no more words than these.
-  expect height(each("waves", "sun or waves", "no swell", "océan déchaîné")) == "moderate"
+  expect height_in(each("waves", "sun or waves", "no swell", "océan déchaîné")) == "moderate"
 }
 
 test "no waves counts as calm sea does, whatever is said around it" (
@@ -643,16 +526,16 @@ test "high or tall straight after a measured height gives no height of its own" 
   expect reading("waves 30 cm high") == "a calm swell, steady, smooth, in sunshine"
   expect reading("huge waves 5 m high at 14 s")
     == "a towering swell, long and slow, smooth, in sunshine"
-  expect height(each("waves 1 ft tall", "a 30-cm-high swell", "calm sea, 20 cm high")) == "calm"
+  expect height_in(each("waves 1 ft tall", "a 30-cm-high swell", "calm sea, 20 cm high")) == "calm"
 
   // These still name the tide.
-  expect height(each("calm sea, 3 m high tide", "calm sea, 3 m high water")) == "calm"
+  expect height_in(each("calm sea, 3 m high tide", "calm sea, 3 m high water")) == "calm"
 
   // None of these is straight after a height.
-  expect height(each("waves 14 s high", "waves 30 cm then high", "1 m/s high waves")) == "heavy"
+  expect height_in(each("waves 14 s high", "waves 30 cm then high", "1 m/s high waves")) == "heavy"
 
   // With the word between, these two figures are no range.
-  expect height("swell 3 m high – 0.4 m low tide") == "heavy"
+  expect height_in("swell 3 m high – 0.4 m low tide") == "heavy"
 }
 
 test "a figure counts the same when it's called high or tall, wherever it stands" (
@@ -682,11 +565,11 @@ test "metres followed directly by centimetres are one figure" {
     == "a towering swell, steady, smooth, in sunshine"
 
   // These are two figures, and the later wins.
-  expect height(each("0.5 m-80 cm", "0.5 m – 80 cm", "2 m, 80 cm", "2 m / 80 cm", "6 ft 80 cm"))
+  expect height_in(each("0.5 m-80 cm", "0.5 m – 80 cm", "2 m, 80 cm", "2 m / 80 cm", "6 ft 80 cm"))
     == "gentle"
 
   // A speed adds nothing.
-  expect height("1 m 90 cm/s") == "gentle"
+  expect height_in("1 m 90 cm/s") == "gentle"
 }
 
 // Each is a figure in metres and centimetres, and then their sum in metres.
@@ -699,7 +582,7 @@ test "metres and centimetres add up, on both sides of every step in height" {
   for whole in 0..=4 {
     for cm in 0..=130 {
       (split, sum) = split_figure(whole, cm, gaps)
-      expect (split, height(split)) == (split, height(sum))
+      expect (split, height_in(split)) == (split, height_in(sum))
     }
   }
 }
@@ -726,12 +609,12 @@ test "a height that I say the sea is beats later remarks about other things" {
     == "a heavy swell, steady, smooth, in sunshine"
 
   // The height that counts comes after the verb, and the wind may come after the height.
-  expect height("The sea in the big bay is grey and calm, with a huge crowd") == "calm"
-  expect height("The sea at Ndar is calm despite the wind, and the gulls fly high") == "calm"
+  expect height_in("The sea in the big bay is grey and calm, with a huge crowd") == "calm"
+  expect height_in("The sea at Ndar is calm despite the wind, and the gulls fly high") == "calm"
 
   // The sea's name or a figure for it still wins, and so does an earlier phrase that outranks it.
   for other in ["heavy surf", "3 m"] {
-    expect height(each("The sea at Ndar is calm, {other}", "{other}, the sea at Ndar is calm"))
+    expect height_in(each("The sea at Ndar is calm, {other}", "{other}, the sea at Ndar is calm"))
       == "heavy"
   }
 
@@ -744,7 +627,7 @@ test "a height that I say the sea is beats later remarks about other things" {
     "The sea is grey with wind and",
     "The sea at high water and the bay are",
   )
-  expect height("{start} calm, and the gulls fly high") == "heavy"
+  expect height_in("{start} calm, and the gulls fly high") == "heavy"
 }
 
 test "no remark changes the height that I say the sea is, whatever stands around the verb" (
@@ -764,7 +647,7 @@ test "no remark changes the height that I say the sea is, whatever stands around
   })
 
   start = earlier.map(clause => clause.written()).join("")
-  expect height("{start}. {statement}{remarks.join("")}") == height("{start}. {statement}")
+  expect height_in("{start}. {statement}{remarks.join("")}") == height_in("{start}. {statement}")
   if not place.contains("big") {
     expect read_sea("{statement}{remarks.join("")}").height == level
   }
