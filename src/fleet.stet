@@ -1,7 +1,7 @@
 // Makes a shore for each boat of a list, with neighbours painted in different colours.
 import ./crew { Haulers }
 import ./drawing { Colour }
-import ./kit { Kit }
+import ./kit { Kit, Place }
 import ./roster { Boat }
 import ./swell
 
@@ -60,7 +60,7 @@ pub fn kits(boats: [Boat], haulers: Haulers = crew.usual) -> List<Kit> {
       shores[at - 1].livery.hull_colour() != colour_of(boats[at], given)
     }
 
-    in_front = shores.last().map(kit => kit.livery.hull_colour())
+    in_front = shores.last().map(shore => shore.livery.hull_colour())
     behind: Colour? = if boats.get(at + 1) is some(next) and next.variation is some(given) {
       colour_of(next, given)
     } else {
@@ -73,12 +73,13 @@ pub fn kits(boats: [Boat], haulers: Haulers = crew.usual) -> List<Kit> {
       lowest_variation(boat, in_front, behind)
     }
 
-    shores.push(Kit {
-      ..Kit(boat.name, boat.sea, variation),
-      haulers,
-      place: at + 1,
-      is_farthest: at == boats.size - 1,
-    })
+    place = Place { number: at + 1, shores: boats.size }
+    kit = Kit(boat.name, boat.sea, variation, haulers, place)
+
+    // Her crew and her place have no say in her painting.
+    prove identical(kit.livery, Kit(boat.name, boat.sea, variation).livery)
+    prove kit.livery.hull_colour() == colour_of(boat, variation)
+    shores.push(kit)
   }
 
   shores

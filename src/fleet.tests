@@ -31,8 +31,9 @@ test "each shore is a single run's, with the lowest variation whose paint is fre
   expect shores.size == boats.size
   for at, boat in boats {
     chosen = shores[at].variation
-    expect shores[at]
-      == Kit { ..Kit("Ndar", boat.sea, chosen), place: at + 1, is_farthest: at == boats.size - 1 }
+    place = Place { number: at + 1, shores: boats.size }
+    expect shores[at] == Kit { ..Kit("Ndar", boat.sea, chosen), place }
+    expect shores[at].is_farthest() == (at == boats.size - 1)
     if boat.variation is some(given) {
       expect chosen == given
       continue

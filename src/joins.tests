@@ -66,8 +66,7 @@ test "the sky runs on across its join, in any weather" {
 }
 
 test "the rope's strands run on across its splice, wherever the crew's size puts it" {
-  kit = Kit("Ndar", Sea { seed: u64(each(0..10)) })
-  sheets = Kit { ..kit, haulers: each(5, 8, 9, 10) }.sheets()
+  sheets = Kit("Ndar", Sea { seed: u64(each(0..10)) }, haulers: each(5, 8, 9, 10)).sheets()
   expect_runs_on(
     Printed(sheets, "Towline").beside("D2", hair),
     Printed(sheets, "Rope and sled").beside("D2", -hair),

@@ -5,8 +5,17 @@ import ./piece { Fold }
 import ./strength
 import ./reader/reader
 
+const in_front_of_another = Place { number: 1, shores: 2 }
+
 // A shore by itself, and the same one with another behind it.
-fn either_shore(sea: Sea) -> Kit { Kit { ..Kit("Ndar", sea), is_farthest: each(true, false) } }
+fn either_shore(sea: Sea, haulers: Haulers = crew.usual) -> Kit {
+  Kit(
+    "Ndar",
+    sea,
+    haulers: haulers,
+    place: if each(true, false) { none } else { in_front_of_another },
+  )
+}
 
 fn expect_clear(pages: [Sheet]) {
   for page in pages {
@@ -43,7 +52,7 @@ test "the size of the crew changes no piece but theirs and their rope" (
   haulers: Haulers,
 ) {
   five = Kit("Ndar", sea, variation).sheets()
-  chosen = Kit { ..Kit("Ndar", sea, variation), haulers }.sheets()
+  chosen = Kit("Ndar", sea, variation, haulers).sheets()
   expect chosen[1..] == five[1..] and chosen[0].pieces().size == five[0].pieces().size
   for card in five[0].pieces() {
     expect card.name is "Crew" | "Rope and sled" | "Towline" or chosen[0].pieces().has(card)
@@ -129,7 +138,7 @@ test "when the shore is built, each glued edge lies exactly along its partner" (
   haulers: Haulers,
 ) {
   var edges = Map<Text, List<(Spot, Spot)>>()
-  kit = Kit { ..either_shore(sea), haulers }
+  kit = either_shore(sea, haulers)
   for card in kit.sheets().flat_map(page => page.pieces()) {
     for seam in card.seams {
       middle = seam.from.mix(seam.to, 0.5)
@@ -142,8 +151,8 @@ test "when the shore is built, each glued edge lies exactly along its partner" (
   }
 
   // The sky has three seams. Without it, nothing is glued to the back of the beach.
-  if not kit.is_farthest { expect edges.swap_remove("M3")?.size == 1 }
-  expect edges.size == if kit.is_farthest { 38 } else { 35 }
+  if not kit.is_farthest() { expect edges.swap_remove("M3")?.size == 1 }
+  expect edges.size == if kit.is_farthest() { 38 } else { 35 }
   for name, pair in edges {
     expect (name, pair.size) == (name, 2)
     gap = (pair[0].0 - pair[1].0).length() + (pair[0].1 - pair[1].1).length()
@@ -206,7 +215,7 @@ test "no cut end on the underside of the rope is dragged against the edge of the
   sea: Sea,
   haulers: Haulers,
 ) {
-  kit = Kit { ..Kit("Ndar", sea), haulers }
+  kit = Kit("Ndar", sea, haulers: haulers)
   knot = swell.pose(kit.track, slot.launch).place(hull.hitch)
 
   // These lie flat, printed side up, and are measured from the hitch.
@@ -266,7 +275,7 @@ test "on any sea, the shore keeps its size and its glued edges" (sea: Sea) {
 test "a shore in front of another differs only in its far wave, and in having no sky" (sea: Sea) {
   alone = Kit("Ndar", sea)
   pieces = alone.sheets()[..4].flat_map(page => page.pieces())
-  in_front = Kit { ..alone, is_farthest: false }.sheets().flat_map(page => page.pieces())
+  in_front = Kit { ..alone, place: in_front_of_another }.sheets().flat_map(page => page.pieces())
   expect in_front.size == pieces.size
   for at, card in pieces {
     lowered = in_front[at]

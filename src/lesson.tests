@@ -49,6 +49,11 @@ const joints: List<Joint> = [
 
 fn any_kit() -> Kit { Kit("Ndar", Sea {}) }
 
+// The place of a fleet's front shore, which its lesson is drawn with.
+fn front_of(shores: Int) -> Place { Place { number: 1, shores } }
+
+fn lesson_at(place: Place?) -> Text { to_svg(Kit("Ndar", Sea {}, place: place)) }
+
 fn all_pieces() -> List<Piece> { any_kit().sheets().flat_map(sheet => sheet.pieces()) }
 
 // A to Z, alone or with a digit.
@@ -179,7 +184,7 @@ test "on any hull, an A is in the waste beside each tip, clear of all else that'
   variation: u32,
   haulers: crew.Haulers,
 ) {
-  printed = printout.read_page(Kit { ..Kit("Ndar", sea, variation), haulers }.sheets()[0].to_svg())
+  printed = printout.read_page(Kit("Ndar", sea, variation, haulers).sheets()[0].to_svg())
   cuts = printed.filter(ink => ink.is_cut()).map(ink => ink.lines[0])
   for tip in tips_of(cuts[0]) {
     letters = printed.filter(ink => ink.spells("A") and geometry.distance(ink.middle(), tip) < 7.0)
@@ -203,6 +208,13 @@ test "the deck goes as far below the top edge as the lesson says" {
   expect not strength.encloses(hull_card.outline, xy(0.0, seam.from.y + 4.01))
 }
 
+test "each step's words fit above the next step, and none is lost" {
+  shores = each(1..=12)
+  text = words(each(Step.all), if shores > 1 { front_of(shores) } else { none })
+  rows = wrap(text, column_width)
+  expect rows.size <= 5 and rows.join(" ") == text.words().list().join(" ")
+}
+
 test "the written lesson has every step's words, in order and on the slate" {
   var rest = printout.read_page(to_svg(any_kit()))
   for row in Step.all.flat_map(step => wrap(words(step), column_width)) {
@@ -213,34 +225,34 @@ test "the written lesson has every step's words, in order and on the slate" {
 }
 
 test "the lesson is the same for any crew" {
-  expect to_svg(Kit { ..any_kit(), haulers: each(3..=10) }) == to_svg(any_kit())
+  expect to_svg(Kit("Ndar", Sea {}, haulers: each(3..=10))) == to_svg(any_kit())
 }
 
 test "a fleet's lesson ends by saying which shore stands in front, and which takes the sky" {
   shores = each(2, 12)
-  rows = wrap(words(:fleet, shores), column_width)
+  rows = wrap(words(:fleet, front_of(shores)), column_width)
   expect rows.join(" ").contains("Shore 1 stands in front")
   expect rows.join(" ").contains("Only shore {shores} takes the sky")
 
-  printed = printout.read_page(to_svg(any_kit(), shores))
+  printed = printout.read_page(lesson_at(front_of(shores)))
   start = printed.size - rows.size
   for at, row in rows { expect printed[start + at].spells(row) }
 }
 
 // All that's printed, but for the words of the two steps that say whose the sky is.
-fn shared_part(shores: Int) -> List<Ink> {
-  rows = [Step.sky, Step.fleet].flat_map(step => wrap(words(step, shores), column_width))
-  printout.read_page(to_svg(any_kit(), shores)).filter(ink => not rows.any(row => ink.spells(row)))
+fn shared_part(place: Place?) -> List<Ink> {
+  rows = [Step.sky, Step.fleet].flat_map(step => wrap(words(step, place), column_width))
+  printout.read_page(lesson_at(place)).filter(ink => not rows.any(row => ink.spells(row)))
 }
 
 test "a fleet's lesson is a single shore's, but for saying whose the sky is" {
   shores = each(2, 12)
-  expect shared_part(shores) == shared_part(1)
-  expect words(:sky, shores).ends_with(words(:sky))
+  expect shared_part(front_of(shores)) == shared_part(none)
+  expect words(:sky, front_of(shores)).ends_with(words(:sky))
 }
 
 test "a fleet's step for the sky opens by naming the shore that takes it" {
-  expect wrap(words(:sky, 3), column_width)
+  expect wrap(words(:sky, front_of(3)), column_width)
     .join(" ")
     .starts_with("Only shore 3, the farthest, takes the sky. Skip this step for the others.")
 }
@@ -259,17 +271,17 @@ test "a step that glues a piece which some shores lack opens by saying which sho
   boat = Boat { line_number: 1, name: "Ndar", sea: Sea {}, variation: 0 }
   pieces = fleet.kits(List.filled(shores, boat))
     .map(kit => kit.sheets().flat_map(sheet => sheet.pieces()).map(card => card.name))
-  printed = printout.read_page(to_svg(any_kit(), shores))
+  printed = printout.read_page(lesson_at(front_of(shores)))
   for glued in joints {
     places = List
       .filled_by(shores, at => at + 1)
       .filter(place => pieces[place - 1].has(glued.first) and pieces[place - 1].has(glued.second))
     if places.size == shores { continue }
 
-    sentences = words(glued.step, shores).split('.').list()
+    sentences = words(glued.step, front_of(shores)).split('.').list()
     expect (glued.seams, shores_named(sentences[0])) == (glued.seams, places)
     expect places == [shores] and sentences[1].contains("Skip this step")
-    for row in wrap(words(glued.step, shores), column_width) {
+    for row in wrap(words(glued.step, front_of(shores)), column_width) {
       expect printed.any(ink => ink.spells(row))
     }
   }

@@ -31,8 +31,7 @@ const long_name_warning: Literal = "the name is so long that its letters will be
 // Each file's name and contents. `kits` run from the front shore to the farthest.
 fn files(kits: [Kit]) -> List<(Text, Text)> {
   sheets = kits.flat_map(kit => kit.sheets().map(sheet => (sheet.file_name(), sheet.to_svg())))
-  sheets
-    + [("lesson.svg", lesson.to_svg(kits[0], kits.size)), ("preview.svg", preview.to_svg(kits))]
+  sheets + [("lesson.svg", lesson.to_svg(kits[0])), ("preview.svg", preview.to_svg(kits))]
 }
 
 fn save_and_report(kits: [Kit], folder: Path, summary: [Text]) {
@@ -44,19 +43,28 @@ fn save_and_report(kits: [Kit], folder: Path, summary: [Text]) {
   for (name, _) in pictures { Console.print("  {name}") }
 }
 
+fn Options.haulers(self) -> Haulers { @crew else crew.usual }
+
 // The crew is only mentioned if its size was chosen.
-fn crew_summary(chosen: Haulers?) -> List<Text> {
-  if chosen is some(haulers) { ["Crew: {haulers} haulers."] } else { [] }
+fn Options.crew_summary(self) -> List<Text> {
+  if @crew is some(haulers) { ["Crew: {haulers} haulers."] } else { [] }
 }
 
-fn make_shore(kit: Kit, folder: Path, haulers: Haulers?) {
-  if not nameplate.is_legible(kit.name) { Log.line("pirogue: {long_name_warning}") }
+fn make_shore(options: Options) {
+  (some(name), some(words), some(folder)) =
+    (options.name, options.sea, options.folder) else fail wrong_count("few")
+  if not nameplate.is_legible(name) { Log.line("pirogue: {long_name_warning}") }
 
-  summary = ["She comes home on {kit.sea.summary()}."] + crew_summary(haulers)
-  save_and_report([Kit { ..kit, haulers: haulers else crew.usual }], folder, summary)
+  kit = Kit(name, reader.read_sea(words), options.variation else 0, options.haulers())
+  summary = ["She comes home on {kit.sea.summary()}."] + options.crew_summary()
+  save_and_report([kit], folder.path(), summary)
 }
 
-fn make_fleet(list: Path, folder: Path, haulers: Haulers?) {
+fn make_fleet(options: Options, list: Path, folder: Path) {
+  if options.name is not none or options.variation is not none {
+    fail cli.invalid("pirogue", "--fleet takes every name, sea and variation from its list")
+  }
+
   boats = roster.parse(io.read_text(list))
   for boat in boats {
     if not nameplate.is_legible(boat.name) {
@@ -64,8 +72,8 @@ fn make_fleet(list: Path, folder: Path, haulers: Haulers?) {
     }
   }
 
-  kits = fleet.kits(boats, haulers else crew.usual)
-  save_and_report(kits, folder, fleet.summary(kits) + crew_summary(haulers))
+  kits = fleet.kits(boats, options.haulers())
+  save_and_report(kits, folder, fleet.summary(kits) + options.crew_summary())
 }
 
 // The operands are optional only so that --fleet can do without them.
@@ -74,21 +82,8 @@ fn wrong_count(few_or_many: Literal) -> cli.Error {
 }
 
 fn make(options: Options) {
-  if options.fleet is some((list, folder)) {
-    if options.name is not none or options.variation is not none {
-      fail cli.invalid("pirogue", "--fleet takes every name, sea and variation from its list")
-    }
-
-    return make_fleet(list.path(), folder.path(), options.crew)
-  }
-
-  (some(name), some(words), some(folder)) =
-    (options.name, options.sea, options.folder) else fail wrong_count("few")
-  make_shore(
-    Kit(name, reader.read_sea(words), options.variation else 0),
-    folder.path(),
-    options.crew,
-  )
+  (list, folder) = options.fleet else return make_shore(options)
+  make_fleet(options, list.path(), folder.path())
 }
 
 fn main() -> u8 {

@@ -4,6 +4,7 @@ import unicode
 import server/scenarios { CommandResult, read_file, run_command, start_command, write_file }
 import ./drawing
 import ./geometry { Line, Point, distance, rectangle, turned, xy }
+import ./kit { Place }
 import ./printout { box_around }
 import ./strength
 import ./swell
@@ -198,7 +199,8 @@ test "a fleet has the farthest sky and the front boat's lesson, and leaves other
     write_file("out/5-sky.svg", "spoiled")
     expect run_fleet("Ndar | calm | 5\nAwa | storm").exit_code == 0
     expect read_file("out/1-boat.svg") == boat and read_file("out/5-sky.svg") == sky
-    expect read_file("out/lesson.svg") == lesson.to_svg(Kit("Ndar", reader.read_sea("calm"), 5), 2)
+    front = Kit("Ndar", reader.read_sea("calm"), 5, place: Place { number: 1, shores: 2 })
+    expect read_file("out/lesson.svg") == lesson.to_svg(front)
   })
 }
 
@@ -502,13 +504,13 @@ test "every row of a name runs the way of its first letter, wherever it's painte
     ("Ndar الحمد لله!", false, 1),
     ("{"Ndar ".repeat(8)}{"الحمد لله!".repeat(2)}", false, 1),
   )
-  for (file, svg) in files([Kit { ..Kit(name, sea.Sea {}), place: 1 }]) {
+  for (file, svg) in files([Kit(name, sea.Sea {}, place: Place { number: 2, shores: 2 })]) {
     texts = texts_in(svg)
     expect (file, texts.all(text => text.1 == is_reversed)) == (file, true)
 
     // Brushed letters only run from left to right, so no row of a reversed name may be brushed. The
     // hull has each row and its shadow on both sides, and the sheet has a label.
-    if file == "01-1-boat.svg" { expect texts.size == 4 * rows_set + 1 }
+    if file == "02-1-boat.svg" { expect texts.size == 4 * rows_set + 1 }
     if file != "5-sky.svg" { expect not texts.is_empty() }
   }
 }

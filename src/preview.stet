@@ -94,7 +94,7 @@ fn crew_on_sled(kit: Kit) -> Drawing {
 }
 
 fn backdrop(kit: Kit) -> Drawing {
-  if not kit.is_farthest { return [] }
+  if not kit.is_farthest() { return [] }
 
   (sea_sky, town_sky) = sky.halves(kit.sea)
   [:placed(standing(0.0, depth), sea_sky.face() + town_sky.face())]

@@ -75,7 +75,7 @@ test "no wave in the picture hides the name's band on the shore behind" (sea: Se
 }
 
 test "the picture shows the whole of the chosen crew, and nothing covers them as she lands" {
-  kit = Kit { ..Kit("Ndar", Sea {}), haulers: each(3..=10) }
+  kit = Kit("Ndar", Sea {}, haulers: each(3..=10))
   landed = [swell.pose(kit.track, slot.landing)]
   marks = scene(kit, landed)
   at = marks.find_where(mark => mark is :moving(_, inner) and inner == crew_on_sled(kit))

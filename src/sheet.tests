@@ -1,6 +1,6 @@
 // These tests measure the sheets as they're written.
 import ./crew { Haulers }
-import ./kit { Kit }
+import ./kit { Kit, Place }
 import ./printout { Ink, box_around, coincide, read_page }
 import ./sea { Sea }
 
@@ -58,7 +58,7 @@ test "as it's written, each piece is whole, at true size, unmirrored and clear o
   haulers: Haulers,
 ) {
   set_time_limit(120s)
-  for sheet in Kit { ..Kit("Ndèye Aïda", sea, variation), haulers }.sheets() {
+  for sheet in Kit("Ndèye Aïda", sea, variation, haulers).sheets() {
     printed = read_page(sheet.to_svg())
     ends = List.filled_by(printed.size, at => at).filter(at => printed[at].is_cut())
     expect ends.size == sheet.pieces().size
@@ -86,7 +86,7 @@ test "a fleet's sheets give their place and their boat, clear of all else that's
   variation: u8,
 ) {
   set_time_limit(120s)
-  sheets = Kit { ..Kit("Ndèye Aïda", sea, variation), place: 12 }.sheets()
+  sheets = Kit("Ndèye Aïda", sea, variation, place: Place { number: 12, shores: 12 }).sheets()
   expect sheets[4].label is none
   for sheet in sheets[..4] {
     // The first ink is the paper, and paint is clipped to its own piece.

@@ -1,7 +1,7 @@
 // These tests stand one shore in front of another, and look over its waves at the boat behind. A
 // steeper look only sees more, so they look from 20° above.
 import ./geometry { Frame, Line, Point, curve, turned, xy }
-import ./kit { Kit }
+import ./kit { Kit, Place }
 import ./printout
 import ./sea { Rhythm, Sea }
 import ./slot { Slot }
@@ -54,7 +54,7 @@ fn haul(sea: Sea, rear_seat: Seat, front_seat: Seat) -> List<Frame> {
 
 // A shore is 60 mm deep, and a boat's near side is 23.7 mm from the front of hers.
 fn expect_band_shows(sea_in_front: Sea, rows: [Row], poses: [Frame]) {
-  in_front = Kit { ..Kit("Ndar", sea_in_front), is_farthest: false }
+  in_front = Kit("Ndar", sea_in_front, place: Place { number: 1, shores: 2 })
   band = poses.flat_map(pose => pose.place_all(band_edge))
   for row in rows {
     card = in_front.wave(row)
