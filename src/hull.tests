@@ -1,21 +1,13 @@
 import ./printout
+import ./samples { Limit, any_hull, hull_at_limits, pose_through }
 import ./sea { Sea }
 import ./shore
 import ./strength
 
-fn any_hull(seed: u64) -> Hull {
-  var rng = random.new(seed)
-  Hull.invent(edit rng)
-}
-
 test "no hull is frail" (seed: u64) { expect strength.weak_point(any_hull(seed).shell()) is none }
 
 fn extreme_hull() -> Hull {
-  has_spur = each(false, true)
-  (reach, lift) = (each(0.0, 1.0), each(0.0, 1.0))
-  bow = End { reach: 72.0 + 9.0 * reach, lift: 9.0 + 6.0 * lift, has_spur }
-  stern = End { reach: 66.0 + 6.0 * reach, lift: 7.5 + 4.0 * lift, has_spur }
-  Hull { bow, stern, sweep: each(1.9, 2.4) }
+  hull_at_limits(each(Limit.all), each(Limit.all), each(Limit.all), has_spur: each(false, true))
 }
 
 test "nor are the hulls at the ends of every range" {
@@ -53,10 +45,6 @@ test "riding low in the slot, the boat clears the floor, the sea end and the bea
       expect point.y - millimetres(slot.half_height) > ground_at(point.x) + 1.0
     }
   }
-}
-
-fn pose_through(rear: Point, front: Point) -> Frame {
-  geometry.turned(rear.mix(front, 0.5), (front - rear).normalize_or_zero())
 }
 
 // Whether both tabs, of card 0.3 mm thick, are inside the slot.

@@ -2,48 +2,27 @@ import math { pi }
 import vectors { Vec3, vec3 }
 import ./geometry { Point, xy }
 import ./piece { Fold }
+import ./printout
 import ./strength
 import ./reader/reader
+import ./samples { either_shore, front_of, hull_at_limits, piece_named, pieces_of }
 
-const in_front_of_another = Place { number: 1, shores: 2 }
-
-// A shore by itself, and the same one with another behind it.
-fn either_shore(sea: Sea, haulers: Haulers = crew.usual) -> Kit {
-  Kit(
-    "Ndar",
-    sea,
-    haulers: haulers,
-    place: if each(true, false) { none } else { in_front_of_another },
-  )
-}
-
-fn expect_clear(pages: [Sheet]) {
-  for page in pages {
-    var boxes = List<(Point, Point)>()
-    offsets = page.offsets()
-    for at, card in page.pieces() {
-      low = card.bounds().0 + offsets[at]
-      high = card.bounds().1 + offsets[at]
-      expect 16.0 <= low.x and high.x <= 281.0 and 8.0 <= low.y and high.y <= 192.0
-      for (other_low, other_high) in boxes {
-        expect low.x >= other_high.x + 4.0 or high.y <= other_low.y - 4.0
-      }
-
-      boxes.push((low, high))
-    }
-  }
+// The box around each piece, where it lies on its sheet.
+fn boxes_on(page: Sheet) -> List<(Point, Point)> {
+  offsets = page.offsets()
+  bounds = page.pieces().map(card => card.bounds())
+  List.filled_by(bounds.size, at => (bounds[at].0 + offsets[at], bounds[at].1 + offsets[at]))
 }
 
 test "pieces keep clear of each other, and of the margins of A4 and US Letter" (sea: Sea) {
-  expect_clear(either_shore(sea).sheets())
+  for page in either_shore(sea).sheets() { printout.expect_clear(boxes_on(page)) }
 }
 
 test "any crew fits on the sheet with the largest hull, above a fleet's label" (sea: Sea) {
-  bow = hull.End { reach: 81.0, lift: 15.0, has_spur: true }
-  shape = Hull { bow, stern: hull.End { ..bow, reach: 72.0, lift: 11.5 }, sweep: 1.9 }
-  page = Kit { ..Kit("Ndar", sea), shape, haulers: each(3..=10) }.sheets()[0]
-  expect_clear([page])
-  for at, offset in page.offsets() { expect page.pieces()[at].bounds().0.y + offset.y > 22.0 }
+  shape = hull_at_limits(reach: :most, lift: :most, sweep: :least)
+  boxes = boxes_on(Kit { ..Kit("Ndar", sea, haulers: each(3..=10)), shape }.sheets()[0])
+  printout.expect_clear(boxes)
+  expect boxes.all(((low, _)) => low.y > 22.0)
 }
 
 test "the size of the crew changes no piece but theirs and their rope" (
@@ -139,7 +118,7 @@ test "when the shore is built, each glued edge lies exactly along its partner" (
 ) {
   var edges = Map<Text, List<(Spot, Spot)>>()
   kit = either_shore(sea, haulers)
-  for card in kit.sheets().flat_map(page => page.pieces()) {
+  for card in pieces_of(kit) {
     for seam in card.seams {
       middle = seam.from.mix(seam.to, 0.5)
       edges.get_or_insert(seam.name, [])
@@ -166,11 +145,6 @@ test "every wave ends level with the sand" (sea: Sea) {
     outline = kit.wave(row).outline
     expect outline.filter(point => point.x == 250.0).max_by(point => point.y) == xy(250.0, 28.0)
   }
-}
-
-fn piece_named(name: Str) -> Piece {
-  pieces = Kit("Ndar", Sea {}).sheets().flat_map(page => page.pieces())
-  pieces.first_where(card => card.name == name) else panic("the kit has this piece")
 }
 
 // How far from the front of the built shore a point of a piece is.
@@ -219,10 +193,7 @@ test "no cut end on the underside of the rope is dragged against the edge of the
   knot = swell.pose(kit.track, slot.launch).place(hull.hitch)
 
   // These lie flat, printed side up, and are measured from the hitch.
-  dragged = kit.sheets()
-    .flat_map(page => page.pieces())
-    .filter(card => { placing(card.name) == placing("Towline") })
-
+  dragged = pieces_of(kit).filter(card => placing(card.name) == placing("Towline"))
   expect dragged.size >= 2
   for card in dragged {
     end = card.bounds().1.x
@@ -267,15 +238,14 @@ test "a name, its words and a variation keep their hull and its painting" {
 }
 
 test "on any sea, the shore keeps its size and its glued edges" (sea: Sea) {
-  pieces = Kit("Ndar", sea).sheets().flat_map(page => page.pieces())
+  pieces = pieces_of(Kit("Ndar", sea))
   seams = pieces.filter(card => card.name != "Hull").flat_map(card => card.seams)
   expect digest([:fill(seams.map(seam => [seam.from, seam.to]), 0)]) == "b2e501b19c876d91"
 }
 
 test "a shore in front of another differs only in its far wave, and in having no sky" (sea: Sea) {
-  alone = Kit("Ndar", sea)
-  pieces = alone.sheets()[..4].flat_map(page => page.pieces())
-  in_front = Kit { ..alone, place: in_front_of_another }.sheets().flat_map(page => page.pieces())
+  pieces = pieces_of(Kit("Ndar", sea)).filter(card => not card.name.starts_with("Sky over"))
+  in_front = pieces_of(Kit("Ndar", sea, place: front_of(2)))
   expect in_front.size == pieces.size
   for at, card in pieces {
     lowered = in_front[at]

@@ -3,6 +3,7 @@ import ./fleet
 import ./piece { Piece, Seam }
 import ./printout { Ink }
 import ./roster { Boat }
+import ./samples { front_of, pieces_of, plain_kit }
 import ./sea { Sea }
 import ./strength
 
@@ -47,14 +48,7 @@ const joints: List<Joint> = [
   joint(:sky, "M3", "Sky over the town", "Beach", false),
 ]
 
-fn any_kit() -> Kit { Kit("Ndar", Sea {}) }
-
-// The place of a fleet's front shore, which its lesson is drawn with.
-fn front_of(shores: Int) -> Place { Place { number: 1, shores } }
-
 fn lesson_at(place: Place?) -> Text { to_svg(Kit("Ndar", Sea {}, place: place)) }
-
-fn all_pieces() -> List<Piece> { any_kit().sheets().flat_map(sheet => sheet.pieces()) }
 
 // A to Z, alone or with a digit.
 fn possible_letters() -> List<Text> {
@@ -86,7 +80,7 @@ fn letters_said(step: Step) -> List<Text> {
 
 fn letters_sketched(step: Step) -> List<Text> {
   var chalk = Chalk(0)
-  sketch(edit chalk, any_kit(), step)
+  sketch(edit chalk, plain_kit(), step)
   letters_in(chalk.marks).map(each => each.0)
 }
 
@@ -96,7 +90,7 @@ test "each seam joins the two pieces that the lesson joins with its letter" {
     for seam in glued.seams.words() { expected += [(seam, glued.first), (seam, glued.second)] }
   }
 
-  for card in all_pieces() { found += card.seams.map(seam => (seam.name, card.name)) }
+  for card in pieces_of(plain_kit()) { found += card.seams.map(seam => (seam.name, card.name)) }
   expect found.sorted() == expected.sorted()
 }
 
@@ -144,7 +138,7 @@ fn is_lettered(card: Piece, seam: Seam) -> Bool {
 }
 
 test "a seam's letter is printed on its piece, beside the middle of that seam" {
-  for card in all_pieces() {
+  for card in pieces_of(plain_kit()) {
     printed = letters_in(card.printed())
     seams = card.seams.filter(seam => is_lettered(card, seam))
     in_waste: List<Text> = if card.name == "Hull" { ["A", "A", "A", "A"] } else { [] }
@@ -160,11 +154,11 @@ test "a seam's letter is printed on its piece, beside the middle of that seam" {
 }
 
 test "the boat's sheet has an A for each of the hull's four tips" {
-  expect printout.read_page(any_kit().sheets()[0].to_svg()).count(ink => ink.spells("A")) == 4
+  expect printout.read_page(plain_kit().sheets()[0].to_svg()).count(ink => ink.spells("A")) == 4
 }
 
 test "every letter that the lesson says or sketches can be found on a sheet" {
-  printed = all_pieces().flat_map(card => letters_in(card.printed())).map(each => each.0)
+  printed = pieces_of(plain_kit()).flat_map(card => letters_in(card.printed())).map(each => each.0)
   named = Step.all.flat_map(step => letters_said(step) + letters_sketched(step))
   expect named.filter(letter => not printed.any(each => each.starts_with(letter))) == []
 }
@@ -201,7 +195,7 @@ test "on any hull, an A is in the waste beside each tip, clear of all else that'
 }
 
 test "the deck goes as far below the top edge as the lesson says" {
-  hull_card = any_kit().shell()
+  hull_card = plain_kit().shell()
   seam = hull_card.seams.first_where(seam => seam.name == "B2") else panic("the hull has B2")
   expect words(:hull).contains("4 mm below")
   expect strength.encloses(hull_card.outline, xy(0.0, seam.from.y + 3.99))
@@ -216,7 +210,7 @@ test "each step's words fit above the next step, and none is lost" {
 }
 
 test "the written lesson has every step's words, in order and on the slate" {
-  var rest = printout.read_page(to_svg(any_kit()))
+  var rest = printout.read_page(to_svg(plain_kit()))
   for row in Step.all.flat_map(step => wrap(words(step), column_width)) {
     at = rest.find_where(ink => ink.spells(row)) else panic("the row is written")
     expect rest[at].lines.all(line => line.all(p => 8.0 < p.x < 289.0 and 8.0 < p.y < 202.0))
@@ -225,7 +219,7 @@ test "the written lesson has every step's words, in order and on the slate" {
 }
 
 test "the lesson is the same for any crew" {
-  expect to_svg(Kit("Ndar", Sea {}, haulers: each(3..=10))) == to_svg(any_kit())
+  expect to_svg(Kit("Ndar", Sea {}, haulers: each(3..=10))) == to_svg(plain_kit())
 }
 
 test "a fleet's lesson ends by saying which shore stands in front, and which takes the sky" {
@@ -269,8 +263,7 @@ fn shores_named(sentence: Str) -> List<Int> {
 test "a step that glues a piece which some shores lack opens by saying which shore has it" {
   shores = each(2..=12)
   boat = Boat { line_number: 1, name: "Ndar", sea: Sea {}, variation: 0 }
-  pieces = fleet.kits(List.filled(shores, boat))
-    .map(kit => kit.sheets().flat_map(sheet => sheet.pieces()).map(card => card.name))
+  pieces = fleet.kits(List.filled(shores, boat)).map(kit => pieces_of(kit).map(card => card.name))
   printed = printout.read_page(lesson_at(front_of(shores)))
   for glued in joints {
     places = List

@@ -6,6 +6,7 @@ import ./drawing
 import ./geometry { Line, Point, distance, rectangle, turned, xy }
 import ./kit { Place }
 import ./printout { box_around }
+import ./samples { front_of }
 import ./strength
 import ./swell
 import ./sea
@@ -199,7 +200,7 @@ test "a fleet has the farthest sky and the front boat's lesson, and leaves other
     write_file("out/5-sky.svg", "spoiled")
     expect run_fleet("Ndar | calm | 5\nAwa | storm").exit_code == 0
     expect read_file("out/1-boat.svg") == boat and read_file("out/5-sky.svg") == sky
-    front = Kit("Ndar", reader.read_sea("calm"), 5, place: Place { number: 1, shores: 2 })
+    front = Kit("Ndar", reader.read_sea("calm"), 5, place: front_of(2))
     expect read_file("out/lesson.svg") == lesson.to_svg(front)
   })
 }

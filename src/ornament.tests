@@ -1,26 +1,10 @@
 import ./geometry { Frame }
 import ./printout
-import ./strength
+import ./samples { any_hull, hull_at_limits }
 
 fn Frame.undo(self, point: Point) -> Point {
   offset = point - @origin
   xy(offset.cross(@up), @across.cross(offset)) / @across.cross(@up)
-}
-
-// The last colour that's filled over a point, which is the one that a printer would put there.
-fn colour_at(marks: [Mark], point: Point) -> Colour? {
-  for mark in reverse marks {
-    found: Colour? = match mark {
-      :fill(outlines, colour) if outlines.any(line => strength.encloses(line, point)) => colour
-      :clipped(outlines, inner) if strength.encloses(outlines[0], point) => colour_at(inner, point)
-      :placed(frame, inner) => colour_at(inner, frame.undo(point))
-      else => none
-    }
-
-    if found is not none { return found }
-  }
-
-  none
 }
 
 fn painted(seed: u64) -> (Hull, Drawing) {
@@ -29,23 +13,29 @@ fn painted(seed: u64) -> (Hull, Drawing) {
   (shape, Livery.invent(edit rng).hull_paint(shape, "Ndar"))
 }
 
+// Both points of each pair are painted, and in one colour.
+fn expect_same_paint(paint: Drawing, pairs: [(Point, Point)]) {
+  points = pairs.flat_map(((one, other)) => [one, other])
+  for pair in printout.colours_at(printout.inks(paint), points).chunks(2) {
+    expect pair[0] != printout.bare_paper and pair[0] == pair[1]
+  }
+}
+
 test "the colour is the same on both sides of every fold in the hull" (seed: u64) {
   (shape, paint) = painted(seed)
-  for fold in shape.shell().folds {
+  pairs = shape.shell().folds.flat_map(fold => {
     aside = (fold.to - fold.from).normalize_or_zero().perpendicular() * 1e-10
-    for point in curve(50, t => fold.from.mix(fold.to, 0.0071 + 0.9853 * t)) {
-      expect colour_at(paint, point + aside) is some(colour)
-        and colour_at(paint, point - aside) == colour
-    }
-  }
+    points = curve(50, t => fold.from.mix(fold.to, 0.0071 + 0.9853 * t))
+    points.map(point => (point + aside, point - aside))
+  })
+
+  expect_same_paint(paint, pairs)
 }
 
 test "the two sides' bands meet all around the bow and the stern" (seed: u64) {
   (shape, paint) = painted(seed)
-  for point in shape.shell().outline.filter(point => point.x.abs() > hull.stem) {
-    expect colour_at(paint, point) is some(colour)
-      and colour_at(paint, xy(point.x, -point.y)) == colour
-  }
+  ends = shape.shell().outline.filter(point => point.x.abs() > hull.stem)
+  expect_same_paint(paint, ends.map(point => (point, xy(point.x, -point.y))))
 }
 
 test "the name is on both sides, with its top toward the gunwale, and isn't mirrored" {
@@ -137,8 +127,7 @@ fn two_rows(upper: Str, lower: Str, length: Int) -> Text {
 }
 
 test "any two rows stand apart, and inside the band of the hull that bends it most" {
-  end = hull.End { reach: 72.0, lift: 15.0, has_spur: true }
-  shape = Hull { bow: end, stern: hull.End { ..end, reach: 66.0, lift: 11.5 }, sweep: 1.9 }
+  shape = hull_at_limits(reach: :least, lift: :most, sweep: :least)
   for upper in endings.words() {
     for lower in endings.words() { expect_rows_fit(shape, two_rows(upper, lower, 19)) }
   }
@@ -150,8 +139,7 @@ test "two rows of any length stand apart, and inside the band of any hull" (
   lower: u8,
   length: u8,
 ) {
-  var rng = random.new(seed)
   all = endings.words().list()
   name = two_rows(all[Int(upper) % all.size], all[Int(lower) % all.size], 19 + Int(length))
-  expect_rows_fit(Hull.invent(edit rng), name)
+  expect_rows_fit(any_hull(seed), name)
 }

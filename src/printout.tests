@@ -150,6 +150,16 @@ pub fn box_around(line: [Point]) -> (Point, Point) {
   (low, high)
 }
 
+// Each piece's box is inside the margins of A4 and US Letter, and 4 mm clear of those before it.
+pub fn expect_clear(boxes: [(Point, Point)]) {
+  for at, (low, high) in boxes {
+    expect 16.0 <= low.x and high.x <= 281.0 and 8.0 <= low.y and high.y <= 192.0
+    for (other_low, other_high) in boxes[..at] {
+      expect low.x >= other_high.x + 4.0 or high.y <= other_low.y - 4.0
+    }
+  }
+}
+
 // Whether the lines are the same, point for point, once `expected` is moved by `offset`.
 pub fn coincide(lines: [Line], expected: [Line], offset: Point, tolerance: F64) -> Bool {
   lines.size == expected.size and every at, line in lines {
@@ -185,9 +195,17 @@ pub fn distance_to(from: Point, to: Point, point: Point) -> F64 {
   geometry.distance(from.mix(to, share.clamp(0.0, 1.0)), point)
 }
 
+// Most points are outside the box around a fill, which is quicker to tell.
+fn Ink.fills(self, points: [Point]) -> List<Bool> {
+  (low, high) = box_around(@lines.flat_map(line => line))
+  points.map(point => {
+    low.x <= point.x <= high.x and low.y <= point.y <= high.y and is_inside(@lines, point)
+  })
+}
+
 // Which of the points this ink lands on. A broken line is taken as a solid one.
 fn Ink.covers(self, points: [Point]) -> List<Bool> {
-  some(pen) = @pen else return points.map(point => is_inside(@lines, point))
+  some(pen) = @pen else return @fills(points)
 
   (low, high) = box_around(points)
   var nearby = List<(Point, Point)>()
@@ -202,9 +220,11 @@ fn Ink.covers(self, points: [Point]) -> List<Bool> {
   points.map(point => nearby.any(((from, to)) => distance_to(from, to, point) < pen.width / 2.0))
 }
 
-// The red, green and blue that these inks leave at each point of white paper.
+pub const bare_paper = vec3(255.0, 255.0, 255.0)
+
+// The red, green and blue that these inks leave at each point of the paper.
 pub fn colours_at(printed: [Ink], points: [Point]) -> List<Vec3<F64>> {
-  var colours = List.filled(points.size, vec3(255.0, 255.0, 255.0))
+  var colours = List.filled(points.size, bare_paper)
   for ink in printed {
     colour = vec3(F64(ink.colour >> 16), F64((ink.colour >> 8) & 255), F64(ink.colour & 255))
     for at, is_covered in ink.covers(points) {

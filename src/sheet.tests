@@ -42,16 +42,6 @@ fn is_broken(ink: Ink) -> Bool { ink.pen is some(pen) and not pen.dashes.is_empt
 
 fn is_dotted(ink: Ink) -> Bool { ink.pen is some(pen) and pen.dashes[0] < pen.width }
 
-fn expect_clear(cuts: [Ink]) {
-  boxes = cuts.map(cut => box_around(cut.lines[0]))
-  for at, (low, high) in boxes {
-    expect 16.0 <= low.x and high.x <= 281.0 and 8.0 <= low.y and high.y <= 192.0
-    for (other_low, other_high) in boxes[..at] {
-      expect low.x >= other_high.x + 4.0 or high.y <= other_low.y - 4.0
-    }
-  }
-}
-
 test "as it's written, each piece is whole, at true size, unmirrored and clear of the others" (
   sea: Sea,
   variation: u8,
@@ -62,7 +52,7 @@ test "as it's written, each piece is whole, at true size, unmirrored and clear o
     printed = read_page(sheet.to_svg())
     ends = List.filled_by(printed.size, at => at).filter(at => printed[at].is_cut())
     expect ends.size == sheet.pieces().size
-    expect_clear(ends.map(end => printed[end]))
+    printout.expect_clear(ends.map(end => box_around(printed[end].lines[0])))
     for at, card in sheet.pieces() {
       expect_whole(card, printed[..=ends[at]].last_items(printout.inks(card.printed()).size))
     }

@@ -1,8 +1,9 @@
 // These tests stand one shore in front of another, and look over its waves at the boat behind. A
 // steeper look only sees more, so they look from 20° above.
-import ./geometry { Frame, Line, Point, curve, turned, xy }
-import ./kit { Kit, Place }
+import ./geometry { Frame, Line, Point, curve, xy }
+import ./kit { Kit }
 import ./printout
+import ./samples { front_of, pose_through }
 import ./sea { Rhythm, Sea }
 import ./slot { Slot }
 import ./strength
@@ -46,15 +47,13 @@ fn haul(sea: Sea, rear_seat: Seat, front_seat: Seat) -> List<Frame> {
     rear = swell.point_at(track, track.rear_tab(progress))
     front = swell.point_at(track, progress)
     heading = (front - rear).normalize_or_zero()
-    stern = rear_seat.of_tab(track, rear, heading)
-    bow = front_seat.of_tab(track, front, heading)
-    turned(stern.mix(bow, 0.5), (bow - stern).normalize_or_zero())
+    pose_through(rear_seat.of_tab(track, rear, heading), front_seat.of_tab(track, front, heading))
   })
 }
 
 // A shore is 60 mm deep, and a boat's near side is 23.7 mm from the front of hers.
 fn expect_band_shows(sea_in_front: Sea, rows: [Row], poses: [Frame]) {
-  in_front = Kit("Ndar", sea_in_front, place: Place { number: 1, shores: 2 })
+  in_front = Kit("Ndar", sea_in_front, place: front_of(2))
   band = poses.flat_map(pose => pose.place_all(band_edge))
   for row in rows {
     card = in_front.wave(row)
