@@ -1,19 +1,19 @@
 // These tests run the real main on a simulated machine.
 import fnv
-import unicode
 import server/scenarios { CommandResult, read_file, run_command, start_command, write_file }
-import ./drawing
 import ./geometry { Line, Point, distance, rectangle, turned, xy }
-import ./kit { Place }
 import ./printout { box_around }
 import ./samples { front_of }
 import ./strength
 import ./swell
 import ./sea
 
-fn with_tool(scene: fn()) {
+pub fn with_tool(scene: fn()) {
   scenarios.run(main, autostart: false, files: [("taken", "")], scene)
 }
+
+// Each file's name and contents, without running the command.
+pub fn files_for(kit: Kit) -> List<(Text, Text)> { files([kit]) }
 
 test "it says how it read the sea, and saves the sheets" with scenarios {
   with_tool(() => {
@@ -64,11 +64,6 @@ test "the last file is saved even if nobody reads what's printed" with scenarios
     expect run.wait_for_exit(60s) == 141
     expect read_file("out/preview.svg") is not none
   })
-}
-
-test "a name that can't be painted is refused" {
-  expect not nameplate.is_paintable(each("", " \u{a0}", "\u{200b}", "a\u{1b}"))
-  expect nameplate.is_paintable(each("Ndèye Fatou", "الحمد لله", "<&>"))
 }
 
 test "a name that's too long to read gets a warning" with scenarios {
@@ -470,67 +465,4 @@ test "the saved keeper takes both tabs, and can't slip through the slot" with sc
       expect min(low.y, size.y - high.y) > 5.2
     }
   })
-}
-
-// The words of each text element in a file, and whether a viewer would run them from right to left.
-fn texts_in(svg: Str) -> List<(Text, Bool)> {
-  var found = List<(Text, Bool)>(), groups: List<Bool> = [false]
-  for tag in svg.split('<') {
-    (opening, words) = tag.cut('>')
-    is_reversed = groups.last() == true or opening.contains("direction='rtl'")
-    match opening.words().first() else "" {
-      "g" => groups.push(is_reversed)
-      "/g" => _ = groups.pop()
-      "text" => found.push((words else "", is_reversed))
-      else => {}
-    }
-  }
-
-  found
-}
-
-test "an Arabic name's closing mark is at its left, on both sides of the hull" with scenarios {
-  with_tool(() => {
-    expect run_command("'الحمد لله!' calm out").exit_code == 0
-    expect texts_in(read_file("out/1-boat.svg") else "") == List.filled(4, ("الحمد لله!", true))
-  })
-}
-
-test "every row of a name runs the way of its first letter, wherever it's painted" {
-  // In the longer names, the second row would run the other way if it stood alone.
-  (name, is_reversed, rows_set) = each(
-    ("2027 (שלום)!", true, 1),
-    ("{"الحمد لله ".repeat(2)}{"Ndar 2027! ".repeat(4)}", true, 2),
-    ("{"الحمد لله! ".repeat(30)}", true, 2),
-    ("Ndar الحمد لله!", false, 1),
-    ("{"Ndar ".repeat(8)}{"الحمد لله!".repeat(2)}", false, 1),
-  )
-  for (file, svg) in files([Kit(name, sea.Sea {}, place: Place { number: 2, shores: 2 })]) {
-    texts = texts_in(svg)
-    expect (file, texts.all(text => text.1 == is_reversed)) == (file, true)
-
-    // Brushed letters only run from left to right, so no row of a reversed name may be brushed. The
-    // hull has each row and its shadow on both sides, and the sheet has a label.
-    if file == "02-1-boat.svg" { expect texts.size == 4 * rows_set + 1 }
-    if file != "5-sky.svg" { expect not texts.is_empty() }
-  }
-}
-
-// By their codes in ISO 15924.
-const reversed_scripts = """
-  Adlm Arab Armi Avst Chrs Cprt Elym Gara Hatr Hebr Hung Khar Lydi Mand Mani Mend Merc Mero Narb
-  Nbat Nkoo Orkh Ougr Palm Phli Phlp Phnx Prti Rohg Samr Sarb Sidt Sogd Sogo Syrc Thaa Yezi
-  """
-
-test "a name runs from right to left just when its first letter is of such a script" {
-  set_time_limit(120s)
-  for code in 0..0x20000 {
-    c = Char.of(u32(code)) else continue
-    if not unicode.is_letter(c) { continue }
-
-    // The tatweel is shared by several of those scripts.
-    is_reversed = c == 'ـ' or reversed_scripts.words().has(unicode.script(c).label)
-    svg = drawing.to_svg("", xy(1.0, 1.0), [nameplate.caption("«1 {c} Aل»", 99.0, 0)])
-    expect (c, texts_in(svg).map(text => text.1)) == (c, [is_reversed])
-  }
 }
