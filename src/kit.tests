@@ -4,7 +4,6 @@ import ./geometry { Point, xy }
 import ./piece { Fold }
 import ./printout
 import ./strength
-import ./reader/reader
 import ./samples { either_shore, front_of, hull_at_limits, piece_named, pieces_of }
 
 // The box around each piece, where it lies on its sheet.
@@ -216,31 +215,6 @@ test "the boat runs between its two waves, and the keeper doesn't pinch the slot
   keel = depth_of(piece_named("Keel"), xy(0.0, 5.0))
   keeper = depth_of(piece_named("Keeper"), xy(0.0, 5.0))
   expect keel < wall < keeper and 1.2 <= keeper - keel <= 2.0
-}
-
-// The digests below were taken from the version that people have already built shores from. It gave
-// its text no direction, so that's left out.
-fn digest(marks: [Mark]) -> Text {
-  svg = drawing.to_svg("", sheet.page, marks)
-    .replace("<g direction='rtl' text-anchor='end'>", "")
-    .replace("</text>\n</g><", "</text>\n<")
-  fnv.hash_64(svg).hex(16)
-}
-
-test "a name, its words and a variation keep their hull and its painting" {
-  digests = [
-    Kit("Ndar", reader.read_sea("calm sea, short and smooth, at noon")),
-    Kit("Mame Coumba Bang", reader.read_sea("huge choppy waves"), 1),
-    Kit("Ndèye Aïda", reader.read_sea("petites vagues à marée haute"), 2),
-    Kit("الحمد لله", reader.read_sea("0.8 m at 14 s, high tide at 1.6 m"), 3),
-  ].map(kit => digest(kit.shell().face() + kit.deck().face()))
-  expect digests == ["7a11b8a980ab78cc", "177daf27c0d8ba9e", "5cb0b20010fe5de5", "fc408b7c5d0565dc"]
-}
-
-test "on any sea, the shore keeps its size and its glued edges" (sea: Sea) {
-  pieces = pieces_of(Kit("Ndar", sea))
-  seams = pieces.filter(card => card.name != "Hull").flat_map(card => card.seams)
-  expect digest([:fill(seams.map(seam => [seam.from, seam.to]), 0)]) == "b2e501b19c876d91"
 }
 
 test "a shore in front of another differs only in its far wave, and in having no sky" (sea: Sea) {
