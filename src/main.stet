@@ -6,8 +6,8 @@ import ./kit { Kit }
 import ./lesson
 import ./nameplate { Name }
 import ./preview
-import ./roster
 import ./reader/reader
+import ./roster
 
 // Makes a paper model of a pirogue coming home to Saint-Louis, as SVG sheets to cut, fold and glue.
 // Give either NAME SEA FOLDER, or --fleet LIST FOLDER.

@@ -1,5 +1,5 @@
-import ./sea { Level }
 import ./reader/reader
+import ./sea { Level }
 
 // The front tab's height and the boat's pitch in degrees, at each millimetre of the haul.
 data Step { height: F64, pitch: F64 }

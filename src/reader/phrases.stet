@@ -24,7 +24,7 @@ fn link_of(token: Token) -> Link? {
 }
 
 // Its words begin with the one that ended the phrase before it.
-pub data Phrase { link: Link, words: List<Word>, names: Subject }
+pub data Phrase { link: Link, words: [Word], names: Subject }
 
 // One that names both the sea and the weather names the sea.
 fn Phrase.new(said: [Word]) -> Phrase {
@@ -36,8 +36,8 @@ pub fn Phrase.has_figure(self) -> Bool { @words.any(word => word.is_figure()) }
 
 // A figure or a range straight after the weather's name and "at" is the weather's. Returns where it
 // ends, if the phrase begins so.
-fn weathers_figure_end(phrase: Phrase, before: Word?) -> Int? {
-  if phrase.link is not :at or before?.names != :weather { return none }
+fn weathers_figure_end(phrase: Phrase, named_before: Subject?) -> Int? {
+  if phrase.link is not :at or named_before != :weather { return none }
 
   figure = try phrase.words.find_where(word => word.is_figure())
   lead = phrase.words[..figure].map(word => word.token)
@@ -45,8 +45,8 @@ fn weathers_figure_end(phrase: Phrase, before: Word?) -> Int? {
 }
 
 // In "tide at 1.6 m long swell", the swell mustn't take the figure, so "at 1.6 m" stands alone.
-fn with_weathers_figure_apart(take phrase: Phrase, before: Word?) -> List<Phrase> {
-  end = weathers_figure_end(phrase, before) else return [phrase]
+fn with_weathers_figure_apart(take phrase: Phrase, named_before: Subject?) -> List<Phrase> {
+  end = weathers_figure_end(phrase, named_before) else return [phrase]
   if phrase.names is not :sea { return [Phrase { ..phrase, names: :weather }] }
 
   [Phrase { ..Phrase(phrase.words[..end]), names: :weather }, Phrase(phrase.words[end..])]
@@ -57,7 +57,8 @@ pub fn of(all: [Word]) -> List<Phrase> {
   for end in 1..=all.size {
     if end < all.size and link_of(all[end].token) is none { continue }
 
-    phrases += with_weathers_figure_apart(Phrase(all[start..end]), all[..start].last())
+    named_before = all[..start].last()?.names
+    phrases += with_weathers_figure_apart(Phrase(all[start..end]), named_before)
     start = end
   }
 

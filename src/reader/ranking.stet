@@ -108,6 +108,8 @@ pub fn height(reports: [Report]) -> Level? {
     }
 
     invariant best is not :ignored
+
+    // Nothing outranks or overrules the first report.
     invariant if done == 0 { best is :weather and not sea_has_height }
     invariant is_stated == any at in 0..done { reports[at].follows_verb }
     invariant if any at in 0..done {

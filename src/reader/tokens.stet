@@ -108,7 +108,7 @@ pub fn of(description: Str) -> List<Token> {
   var tokens = List<Token>(), run = ""
   for at, c in chars {
     if is_separator(c) {
-      tokens += split_run(replace(edit run, ""))
+      if not run.is_empty() { tokens += split_run(replace(edit run, "")) }
       if separator_token(chars, at) is some(token) { tokens.push(token) }
     } else if not unicode.is_default_ignorable(c) {
       run.push_char(c)
