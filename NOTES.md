@@ -39,7 +39,7 @@ These add to what SPEC.md and README.md say.
   - Once the sea has been named and given a height, a figure after the weather's name is ignored, as in "calm sea / tide 1.6 m". One that's straight before the sea's name, as in "light wind 3 m swell", is the sea's.
   - "Glassy" and "still" give way to any other height, so "big glassy waves" is heavy and smooth. Otherwise they mean calm. To keep rule 8, "tide 1.6 m glassy sea" is calm too, as it is with a figure for the cloud or the visibility.
 - **What a phrase is about.** A figure, or a range such as "1-2 m", straight after the weather's name and "at" or "à" is the weather's even in a phrase that names the sea, as in "tide at 1.6 m long swell". A phrase that names nothing, and follows a preposition, is still about any weather before it. One that's about the weather is ignored once the sea has been named and given a height.
-- **Ranks.** Of the phrases that give a height, the highest in rank sets it, and among equals the later. First is one that names the sea, or gives a figure for it. Last is any other that names the weather, or gives a figure for that. The rest, which are remarks, rank between.
+- **Ranks.** Of the phrases that give a height, the highest in rank sets it, and among equals the later. First is one that names the sea, and last is one that names only the weather. One that names nothing is a remark, and ranks between, unless it gives a figure, when it ranks with whatever the figure belongs to. The rest, which are remarks, rank between.
   - To keep rule 8, a height that's parted from the sea's name only by a line break, a bracket or a dash beats later phrases of its own rank, unless that's the first. So "Sea - calm" with "Wind - strong" on the next line is calm. The same goes for a figure after the sea's name and "at" or "à", as in "swell at 0.8 m tide 1.6 m".
   - A phrase that says what the sea is keeps its own rank against earlier ones. So "3 m, the sea at Ndar is calm" is heavy. "The sea at dawn is calm, but the sea at noon is rough" is calm, since "at noon is rough" names nothing.
 

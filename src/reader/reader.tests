@@ -27,6 +27,7 @@ test "each wording that README.md offers in place of a misread one works" {
     ("huge waves, light breeze", "towering"),
     ("calm sea, boats far offshore", "calm"),
     ("swell at 6 s, hot", "short and quick"),
+    ("the sea is huge", "towering"),
     ("no wind, choppy sea", "choppy"),
     ("houle de 3,50 m", "towering"),
     ("the sea isn't rough", "gentle"),
