@@ -102,7 +102,6 @@ pub fn height(reports: [Report]) -> Level? {
 
   var found: Level? = none, best = Rank.weather, sea_has_height = false, is_stated = false
   for done, report in reports {
-    invariant (found is none) == (done == 0)
     invariant if named_height(reports[..done]) is some(given) {
       found == given and best is :sea and sea_has_height
     }
